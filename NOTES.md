@@ -1,0 +1,19 @@
+# Notes
+
+## Open questions
+- Are diagonal headings wanted? The spec says "grid", so there are four headings, and pieces are
+  laid at quarter turns. Two 45-degree bends have to be listed as one piece.
+- How high is a ramp halfway along? The spec gives only its height change, so a piece is taken to
+  fill every height between its two ends, on all of its cells. That refuses some tight fits that a
+  real ramp would allow, and never allows one that it wouldn't.
+- Does the requested mix outrank using up the box? It's taken to, so pieces that would spoil the mix
+  are left over, unless the caller also asks for a size.
+
+## Rules that always hold
+1. The track always comes back to where it began: each piece starts at the very position, heading
+   and height at which the one before it ends, and the first follows the last.
+2. No piece is lost or made up. For each kind, those on the track and those in the box add up to the
+   quantity that I listed, and the track never uses more than I have.
+3. No two pieces share a cell unless one clears the other by the headroom that I asked for.
+4. A substitution changes only the run that it replaces, and a refused one changes nothing.
+5. Every place where track passes over track is reported, and nothing else is.
