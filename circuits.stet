@@ -3,9 +3,17 @@
 pub module
 
 import ./src/grid
-
-pub type Turns = grid.Turns
+import ./src/kit
+import ./src/piece
 
 pub type Cell = grid.Cell
 pub type Heading = grid.Heading
 pub type Pose = grid.Pose
+
+pub type Connector = piece.Connector
+pub type Piece = piece.Piece
+pub type Placement = piece.Placement
+pub type Step = piece.Step
+
+pub type Kit = kit.Kit
+pub type KitError = kit.KitError

@@ -4,11 +4,11 @@
 pub type Heading = east | north | west | south
 
 // A rotation, as a number of quarter turns to the left.
-pub type Turns = Int where 0 <= it < 4
+internal type Turns = Int where 0 <= it < 4
 
-pub fn Heading.turned(self, turns: Turns) -> Heading { Heading.all[(Int(self) + turns) % 4] }
+internal fn Heading.turned(self, turns: Turns) -> Heading { Heading.all[(Int(self) + turns) % 4] }
 
-pub fn Heading.turns_to(self, other: Heading) -> Turns {
+internal fn Heading.turns_to(self, other: Heading) -> Turns {
   claim @turned(result) == other
 
   (Int(other) - Int(self) + 4) % 4
@@ -27,7 +27,7 @@ pub fn Cell.neighbor(self, heading: Heading) -> Cell {
 
 // Returns where this cell lands if the grid is turned about `from`, and then slid from there to
 // `to`.
-pub fn Cell.carried(self, from: Cell, to: Cell, turns: Turns) -> Cell {
+internal fn Cell.carried(self, from: Cell, to: Cell, turns: Turns) -> Cell {
   (x, y) = (@x - from.x, @y - from.y)
   match turns {
     0 => Cell { x: to.x + x, y: to.y + y }
@@ -43,7 +43,7 @@ pub data Pose { cell: Cell = Cell {}, heading: Heading = :east, height: Int = 0 
 pub const origin = Pose {}
 
 // Returns where a run that leads from the origin to `offset` ends, if it starts here instead.
-pub fn Pose.advanced(self, offset: Pose) -> Pose {
+internal fn Pose.advanced(self, offset: Pose) -> Pose {
   turns = origin.heading.turns_to(@heading)
   Pose {
     cell: offset.cell.carried(origin.cell, @cell, turns),
@@ -53,7 +53,7 @@ pub fn Pose.advanced(self, offset: Pose) -> Pose {
 }
 
 // Returns where a run that leads from here to `end` ends, if it starts at the origin instead.
-pub fn Pose.offset_to(self, end: Pose) -> Pose {
+internal fn Pose.offset_to(self, end: Pose) -> Pose {
   claim @advanced(result) == end
 
   turns = @heading.turns_to(origin.heading)

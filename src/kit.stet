@@ -1,0 +1,78 @@
+// The inventory: a list of pieces that has been checked.
+
+import ./grid { Pose }
+import ./piece { Piece, Placement, Step }
+
+// Each case holds the name of the piece that it's about.
+pub type KitError =
+  | duplicate_name(Text)
+  | negative_quantity(Text)
+  | number_too_large(Text)
+  | end_outside_footprint(Text)
+  | unknown_name(Text)
+
+pub KitError is Shown {
+  fn text(self) -> Text {
+    match self {
+      :duplicate_name(name) => "two pieces are named {name}"
+      :negative_quantity(name) => "the quantity of {name} is negative"
+      :number_too_large(name) => "a quantity, coordinate or rise of {name} doesn't fit in 32 bits"
+      :end_outside_footprint(name) => "the entry or the exit of {name} is outside its footprint"
+      :unknown_name(name) => "no piece is named {name}"
+    }
+  }
+}
+
+pub type Kit { pub readonly pieces: List<Piece> }
+  claim every piece in @pieces { piece.quantity >= 0 }
+
+pub fn Kit.new(take pieces: List<Piece>) -> Kit fails KitError {
+  claim if succeeds { result.pieces == old pieces }
+
+  var names = Set<Text>()
+  for piece in pieces {
+    if not names.add(piece.name) { fail :duplicate_name(piece.name) }
+    check_piece(piece)
+  }
+
+  Kit { pieces }
+}
+
+fn check_piece(piece: Piece) fails KitError {
+  if piece.quantity < 0 { fail :negative_quantity(piece.name) }
+
+  // These are added up along a track, and the sums have to fit in an Int.
+  numbers = piece.footprint.flat_map(cell => [cell.x, cell.y]) + [piece.quantity, piece.rise]
+  if numbers.any(number => i32.of(number) is none) { fail :number_too_large(piece.name) }
+
+  // Otherwise other track could be laid through the end that's left out.
+  if not (piece.footprint.has(piece.entry.cell) and piece.footprint.has(piece.exit.cell)) {
+    fail :end_outside_footprint(piece.name)
+  }
+}
+
+// Returns the step that lays the named piece, entry first.
+pub fn Kit.step(self, name: Str) -> Step fails KitError {
+  Step { piece: @pieces.find_where(piece => piece.name == name) else fail :unknown_name(name) }
+}
+
+// Says whether the kit lists this piece, and lets it be laid in this direction.
+pub fn Kit.allows(self, step: Step) -> Bool {
+  step.piece < @pieces.size and (@pieces[step.piece].is_reversible or not step.is_reversed)
+}
+
+internal fn Kit.place(self, step: Step, entry: Pose) -> Placement {
+  @pieces[step.piece].place(step, entry)
+}
+
+// Lays a run end to end from `start`, whatever the quantities, and even if it runs into itself.
+internal fn Kit.lay(self, run: [Step], start: Pose) -> List<Placement> {
+  var laid = List<Placement>(), pose = start
+  for step in run {
+    placement = @place(step, pose)
+    pose = placement.exit
+    laid.push(placement)
+  }
+
+  laid
+}

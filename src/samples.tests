@@ -1,0 +1,38 @@
+// The pieces that the tests share.
+
+import ./grid { Cell }
+import ./kit { Kit }
+import ./piece { Connector, Piece, Step }
+
+pub const straight = Step { piece: 0 }
+pub const left = Step { piece: 1 }
+pub const right = left.reversed()
+pub const up = Step { piece: 2 }
+pub const down = up.reversed()
+pub const wide_left = Step { piece: 3 }
+pub const booster = Step { piece: 4 }
+
+pub fn cell(x: Int, y: Int) -> Cell { Cell { x, y } }
+
+pub fn sample_kit(straights: Int, bends: Int, ramps: Int = 0, others: Int = 0) -> Kit {
+  Kit([
+    Piece { name: "straight", quantity: straights },
+    Piece { name: "bend", quantity: bends, exit: Connector { heading: :north } },
+    Piece { name: "ramp", quantity: ramps, rise: 1 },
+    // This one is drawn away from the origin, and facing north.
+    Piece {
+      name: "wide bend",
+      quantity: others,
+      footprint: [cell(5, 5), cell(5, 6), cell(4, 6)],
+      entry: Connector { cell: cell(5, 5), heading: :north },
+      exit: Connector { cell: cell(4, 6), heading: :west },
+    },
+    Piece {
+      name: "booster",
+      quantity: others,
+      footprint: [cell(0, 0), cell(1, 0)],
+      exit: Connector { cell: cell(1, 0) },
+      is_reversible: false,
+    },
+  ])
+}
