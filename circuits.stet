@@ -5,6 +5,9 @@ pub module
 import ./src/grid
 import ./src/kit
 import ./src/piece
+import ./src/refusal
+import ./src/site
+import ./src/track
 
 pub type Cell = grid.Cell
 pub type Heading = grid.Heading
@@ -17,3 +20,10 @@ pub type Step = piece.Step
 
 pub type Kit = kit.Kit
 pub type KitError = kit.KitError
+
+pub type Clearance = site.Clearance
+pub type Site = site.Site
+pub type Span = site.Span
+
+pub type Refusal = refusal.Refusal
+pub type Track = track.Track

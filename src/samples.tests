@@ -36,3 +36,12 @@ pub fn sample_kit(straights: Int, bends: Int, ramps: Int = 0, others: Int = 0) -
     },
   ])
 }
+
+pub const circle: List<Step> = [left, left, left, left]
+
+// A figure of eight that crosses itself at the origin, where its first piece is. The two steps come
+// just before and just after the second piece to pass there, which is at position 8.
+pub fn figure_eight(before: Step, after: Step) -> List<Step> {
+  north_lobe: List<Step> = [straight, straight, left, straight, left, straight, left, before]
+  north_lobe + [straight, after, right, straight, right, straight, right, straight]
+}

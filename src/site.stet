@@ -1,0 +1,32 @@
+// Where track may go, and how close it may come to other track.
+
+import ./piece { Placement }
+
+// The whole numbers from `low` to `high`, including both. An end that's left out is open.
+pub data Span { low: Int = Int.min_value(), high: Int = Int.max_value() }
+
+pub fn Span.has(self, number: Int) -> Bool { @low <= number <= @high }
+
+// With no clearance at all, two pieces could be in the same place.
+pub type Clearance = Int where it >= 1
+
+pub data Site {
+  // How far one piece has to be above another that it shares a cell with, in the units of a rise.
+  clearance: Clearance = 1,
+  x: Span = Span {},
+  y: Span = Span {},
+  height: Span = Span {},
+}
+
+// Returns the heights of the piece's lower and upper end. It's taken to fill all that's between
+// them on each of its cells, since nothing says where along the piece it climbs.
+pub fn heights(placement: Placement) -> Span {
+  (entry, exit) = (placement.entry.height, placement.exit.height)
+  Span { low: min(entry, exit), high: max(entry, exit) }
+}
+
+internal fn Site.contains(self, placement: Placement) -> Bool {
+  @height.has(placement.entry.height)
+    and @height.has(placement.exit.height)
+    and placement.cells.all(cell => @x.has(cell.x) and @y.has(cell.y))
+}

@@ -1,0 +1,54 @@
+// A closed track, and the pieces that are left in its box.
+
+import ./grid { Pose, origin }
+import ./kit { Kit }
+import ./occupancy { Occupancy }
+import ./piece { Placement, Step }
+import ./refusal { Refusal }
+import ./site { Site }
+
+pub type Track {
+  pub readonly kit: Kit,
+  pub readonly site: Site,
+  // The pieces in the order that they're driven. The first follows the last.
+  pub readonly placements: List<Placement>,
+  // How many of each of the kit's pieces are still in the box, in the kit's order.
+  pub readonly leftover: List<Int>,
+  occupancy: Occupancy,
+}
+
+// Lays a loop that begins and ends at `start`.
+pub fn Track.new(take kit: Kit, steps: [Step], site: Site = Site {}, start: Pose = origin) -> Track
+    fails Refusal {
+  // Starting farther out could make a coordinate overflow.
+  if [start.cell.x, start.cell.y, start.height].any(number => i32.of(number) is none) {
+    fail :out_of_bounds
+  }
+
+  placements = lay_between(kit, site, steps, start, start)
+  leftover = exchange(kit, kit.pieces.map(piece => piece.quantity), [], placements)
+  var occupancy = Occupancy()
+  if occupancy.add_if_clear(placements, site.clearance) is some(cell) { fail :overlap(cell) }
+  Track { kit, site, placements, leftover, occupancy }
+}
+
+// Lays a run that has to lead from one pose to another without leaving the site.
+fn lay_between(kit: Kit, site: Site, run: [Step], from: Pose, to: Pose) -> List<Placement>
+    fails Refusal {
+  if run.first_where(step => not kit.allows(step)) is some(step) { fail :bad_step(step) }
+  laid = kit.lay(run, from)
+  last = laid.last() else fail :no_pieces
+  if last.exit != to { fail :does_not_close(last.exit) }
+  if not laid.all(placement => site.contains(placement)) { fail :out_of_bounds }
+  laid
+}
+
+// Returns what's in the box once one run has been put back, and another taken out.
+fn exchange(kit: Kit, stock: [Int], returned: [Placement], taken: [Placement]) -> List<Int>
+    fails Refusal {
+  var counts = copy stock
+  for placement in returned { counts[placement.step.piece] += 1 }
+  for placement in taken { counts[placement.step.piece] -= 1 }
+  if counts.find_where(count => count < 0) is some(at) { fail :out_of_stock(kit.pieces[at].name) }
+  counts
+}
