@@ -32,6 +32,37 @@ pub fn Track.new(take kit: Kit, steps: [Step], site: Site = Site {}, start: Pose
   Track { kit, site, placements, leftover, occupancy }
 }
 
+// Returns the `count` pieces from position `at` on, going on from the last piece to the first.
+pub fn Track.run(self, at: Int, count: Int) -> List<Placement> {
+  require 0 <= at < @placements.size, 0 <= count <= @placements.size
+
+  wrapped = max(at + count - @placements.size, 0)
+  @placements[at..at + count - wrapped] + @placements[..wrapped]
+}
+
+// Replaces `run(at, count)` with other pieces that have the same endpoints. The pieces that come
+// out go back in the box first, so the replacement may use them again. If the run goes past the end
+// of `placements`, all of its replacement goes at the end.
+pub fn Track.substitute(edit self, at: Int, count: Int, replacement: [Step]) fails Refusal {
+  size = @placements.size
+  if not (0 <= at < size and 1 <= count <= size) { fail :no_such_run }
+
+  outgoing = @run(at, count)
+  incoming = lay_between(@kit, @site, replacement, outgoing[0].entry, outgoing[count - 1].exit)
+  leftover = exchange(@kit, @leftover, outgoing, incoming)
+  if @occupancy.replace_if_clear(outgoing, incoming, @site.clearance) is some(cell) {
+    fail :overlap(cell)
+  }
+
+  wrapped = max(at + count - size, 0)
+  @placements.replace_range(at, at + count - wrapped, incoming)
+  @placements.remove_range(0, wrapped)
+  @leftover = leftover
+}
+
+// Returns the steps that lay this track again, from the entry of its first placement.
+pub fn Track.steps(self) -> List<Step> { @placements.map(placement => placement.step) }
+
 // Lays a run that has to lead from one pose to another without leaving the site.
 fn lay_between(kit: Kit, site: Site, run: [Step], from: Pose, to: Pose) -> List<Placement>
     fails Refusal {

@@ -1,4 +1,8 @@
-import ./samples { booster, cell, circle, down, figure_eight, left, sample_kit, straight, up }
+import random
+import ./model
+import ./samples {
+  booster, cell, circle, down, figure_eight, left, right, sample_kit, straight, up, wide_left,
+}
 import ./site { Span }
 
 test "a loop is laid in order, and the rest stays in the box" {
@@ -50,4 +54,85 @@ test "track may only cross track with the clearance" {
   expect Track(kit, figure_eight(up, down), Site { clearance: 2 }) fails :overlap(cell(0, 0))
   expect Track(kit, figure_eight(straight, straight)) fails :overlap(cell(0, 0))
   expect Track(kit, circle + circle) fails :overlap(cell(0, 0))
+}
+
+test "a substitution may reuse the pieces and the room of the run that it replaces" {
+  var track = Track(sample_kit(2, 4), circle)
+  track.substitute(1, 2, [straight, left, left, straight])
+  expect track.steps() == [left, straight, left, left, straight, left]
+  expect track.leftover == [0, 0, 0, 0, 0]
+  model.expect_sound(track)
+}
+
+test "a run may go past the end of the list, or be the whole loop" {
+  var track = Track(sample_kit(2, 4, others: 4), circle)
+  track.substitute(3, 2, [straight, left, left, straight])
+  expect track.steps() == [left, left, straight, left, left, straight]
+  model.expect_sound(track)
+
+  track.substitute(2, 6, [wide_left; 4])
+  expect track.leftover == [2, 4, 0, 0, 4]
+  model.expect_sound(track)
+}
+
+test "a refused substitution says why, and changes nothing" {
+  var track = Track(sample_kit(12, 6, 2), figure_eight(up, down), Site { y: Span { high: 2 } })
+  before = (track.placements, track.leftover)
+  expect track.substitute(each(-1, 16), 1, [straight]) fails :no_such_run
+  expect track.substitute(0, each(0, 17, Int.max_value()), [straight]) fails :no_such_run
+  expect track.substitute(0, 16, []) fails :no_pieces
+  expect track.substitute(0, 1, [up]) fails :does_not_close(_)
+  expect track.substitute(0, 2, [booster]) fails :out_of_stock("booster")
+  expect track.substitute(4, 3, [straight, left, straight, left, straight]) fails :out_of_bounds
+  expect track.substitute(7, 3, [straight; 3]) fails :overlap(cell(0, 0))
+  expect (track.placements, track.leftover) == before
+}
+
+test "a ramp can't pass under track that only its lower end would clear" {
+  var track = Track(sample_kit(12, 6, 4), figure_eight(up, down))
+  expect track.substitute(0, 2, [up, down]) fails :overlap(cell(0, 0))
+  expect track.substitute(0, 2, [down, up]) succeeds
+}
+
+// Returns every sequence of one to four of the small pieces.
+fn short_runs() -> List<List<Step>> {
+  var runs = List<List<Step>>(), longest: List<List<Step>> = [[]]
+  for _ in 0..4 {
+    longest = longest.flat_map(run => [straight, left, right, up, down].map(step => run + [step]))
+    runs.extend(longest)
+  }
+
+  runs
+}
+
+test "a substitution is made exactly when the model can build its result" {
+  var rng = random.new(each(0..3)), runs = short_runs(), overlaps = 0
+  site = Site { clearance: each(1, 2), x: Span { low: -3, high: 3 } }
+  var track = Track(sample_kit(10, 20, 10), circle, site)
+  pieces = track.kit.pieces
+  for _ in 0..120 {
+    size = track.placements.size
+    (at, count) = (rng.below(size), rng.between(1, 3))
+    around = model.lay(pieces, track.steps() + track.steps(), track.placements[0].entry)
+    kept = around[at + count..at + size]
+    rng.shuffle(edit runs)
+    for run in runs {
+      laid = model.lay(pieces, run, around[at].entry)
+      is_legal = laid.last()?.exit == kept[0].entry and model.can_build(pieces, site, laid + kept)
+      track.substitute(at, count, run) catch refusal {
+        expect not is_legal
+        if refusal is :overlap(_) { overlaps += 1 }
+        continue
+      }
+
+      expect is_legal
+      expect Set.of(model.lay(pieces, track.steps(), track.placements[0].entry))
+        == Set.of(laid + kept)
+      break
+    }
+
+    model.expect_sound(track)
+  }
+
+  expect overlaps > 0
 }

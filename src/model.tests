@@ -1,0 +1,90 @@
+// A slow, plain account of the rules, which calls none of the package's functions. It turns a piece
+// a quarter at a time until it fits, and fills space with unit cubes.
+
+import ./grid { Cell, Heading, Pose }
+import ./piece { Piece, Step }
+import ./site { Site }
+import ./track { Track }
+
+pub data Laid { step: Step, entry: Pose, exit: Pose, cells: List<Cell> }
+
+table direction(heading: Heading) -> Cell {
+  :east  => Cell { x: 1 }
+  :north => Cell { y: 1 }
+  :west  => Cell { x: -1 }
+  :south => Cell { y: -1 }
+}
+
+fn plus(a: Cell, b: Cell) -> Cell { Cell { x: a.x + b.x, y: a.y + b.y } }
+fn negated(a: Cell) -> Cell { Cell { x: -a.x, y: -a.y } }
+fn spun(a: Cell) -> Cell { Cell { x: -a.y, y: a.x } }
+
+fn lay_one(piece: Piece, step: Step, entry: Pose) -> Laid {
+  var first = piece.entry.cell, last = piece.exit.cell, cells = copy piece.footprint
+  var way_in = direction(piece.entry.heading), way_out = direction(piece.exit.heading)
+  if step.is_reversed {
+    (first, last, way_in, way_out) = (last, first, negated(way_out), negated(way_in))
+  }
+
+  while way_in != direction(entry.heading) {
+    (first, last, way_in, way_out) = (spun(first), spun(last), spun(way_in), spun(way_out))
+    cells = cells.map(spun)
+  }
+
+  shift = plus(entry.cell, negated(first))
+  exit = Pose {
+    cell: plus(plus(last, way_out), shift),
+    heading: Heading.all.first_where(heading => direction(heading) == way_out)
+      else panic("no heading"),
+    height: entry.height + if step.is_reversed { -piece.rise } else { piece.rise },
+  }
+
+  Laid { step, entry, exit, cells: cells.map(cell => plus(cell, shift)) }
+}
+
+pub fn lay(pieces: [Piece], steps: [Step], start: Pose) -> List<Laid> {
+  var laid = List<Laid>()
+  for step in steps {
+    laid.push(lay_one(pieces[step.piece], step, laid.last()?.exit else start))
+  }
+
+  laid
+}
+
+// Says whether a run could be built from the box, on the site. Each piece takes up its own cubes,
+// and those that have to be left free above it.
+pub fn can_build(pieces: [Piece], site: Site, run: [Laid]) -> Bool {
+  var owners = Map<(Cell, Int), Int>(), used = Map<Int, Int>()
+  for at, laid in run {
+    piece = pieces[laid.step.piece]
+    used.increment(laid.step.piece)
+    if used[laid.step.piece] > piece.quantity { return false }
+    if laid.step.is_reversed and not piece.is_reversible { return false }
+
+    (low, high) =
+      (min(laid.entry.height, laid.exit.height), max(laid.entry.height, laid.exit.height))
+    if low < site.height.low or high > site.height.high { return false }
+    for cell in laid.cells {
+      if cell.x < site.x.low or cell.x > site.x.high { return false }
+      if cell.y < site.y.low or cell.y > site.y.high { return false }
+      for level in low..high + site.clearance {
+        if owners.get_or_insert((cell, level), at) != at { return false }
+      }
+    }
+  }
+
+  true
+}
+
+// Expects a track to keep every rule.
+pub fn expect_sound(track: Track) {
+  (pieces, placements) = (track.kit.pieces, track.placements)
+  laid = lay(pieces, placements.map(placement => placement.step), placements[0].entry)
+  expect laid
+    == placements.map(p => Laid { step: p.step, entry: p.entry, exit: p.exit, cells: p.cells })
+  expect laid.last()?.exit == placements[0].entry
+  expect can_build(pieces, track.site, laid)
+  for at, piece in pieces {
+    expect laid.count(one => one.step.piece == at) + track.leftover[at] == piece.quantity
+  }
+}
