@@ -4,8 +4,10 @@ pub module
 
 import ./src/grid
 import ./src/kit
+import ./src/overpass
 import ./src/piece
 import ./src/refusal
+import ./src/search
 import ./src/site
 import ./src/track
 
@@ -25,5 +27,29 @@ pub type Clearance = site.Clearance
 pub type Site = site.Site
 pub type Span = site.Span
 
+pub type Overpass = overpass.Overpass
 pub type Refusal = refusal.Refusal
 pub type Track = track.Track
+
+// Returns a loop through `start` with as few pieces as possible, or none if the kit can't make one
+// of up to `longest` pieces on this site.
+pub fn smallest_loop(
+  kit: Kit,
+  site: Site = Site {},
+  start: Pose = Pose {},
+  longest: Size = 8,
+) -> Track? {
+  search.smallest_loop(kit, site, start, longest)
+}
+
+// Returns every other run of up to `longest` pieces that has the same endpoints as `run`, shortest
+// first. Each can be built from the kit, and keeps the clearance from itself. A piece that's the
+// same in both directions is only given entry first. The list grows exponentially with `longest`.
+pub fn interchangeable(
+  kit: Kit,
+  run: [Step],
+  longest: Size,
+  clearance: Clearance = 1,
+) -> List<List<Step>> fails Refusal {
+  search.interchangeable(kit, run, longest, clearance)
+}

@@ -76,6 +76,24 @@ pub fn can_build(pieces: [Piece], site: Site, run: [Laid]) -> Bool {
   true
 }
 
+// Returns the upper piece, the lower piece, their common cells and the headroom of each overpass.
+fn overpasses(run: [Laid]) -> List<(Int, Int, Set<Cell>, Int)> {
+  var found = List<(Int, Int, Set<Cell>, Int)>()
+  for upper, above in run {
+    for lower, below in run {
+      if upper == lower or above.entry.height < below.entry.height { continue }
+      common = above.cells.filter(cell => below.cells.has(cell))
+      if common.is_empty() { continue }
+      underside = min(above.entry.height, above.exit.height)
+      found.push(
+        (upper, lower, Set.of(common), underside - max(below.entry.height, below.exit.height))
+      )
+    }
+  }
+
+  found
+}
+
 // Expects a track to keep every rule.
 pub fn expect_sound(track: Track) {
   (pieces, placements) = (track.kit.pieces, track.placements)
@@ -84,6 +102,8 @@ pub fn expect_sound(track: Track) {
     == placements.map(p => Laid { step: p.step, entry: p.entry, exit: p.exit, cells: p.cells })
   expect laid.last()?.exit == placements[0].entry
   expect can_build(pieces, track.site, laid)
+  expect overpasses(laid)
+    == track.overpasses().map(o => (o.upper, o.lower, Set.of(o.cells), o.headroom))
   for at, piece in pieces {
     expect laid.count(one => one.step.piece == at) + track.leftover[at] == piece.quantity
   }

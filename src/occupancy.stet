@@ -57,7 +57,7 @@ fn Occupancy.add(edit self, placement: Placement) {
 }
 
 // Two pieces never fill the same heights of a cell, so a span is enough to tell whose it is.
-fn Occupancy.remove(edit self, run: [Placement]) {
+pub fn Occupancy.remove(edit self, run: [Placement]) {
   for placement in run {
     span = heights(placement)
     for cell in placement.cells {

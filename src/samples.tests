@@ -45,3 +45,14 @@ pub fn figure_eight(before: Step, after: Step) -> List<Step> {
   north_lobe: List<Step> = [straight, straight, left, straight, left, straight, left, before]
   north_lobe + [straight, after, right, straight, right, straight, right, straight]
 }
+
+// Returns every sequence of up to `longest` of these steps, shortest first.
+pub fn all_runs(steps: [Step], longest: Int) -> List<List<Step>> {
+  var runs = List<List<Step>>(), newest: List<List<Step>> = [[]]
+  for _ in 0..longest {
+    newest = newest.flat_map(run => steps.map(step => run + [step]))
+    runs.extend(newest)
+  }
+
+  runs
+}

@@ -1,5 +1,6 @@
 // Where track may go, and how close it may come to other track.
 
+import ./grid { Pose }
 import ./piece { Placement }
 
 // The whole numbers from `low` to `high`, including both. An end that's left out is open.
@@ -29,4 +30,9 @@ internal fn Site.contains(self, placement: Placement) -> Bool {
   @height.has(placement.entry.height)
     and @height.has(placement.exit.height)
     and placement.cells.all(cell => @x.has(cell.x) and @y.has(cell.y))
+}
+
+// Starting beyond 32 bits could make a coordinate overflow, even on a site with no bounds.
+internal fn is_in_range(start: Pose) -> Bool {
+  [start.cell.x, start.cell.y, start.height].all(number => i32.of(number) is not none)
 }

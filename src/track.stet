@@ -3,9 +3,10 @@
 import ./grid { Pose, origin }
 import ./kit { Kit }
 import ./occupancy { Occupancy }
+import ./overpass { Overpass }
 import ./piece { Placement, Step }
 import ./refusal { Refusal }
-import ./site { Site }
+import ./site { Site, is_in_range }
 
 pub type Track {
   pub readonly kit: Kit,
@@ -20,11 +21,7 @@ pub type Track {
 // Lays a loop that begins and ends at `start`.
 pub fn Track.new(take kit: Kit, steps: [Step], site: Site = Site {}, start: Pose = origin) -> Track
     fails Refusal {
-  // Starting farther out could make a coordinate overflow.
-  if [start.cell.x, start.cell.y, start.height].any(number => i32.of(number) is none) {
-    fail :out_of_bounds
-  }
-
+  if not is_in_range(start) { fail :out_of_bounds }
   placements = lay_between(kit, site, steps, start, start)
   leftover = exchange(kit, kit.pieces.map(piece => piece.quantity), [], placements)
   var occupancy = Occupancy()
@@ -59,6 +56,9 @@ pub fn Track.substitute(edit self, at: Int, count: Int, replacement: [Step]) fai
   @placements.remove_range(0, wrapped)
   @leftover = leftover
 }
+
+// Returns each pair of pieces of which one passes over the other, in order of the upper one.
+pub fn Track.overpasses(self) -> List<Overpass> { overpass.find_all(@placements) }
 
 // Returns the steps that lay this track again, from the entry of its first placement.
 pub fn Track.steps(self) -> List<Step> { @placements.map(placement => placement.step) }

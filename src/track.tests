@@ -94,19 +94,10 @@ test "a ramp can't pass under track that only its lower end would clear" {
   expect track.substitute(0, 2, [down, up]) succeeds
 }
 
-// Returns every sequence of one to four of the small pieces.
-fn short_runs() -> List<List<Step>> {
-  var runs = List<List<Step>>(), longest: List<List<Step>> = [[]]
-  for _ in 0..4 {
-    longest = longest.flat_map(run => [straight, left, right, up, down].map(step => run + [step]))
-    runs.extend(longest)
-  }
-
-  runs
-}
-
 test "a substitution is made exactly when the model can build its result" {
-  var rng = random.new(each(0..3)), runs = short_runs(), overlaps = 0
+  var rng = random.new(each(0..3))
+  var runs = samples.all_runs([straight, left, right, up, down], 4)
+  var overlaps = 0
   site = Site { clearance: each(1, 2), x: Span { low: -3, high: 3 } }
   var track = Track(sample_kit(10, 20, 10), circle, site)
   pieces = track.kit.pieces

@@ -1,0 +1,62 @@
+// Discovers which short runs are interchangeable.
+//
+// Two runs are interchangeable if they span the same offset. There are exponentially many runs but
+// far fewer offsets, so the catalog only stores which offsets each number of pieces can span.
+// That's enough to spell out any run with given endpoints, a piece at a time, without a wrong turn.
+
+import ./grid { Pose, origin }
+import ./kit { Kit }
+import ./piece { Step }
+
+// A way to lay a piece, and where it ends if it starts at the origin.
+pub data Move { step: Step, offset: Pose }
+
+pub type Catalog {
+  pub readonly moves: List<Move>,
+  // offsets[n] has the offset of every run of exactly n pieces.
+  offsets: List<Set<Pose>>,
+}
+
+// Returns a catalog of the runs of one piece.
+pub fn Catalog.new(kit: Kit) -> Catalog {
+  var moves = List<Move>()
+  for at, piece in kit.pieces {
+    if piece.quantity == 0 { continue }
+    step = Step { piece: at }
+    (forward, backward) = (kit.place(step, origin), kit.place(step.reversed(), origin))
+    moves.push(Move { step, offset: forward.exit })
+
+    is_symmetric = forward.exit == backward.exit and Set.of(forward.cells) == Set.of(backward.cells)
+    if piece.is_reversible and not is_symmetric {
+      moves.push(Move { step: backward.step, offset: backward.exit })
+    }
+  }
+
+  Catalog { moves, offsets: [Set.of([origin])] }
+}
+
+// Returns the number of pieces in the longest runs that it covers.
+pub fn Catalog.longest_run(self) -> Int { @offsets.size }
+
+// Covers runs of one piece more.
+pub fn Catalog.deepen(edit self) {
+  var next = Set<Pose>()
+  for rest in @offsets[@offsets.size - 1] {
+    for move in @moves { next.add(move.offset.advanced(rest)) }
+  }
+
+  @offsets.push(next)
+}
+
+// Says whether some run of exactly `count` pieces spans `gap` and begins with `move`. It takes no
+// account of quantities or overlap.
+pub fn Catalog.can_begin(self, move: Move, gap: Pose, count: Int) -> Bool {
+  require 1 <= count <= @longest_run()
+
+  @offsets[count - 1].has(move.offset.offset_to(gap))
+}
+
+// Returns the step as `moves` has it, which is entry first if its direction makes no difference.
+pub fn Catalog.listed_as(self, step: Step) -> Step {
+  if @moves.any(move => move.step == step) { step } else { Step { piece: step.piece } }
+}

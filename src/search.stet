@@ -1,0 +1,98 @@
+// Exhaustive searches of the catalog, for runs that can really be built. circuits.stet says what
+// each of them returns.
+
+import ./catalog { Catalog }
+import ./grid { Pose, origin }
+import ./kit { Kit }
+import ./occupancy { Occupancy }
+import ./piece { Step }
+import ./refusal { Refusal }
+import ./site { Clearance, Site, is_in_range }
+import ./track { Track }
+
+pub fn interchangeable(
+  kit: Kit,
+  run: [Step],
+  longest: Size,
+  clearance: Clearance,
+) -> List<List<Step>> fails Refusal {
+  if run.first_where(step => not kit.allows(step)) is some(step) { fail :bad_step(step) }
+  end = kit.lay(run, origin).last()?.exit else fail :no_pieces
+
+  var catalog = Catalog(kit), found = List<List<Step>>()
+  for count in 1..=longest {
+    if count > catalog.longest_run() { catalog.deepen() }
+    found.append(find_runs(catalog, Goal {
+      kit,
+      site: Site { clearance },
+      start: origin,
+      end,
+      count,
+    }))
+  }
+
+  original = run.map(step => catalog.listed_as(step))
+  found.filter(other => other != original)
+}
+
+pub fn smallest_loop(kit: Kit, site: Site, start: Pose, longest: Size) -> Track? {
+  if not is_in_range(start) { return none }
+
+  var catalog = Catalog(kit)
+  for count in 1..=longest {
+    if count > catalog.longest_run() { catalog.deepen() }
+    goal = Goal { kit, site, start, end: start, count, is_one_enough: true }
+    if find_runs(catalog, goal).first() is some(steps) {
+      return Track(kit, steps, site, start) catch _ { panic("the search only finds legal loops") }
+    }
+  }
+
+  none
+}
+
+// Asks for runs of exactly `count` pieces.
+data Goal {
+  kit: read Kit,
+  site: Site,
+  start: Pose,
+  end: Pose,
+  count: Int,
+  is_one_enough: Bool = false,
+}
+
+// A depth-first search, and the part of a run that it has laid so far.
+type Search {
+  steps: List<Step> = [],
+  occupancy: Occupancy = Occupancy(),
+  found: List<List<Step>> = [],
+}
+
+fn find_runs(catalog: Catalog, goal: Goal) -> List<List<Step>> {
+  var search = Search {}
+  search.extend(catalog, goal, goal.start, goal.count)
+  search.found
+}
+
+fn Search.extend(edit self, catalog: Catalog, goal: Goal, from: Pose, remaining: Size) {
+  if remaining == 0 {
+    @found.push(@steps)
+    return
+  }
+
+  gap = from.offset_to(goal.end)
+  for move in catalog.moves {
+    if not catalog.can_begin(move, gap, remaining) { continue }
+    used = @steps.count(step => step.piece == move.step.piece)
+    if used == goal.kit.pieces[move.step.piece].quantity { continue }
+
+    placed = [goal.kit.place(move.step, from)]
+    if not goal.site.contains(placed[0]) { continue }
+    if @occupancy.add_if_clear(placed, goal.site.clearance) is not none { continue }
+
+    @steps.push(move.step)
+    @extend(catalog, goal, placed[0].exit, remaining - 1)
+    @steps.pop()
+    @occupancy.remove(placed)
+    if goal.is_one_enough and not @found.is_empty() { return }
+  }
+}
