@@ -1,0 +1,66 @@
+// What growth aims for: a number of pieces, and a mix of straights and bends.
+
+import ./track { Track }
+
+pub type Percent = Int where 0 <= it <= 100
+
+pub data Tally { straights: Int, bends: Int }
+
+pub fn Tally.total(self) -> Int { @straights + @bends }
+
+// Counts the pieces that are on a track.
+pub fn used(track: Track) -> Tally {
+  tally_by(track, at => track.kit.pieces[at].quantity - track.leftover[at])
+}
+
+fn owned(track: Track) -> Tally { tally_by(track, at => track.kit.pieces[at].quantity) }
+
+fn tally_by(track: Track, count_of: fn(Int) -> Int) -> Tally {
+  var tally = Tally { straights: 0, bends: 0 }
+  for at, piece in track.kit.pieces {
+    if piece.is_bend() { tally.bends += count_of(at) } else { tally.straights += count_of(at) }
+  }
+
+  tally
+}
+
+pub data Target { size: Int, bend_percent: Percent? }
+
+// Works out how far to grow `start`. That's never below its own size, nor beyond the inventory.
+pub fn Target.new(start: Track, size: Size?, bend_percent: Percent?) -> Target {
+  (laid, stock) = (used(start), owned(start))
+  wanted = if size is some(pieces) {
+    min(pieces, stock.total())
+  } else if bend_percent is some(percent) {
+    // The starting loop's pieces are allowed even where the mix has no room for them, or a request
+    // for no bends would pay for the four that a loop needs with four of its straights.
+    mixed = most_in_mix(stock, percent)
+    max(mixed.straights, laid.straights) + max(mixed.bends, laid.bends)
+  } else {
+    stock.total()
+  }
+
+  Target { size: max(wanted, start.placements.size), bend_percent }
+}
+
+// Returns the most that can be drawn from `stock` in this mix, which uses up one of the two kinds.
+fn most_in_mix(stock: Tally, percent: Percent) -> Tally {
+  rest = 100 - percent
+  Tally {
+    straights: if percent == 0 {
+      stock.straights
+    } else {
+      min(stock.straights, stock.bends * rest / percent)
+    },
+    bends: if rest == 0 { stock.bends } else { min(stock.bends, stock.straights * percent / rest) },
+  }
+}
+
+// Returns how far a track is from the target, in hundredths of a piece. That's the pieces that are
+// missing, plus the bends that it has too many or too few of. One more piece never counts against
+// a track, whichever kind it is.
+pub fn Target.distance(self, tally: Tally) -> Int {
+  missing = 100 * (@size - tally.total())
+  percent = @bend_percent else return missing
+  missing + (100 * tally.bends - percent * tally.total()).abs()
+}

@@ -1,0 +1,28 @@
+import ./samples { circle, sample_kit }
+
+fn size_for(size: Size?, bend_percent: Percent?) -> Int {
+  Target(Track(sample_kit(30, 60), circle), size, bend_percent).size
+}
+
+test "with no size, a track grows until the box can't keep up the mix" {
+  expect size_for(none, none) == 90
+  expect size_for(none, 25) == 30 + 10
+  expect size_for(none, 50) == 30 + 30
+  expect size_for(none, 80) == 15 + 60
+  expect size_for(none, 100) == 60
+  expect size_for(none, 0) == 30 + 4
+}
+
+test "a size outranks the mix, within what the box and the starting loop allow" {
+  percent: Percent? = each(none, some(0), some(100))
+  expect size_for(70, percent) == 70
+  expect size_for(1000, percent) == 90
+  expect size_for(0, percent) == 4
+}
+
+test "a track is nearer the target for being longer, or better mixed" {
+  target = Target { size: 20, bend_percent: 25 }
+  expect target.distance(Tally { straights: 15, bends: 5 }) == 0
+  expect target.distance(Tally { straights: 13, bends: 7 }) == 200
+  expect target.distance(Tally { straights: 12, bends: 4 }) == 400
+}
