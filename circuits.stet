@@ -3,12 +3,14 @@
 pub module
 
 import ./src/grid
+import ./src/growth
 import ./src/kit
 import ./src/overpass
 import ./src/piece
 import ./src/refusal
 import ./src/search
 import ./src/site
+import ./src/target
 import ./src/track
 
 pub type Cell = grid.Cell
@@ -31,6 +33,10 @@ pub type Overpass = overpass.Overpass
 pub type Refusal = refusal.Refusal
 pub type Track = track.Track
 
+pub type Options = growth.Options
+pub type Percent = target.Percent
+pub type RunLength = growth.RunLength
+
 // Returns a loop through `start` with as few pieces as possible, or none if the kit can't make one
 // of up to `longest` pieces on this site.
 pub fn smallest_loop(
@@ -52,4 +58,10 @@ pub fn interchangeable(
   clearance: Clearance = 1,
 ) -> List<List<Step>> fails Refusal {
   search.interchangeable(kit, run, longest, clearance)
+}
+
+// Substitutes runs into `start`, and returns the track that came nearest to the size and the mix
+// that `options` asks for. If no substitution helps, that may be no longer than `start`.
+pub fn grow(take start: Track, options: Options = Options {}) -> Track {
+  growth.grow(start, options)
 }

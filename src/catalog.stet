@@ -38,6 +38,9 @@ pub fn Catalog.new(kit: Kit) -> Catalog {
 // Returns the number of pieces in the longest runs that it covers.
 pub fn Catalog.longest_run(self) -> Int { @offsets.size }
 
+// Returns how many offsets `deepen` would work out.
+pub fn Catalog.cost_to_deepen(self) -> Int { @offsets[@offsets.size - 1].size * @moves.size }
+
 // Covers runs of one piece more.
 pub fn Catalog.deepen(edit self) {
   var next = Set<Pose>()

@@ -74,6 +74,8 @@ fn find_runs(catalog: Catalog, goal: Goal) -> List<List<Step>> {
 }
 
 fn Search.extend(edit self, catalog: Catalog, goal: Goal, from: Pose, remaining: Size) {
+  decreases remaining
+
   if remaining == 0 {
     @found.push(@steps)
     return
@@ -90,6 +92,8 @@ fn Search.extend(edit self, catalog: Catalog, goal: Goal, from: Pose, remaining:
     if @occupancy.add_if_clear(placed, goal.site.clearance) is not none { continue }
 
     @steps.push(move.step)
+
+    // allow(deep-input): it goes as deep as the catalog, which would fill memory long before.
     @extend(catalog, goal, placed[0].exit, remaining - 1)
     @steps.pop()
     @occupancy.remove(placed)

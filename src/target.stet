@@ -8,6 +8,10 @@ pub data Tally { straights: Int, bends: Int }
 
 pub fn Tally.total(self) -> Int { @straights + @bends }
 
+pub fn Tally.add(edit self, is_bend: Bool, count: Int) {
+  if is_bend { @bends += count } else { @straights += count }
+}
+
 // Counts the pieces that are on a track.
 pub fn used(track: Track) -> Tally {
   tally_by(track, at => track.kit.pieces[at].quantity - track.leftover[at])
@@ -17,9 +21,7 @@ fn owned(track: Track) -> Tally { tally_by(track, at => track.kit.pieces[at].qua
 
 fn tally_by(track: Track, count_of: fn(Int) -> Int) -> Tally {
   var tally = Tally { straights: 0, bends: 0 }
-  for at, piece in track.kit.pieces {
-    if piece.is_bend() { tally.bends += count_of(at) } else { tally.straights += count_of(at) }
-  }
+  for at, piece in track.kit.pieces { tally.add(piece.is_bend(), count_of(at)) }
 
   tally
 }
@@ -63,4 +65,11 @@ pub fn Target.distance(self, tally: Tally) -> Int {
   missing = 100 * (@size - tally.total())
   percent = @bend_percent else return missing
   missing + (100 * tally.bends - percent * tally.total()).abs()
+}
+
+// Returns how readily to pick a bend, or a straight. It's never zero, since a run of the wanted
+// kind may need some of the other.
+pub fn Target.appetite(self, is_bend: Bool) -> F64 {
+  percent = @bend_percent else 50
+  F64(5 + if is_bend { percent } else { 100 - percent })
 }

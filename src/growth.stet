@@ -1,0 +1,145 @@
+// Grows a track by random substitutions. This module only proposes them. Track.substitute decides
+// whether each is legal, so nothing here can break a rule.
+
+import random
+import ./catalog { Catalog }
+import ./grid { Pose }
+import ./piece { Step }
+import ./target { Percent, Tally, Target }
+import ./track { Track }
+
+pub type RunLength = Int where it >= 1
+
+pub data Options {
+  // The same track, options and seed always give the same circuit.
+  seed: Int = 0,
+  // How many pieces in a hundred should be bends. With none, any mix will do.
+  bend_percent: Percent? = none,
+  // The most pieces to grow to. With none, it's as many as the box can supply in that mix.
+  size: Size? = none,
+  // The most pieces on either side of a substitution. With none, it's from 4 to 10, and the lower
+  // the more varied the kit is. Time and memory rise steeply with it.
+  longest_run: RunLength? = none,
+  // Growth ends once this many rounds in a row have gained less than 2% between them.
+  patience: Size = 20,
+}
+
+// A round makes this many attempts for each piece of the track, and more on a small track, whose
+// few ways to grow are hard to hit.
+const attempts_per_piece = 10
+const extra_attempts = 4_000
+
+// A gain is only progress if it's this much of the track's size. On a crowded site, there's room
+// for one more piece now and then for a very long time.
+const progress_percent = 2
+
+// A step away from the target of this many hundredths of a piece is taken one time in e. Without
+// such steps, a track that has boxed itself in would stay that way.
+const temperature = 50.0
+
+pub fn grow(take start: Track, options: Options) -> Track {
+  var best = copy start, grower = Grower(start, options), idle_rounds = 0
+  var best_distance = grower.distance(), milestone = best_distance
+  while idle_rounds < options.patience {
+    for _ in 0..grower.tally.total() * attempts_per_piece + extra_attempts { grower.attempt() }
+    distance = grower.distance()
+
+    // A tie goes to the later track, which has had longer to wander and to cross itself.
+    if distance <= best_distance { (best, best_distance) = (grower.track, distance) }
+    if milestone - distance >= grower.tally.total() * progress_percent {
+      (milestone, idle_rounds) = (distance, 0)
+    } else {
+      idle_rounds += 1
+    }
+  }
+
+  best
+}
+
+type Grower {
+  track: Track,
+  // The pieces that are on the track.
+  tally: Tally,
+  target: Target,
+  catalog: Catalog,
+  // For each piece of the kit, whether it's a bend.
+  is_bend: List<Bool>,
+  rng: random.Rng,
+}
+
+fn Grower.new(take track: Track, options: Options) -> Grower {
+  Grower {
+    tally: target.used(track),
+    target: Target(track, options.size, options.bend_percent),
+    catalog: discover(track, options.longest_run),
+    is_bend: track.kit.pieces.map(piece => piece.is_bend()),
+    rng: random.new(options.seed),
+    track,
+  }
+}
+
+// It takes four pieces to stretch a circle into an oval, and ten to grow one with bends alone.
+const shortest_default_run = 4
+const longest_default_run = 10
+
+// By default, the catalog isn't deepened once that would mean working out more offsets than this.
+const deepening_budget = 2_000_000
+
+fn discover(track: Track, longest_run: RunLength?) -> Catalog {
+  var catalog = Catalog(track.kit)
+  for _ in 1..(longest_run else shortest_default_run) { catalog.deepen() }
+  if longest_run is none {
+    for _ in shortest_default_run..longest_default_run {
+      if catalog.cost_to_deepen() > deepening_budget { break }
+      catalog.deepen()
+    }
+  }
+
+  catalog
+}
+
+fn Grower.distance(self) -> Int { @target.distance(@tally) }
+
+// Picks a run of the track and a replacement for it, and makes the swap if it's wanted and legal.
+fn Grower.attempt(edit self) {
+  (size, longest) = (@track.placements.size, @catalog.longest_run())
+  (at, count) = (@rng.below(size), @rng.between(1, min(longest, size)))
+  new_count = @rng.between(max(count - 2, 1), min(longest, count + @target.size - size))
+
+  var stock = copy @track.leftover, tally = @tally
+  for index in at..at + count {
+    piece = @track.placements[index % size].step.piece
+    stock[piece] += 1
+    tally.add(@is_bend[piece], -1)
+  }
+
+  gap = @track.placements[at].entry.offset_to(@track.placements[(at + count) % size].entry)
+  replacement = @draw_run(gap, new_count, stock) else return
+  for step in replacement { tally.add(@is_bend[step.piece], 1) }
+
+  gain = @distance() - @target.distance(tally)
+  if not @rng.chance((F64(gain) / temperature).exp()) { return }
+
+  // Most are refused, since a run is drawn with no thought for what's in its way.
+  @track.substitute(at, count, replacement) catch _ { return }
+  @tally = tally
+}
+
+// Draws a run of `count` pieces from `stock` that spans `gap`. Returns none if there's no such run,
+// or if the pieces that would finish this one have run out.
+fn Grower.draw_run(edit self, gap: Pose, count: Int, take stock: List<Int>) -> List<Step>? {
+  var run = List<Step>(), rest = gap
+  for remaining in reverse 1..=count {
+    weights = @catalog.moves.map(move => {
+      can_follow = stock[move.step.piece] > 0 and @catalog.can_begin(move, rest, remaining)
+      if can_follow { @target.appetite(@is_bend[move.step.piece]) } else { 0.0 }
+    })
+
+    move = @catalog.moves[try @rng.weighted(weights)]
+    stock[move.step.piece] -= 1
+    rest = move.offset.offset_to(rest)
+    run.push(move.step)
+  }
+
+  run
+}

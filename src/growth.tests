@@ -1,0 +1,114 @@
+import ./grid { Heading }
+import ./kit { Kit }
+import ./model
+import ./piece { Connector, Piece }
+import ./samples { cell, circle, sample_kit }
+import ./site { Site, Span }
+
+// Grows a circle, with less patience than usual to keep the tests quick.
+fn grown(kit: Kit, options: Options = Options {}, site: Site = Site {}) -> Track {
+  track = grow(Track(kit, circle, site), Options { ..options, patience: 3 })
+  model.expect_sound(track)
+  track
+}
+
+test "a circle grows until the box is empty, and crosses itself on a small table" {
+  site = Site {
+    x: Span { low: -4, high: 4 },
+    y: Span { low: -3, high: 3 },
+    height: Span { low: 0 },
+  }
+
+  track = grown(sample_kit(20, 20, 6, 4), Options { seed: each(0..3) }, site)
+  expect track.leftover == [0, 0, 0, 0, 0]
+  expect not track.overpasses().is_empty()
+}
+
+test "bends alone are enough to grow, and so are straights alone" {
+  expect grown(sample_kit(0, 28)).placements.size == 28
+  expect grown(sample_kit(20, 4)).placements.size == 24
+}
+
+test "a piece that can't be part of a closed track is left over" {
+  expect grown(sample_kit(7, 8, 1)).leftover == [1, 0, 1, 0, 0]
+}
+
+test "the requested mix is met when the box allows it" {
+  percent = each(20, 50, 80)
+  track = grown(sample_kit(99, 99, 8, 8), Options { size: 40, bend_percent: percent })
+  bends = 40 * percent / 100
+  expect target.used(track) == Tally { straights: 40 - bends, bends }
+}
+
+test "pieces that would spoil the mix stay in the box, unless the size needs them" {
+  kit = sample_kit(24, 24)
+  expect grown(kit, Options { bend_percent: 25 }).leftover == [0, 16, 0, 0, 0]
+  expect grown(kit, Options { bend_percent: 25, size: 40 }).leftover == [0, 8, 0, 0, 0]
+}
+
+test "growth ends when the site is full, however much is in the box" {
+  (plenty, span) = (Int(i32.max_value()), Span { low: -1, high: 2 })
+  track = grown(sample_kit(plenty, plenty), site: Site { x: span, y: span })
+  expect track.placements.size == 16
+}
+
+test "a seed repeats its circuit, and another seed gives another" {
+  kit = sample_kit(12, 12)
+  first = grown(kit, Options { seed: 1 }).placements
+  expect grown(kit, Options { seed: 1 }).placements == first
+  expect grown(kit, Options { seed: 2 }).placements != first
+}
+
+test "a loop keeps its size if it isn't allowed to grow" {
+  kit = sample_kit(12, 12)
+  options = each(
+    Options { size: 0 },
+    Options { size: 5 },
+    Options { longest_run: 1 },
+    Options { longest_run: 3 },
+  )
+  expect grown(kit, options).placements.size == 4
+  expect grow(Track(kit, circle), Options { patience: 0 }).steps() == circle
+}
+
+type Small = Int where -2 <= it <= 2
+
+// A piece of any shape, even one with gaps, repeated cells or an exit that leads back into it.
+data Odd {
+  exit: (Small, Small),
+  extra: (Small, Small),
+  way_in: Heading,
+  way_out: Heading,
+  rise: Small,
+  is_reversible: Bool,
+}
+
+fn Odd.piece(self, name: Str) -> Piece {
+  exit = Connector { cell: cell(@exit.0, @exit.1), heading: @way_out }
+  Piece {
+    name,
+    quantity: 4,
+    footprint: [cell(0, 0), cell(@extra.0, @extra.1), exit.cell],
+    entry: Connector { heading: @way_in },
+    exit,
+    rise: @rise,
+    is_reversible: @is_reversible,
+  }
+}
+
+test "every substitution keeps the rules, whatever the pieces" (
+  a: Odd,
+  b: Odd,
+  is_tall: Bool,
+  seed: Int,
+) {
+  kit = Kit(sample_kit(4, 8, 4).pieces + [a.piece("a"), b.piece("b")])
+  start = Track(kit, circle, Site { clearance: if is_tall { 2 } else { 1 } })
+  var grower = Grower(start, Options { seed, longest_run: 4 })
+  for _ in 0..300 {
+    before = grower.track.steps()
+    grower.attempt()
+    if grower.track.steps() != before { model.expect_sound(grower.track) }
+    expect grower.tally == target.used(grower.track)
+  }
+}
