@@ -2,6 +2,7 @@
 
 import ./grid { Pose }
 import ./piece { Piece, Placement, Step }
+import ./rules { is_joined }
 
 // Each case holds the name of the piece that it's about.
 pub type KitError =
@@ -67,8 +68,19 @@ internal fn Kit.place(self, step: Step, entry: Pose) -> Placement {
 
 // Lays a run end to end from `start`, whatever the quantities, and even if it runs into itself.
 internal fn Kit.lay(self, run: [Step], start: Pose) -> List<Placement> {
+  claim result.size == run.size and every at, step in run { result[at].step == step }
+  claim is_joined(result) and (run.is_empty() or result[0].entry == start)
+
   var laid = List<Placement>(), pose = start
-  for step in run {
+  for at, step in run {
+    invariant laid.size == at and every i in 0..at { laid[i].step == run[i] }
+    invariant is_joined(laid)
+    invariant if at == 0 {
+      pose == start
+    } else {
+      laid[0].entry == start and laid[at - 1].exit == pose
+    }
+
     placement = @place(step, pose)
     pose = placement.exit
     laid.push(placement)

@@ -6,6 +6,7 @@ import ./occupancy { Occupancy }
 import ./overpass { Overpass }
 import ./piece { Placement, Step }
 import ./refusal { Refusal }
+import ./rules { count_used, is_closed, is_joined }
 import ./site { Site, is_in_range }
 
 pub type Track {
@@ -17,10 +18,20 @@ pub type Track {
   pub readonly leftover: List<Int>,
   occupancy: Occupancy,
 }
+  claim is_closed(@placements)
+  claim @leftover.size == @kit.pieces.size
+  claim every at, piece in @kit.pieces {
+    @leftover[at] >= 0 and count_used(@placements, at) + @leftover[at] == piece.quantity
+  }
 
 // Lays a loop that begins and ends at `start`.
 pub fn Track.new(take kit: Kit, steps: [Step], site: Site = Site {}, start: Pose = origin) -> Track
     fails Refusal {
+  claim if succeeds { result.kit.pieces == old kit.pieces and result.site == site }
+  claim if succeeds {
+    result.steps() == steps and result.placements[0].entry == start
+  }
+
   if not is_in_range(start) { fail :out_of_bounds }
   placements = lay_between(kit, site, steps, start, start)
   leftover = exchange(kit, kit.pieces.map(piece => piece.quantity), [], placements)
@@ -41,6 +52,21 @@ pub fn Track.run(self, at: Int, count: Int) -> List<Placement> {
 // out go back in the box first, so the replacement may use them again. If the run goes past the end
 // of `placements`, all of its replacement goes at the end.
 pub fn Track.substitute(edit self, at: Int, count: Int, replacement: [Step]) fails Refusal {
+  claim @kit.pieces == old @kit.pieces and @site == old @site
+  claim if fails {
+    @placements == old @placements and @leftover == old @leftover
+  }
+
+  // The rest of the track stays just where it was, with the replacement in the gap.
+  claim if succeeds {
+    before = (old @placements)[max(at + count - old @placements.size, 0)..at]
+    after = (old @placements)[min(at + count, old @placements.size)..]
+    @placements.size == before.size + replacement.size + after.size
+      and @placements[..before.size] == before
+      and @placements[before.size + replacement.size..] == after
+      and every i, step in replacement { @placements[before.size + i].step == step }
+  }
+
   size = @placements.size
   if not (0 <= at < size and 1 <= count <= size) { fail :no_such_run }
 
@@ -66,6 +92,15 @@ pub fn Track.steps(self) -> List<Step> { @placements.map(placement => placement.
 // Lays a run that has to lead from one pose to another without leaving the site.
 fn lay_between(kit: Kit, site: Site, run: [Step], from: Pose, to: Pose) -> List<Placement>
     fails Refusal {
+  claim if succeeds {
+    result.size == run.size and every at, step in run { result[at].step == step }
+  }
+
+  claim if succeeds { result.size > 0 and is_joined(result) }
+  claim if succeeds {
+    result[0].entry == from and result[result.size - 1].exit == to
+  }
+
   if run.first_where(step => not kit.allows(step)) is some(step) { fail :bad_step(step) }
   laid = kit.lay(run, from)
   last = laid.last() else fail :no_pieces
@@ -77,6 +112,12 @@ fn lay_between(kit: Kit, site: Site, run: [Step], from: Pose, to: Pose) -> List<
 // Returns what's in the box once one run has been put back, and another taken out.
 fn exchange(kit: Kit, stock: [Int], returned: [Placement], taken: [Placement]) -> List<Int>
     fails Refusal {
+  claim if succeeds {
+    result.size == stock.size and every at, count in result {
+      count >= 0 and count == stock[at] + count_used(returned, at) - count_used(taken, at)
+    }
+  }
+
   var counts = copy stock
   for placement in returned { counts[placement.step.piece] += 1 }
   for placement in taken { counts[placement.step.piece] -= 1 }
