@@ -14,3 +14,60 @@ pub spec fn is_closed(run: [Placement]) -> Bool {
 pub spec fn count_used(run: [Placement], piece: Int) -> Int {
   run.count(placement => placement.step.piece == piece)
 }
+
+// When all but `run[first..gap_start]` and `run[gap_end..]` is swapped for `incoming`, the count of
+// each piece changes by what comes in, less what goes out.
+pub proof fn splice_keeps_count(
+  run: [Placement],
+  first: Int,
+  gap_start: Int,
+  gap_end: Int,
+  incoming: [Placement],
+) {
+  require 0 <= first <= gap_start <= gap_end <= run.size
+  claim every piece: Int {
+    outgoing = run[gap_start..gap_end] + run[..first]
+    count_used(run[first..gap_start] + incoming + run[gap_end..], piece)
+      == count_used(run, piece) + count_used(incoming, piece) - count_used(outgoing, piece)
+  }
+
+  prove run == run[..first] + run[first..gap_start] + run[gap_start..gap_end] + run[gap_end..]
+}
+
+// Both ends of `upper` are at least the clearance above both ends of `lower`.
+pub spec fn passes_over(upper: Placement, lower: Placement, clearance: Int) -> Bool {
+  min(upper.entry.height, upper.exit.height)
+    >= max(lower.entry.height, lower.exit.height) + clearance
+}
+
+pub spec fn are_clear(a: Placement, b: Placement, clearance: Int) -> Bool {
+  passes_over(a, b, clearance)
+    or passes_over(b, a, clearance)
+    or every cell in a.cells { not b.cells.has(cell) }
+}
+
+pub spec fn has_no_overlap(run: [Placement], clearance: Int) -> Bool {
+  every i in 0..run.size {
+    every j in 0..run.size { i == j or are_clear(run[i], run[j], clearance) }
+  }
+}
+
+pub spec fn clears_all(placement: Placement, run: [Placement], clearance: Int) -> Bool {
+  every other in run { are_clear(placement, other, clearance) }
+}
+
+// The same swap brings in no overlap, if what comes in clears itself and what stays.
+pub proof fn splice_keeps_clear(
+  run: [Placement],
+  first: Int,
+  gap_start: Int,
+  gap_end: Int,
+  incoming: [Placement],
+  clearance: Int,
+) {
+  require 0 <= first <= gap_start <= gap_end <= run.size
+  require has_no_overlap(run, clearance), has_no_overlap(incoming, clearance)
+  require every kept in run[first..gap_start] { clears_all(kept, incoming, clearance) }
+  require every kept in run[gap_end..] { clears_all(kept, incoming, clearance) }
+  claim has_no_overlap(run[first..gap_start] + incoming + run[gap_end..], clearance)
+}

@@ -6,7 +6,7 @@ import ./occupancy { Occupancy }
 import ./overpass { Overpass }
 import ./piece { Placement, Step }
 import ./refusal { Refusal }
-import ./rules { count_used, is_closed, is_joined }
+import ./rules { clears_all, count_used, has_no_overlap, is_closed, is_joined }
 import ./site { Site, is_in_range }
 
 pub type Track {
@@ -23,6 +23,9 @@ pub type Track {
   claim every at, piece in @kit.pieces {
     @leftover[at] >= 0 and count_used(@placements, at) + @leftover[at] == piece.quantity
   }
+
+  claim has_no_overlap(@placements, @site.clearance)
+  claim every placement in @placements { @occupancy.covers(placement) }
 
 // Lays a loop that begins and ends at `start`.
 pub fn Track.new(take kit: Kit, steps: [Step], site: Site = Site {}, start: Pose = origin) -> Track
@@ -78,7 +81,12 @@ pub fn Track.substitute(edit self, at: Int, count: Int, replacement: [Step]) fai
   }
 
   wrapped = max(at + count - size, 0)
-  @placements.replace_range(at, at + count - wrapped, incoming)
+  end = at + count - wrapped
+  proof rules.splice_keeps_count(@placements, wrapped, at, end, incoming)
+  prove every kept in @placements[wrapped..at] { clears_all(kept, outgoing, @site.clearance) }
+  prove every kept in @placements[end..] { clears_all(kept, outgoing, @site.clearance) }
+  proof rules.splice_keeps_clear(@placements, wrapped, at, end, incoming, @site.clearance)
+  @placements.replace_range(at, end, incoming)
   @placements.remove_range(0, wrapped)
   @leftover = leftover
 }
