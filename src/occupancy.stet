@@ -118,13 +118,7 @@ pub fn Occupancy.remove(edit self, run: [Placement]) {
     if (old self).covers(other) and clears_all(other, run, 1) { @covers(other) }
   }
 
-  for at, placement in run {
-    invariant every other: Placement {
-      if (old self).covers(other) and clears_all(other, run[..at], 1) { @covers(other) }
-    }
-
-    @remove_one(placement)
-  }
+  for placement in run { @remove_one(placement) }
 }
 
 // Two pieces never fill the same heights of a cell, so a span is enough to tell whose it is.
