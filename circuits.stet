@@ -45,6 +45,8 @@ pub fn smallest_loop(
   start: Pose = Pose {},
   longest: Size = 8,
 ) -> Track? {
+  claim if result is some(found) { found.kit.pieces == kit.pieces and found.site == site }
+
   search.smallest_loop(kit, site, start, longest)
 }
 
@@ -63,5 +65,7 @@ pub fn interchangeable(
 // Substitutes runs into `start`, and returns the track that came nearest to the size and the mix
 // that `options` asks for. If no substitution helps, that may be no longer than `start`.
 pub fn grow(take start: Track, options: Options = Options {}) -> Track {
+  claim result.kit.pieces == old start.kit.pieces and result.site == old start.site
+
   growth.grow(start, options)
 }

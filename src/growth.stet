@@ -38,9 +38,14 @@ const progress_percent = 2
 const temperature = 50.0
 
 pub fn grow(take start: Track, options: Options) -> Track {
+  claim result.kit.pieces == old start.kit.pieces and result.site == old start.site
+
   var best = copy start, grower = Grower(start, options), idle_rounds = 0
   var best_distance = grower.distance(), milestone = best_distance
   while idle_rounds < options.patience {
+    invariant best.kit.pieces == old start.kit.pieces and best.site == old start.site
+    invariant grower.track.kit.pieces == best.kit.pieces and grower.track.site == best.site
+
     for _ in 0..grower.tally.total() * attempts_per_piece + extra_attempts { grower.attempt() }
     distance = grower.distance()
 
@@ -102,6 +107,8 @@ fn Grower.distance(self) -> Int { @target.distance(@tally) }
 
 // Picks a run of the track and a replacement for it, and makes the swap if it's wanted and legal.
 fn Grower.attempt(edit self) {
+  claim @track.kit.pieces == old @track.kit.pieces and @track.site == old @track.site
+
   (size, longest) = (@track.placements.size, @catalog.longest_run())
   (at, count) = (@rng.below(size), @rng.between(1, min(longest, size)))
   new_count = @rng.between(max(count - 2, 1), min(longest, count + @target.size - size))
