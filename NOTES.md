@@ -17,3 +17,15 @@
 3. No two pieces share a cell unless one clears the other by the headroom that I asked for.
 4. A substitution changes only the run that it replaces, and a refused one changes nothing.
 5. Every place where track passes over track is reported, and nothing else is.
+
+## Other rules
+- A piece is a straight if it leaves along the line that it came in on, whether or not it climbs.
+  Anything else is a bend, including an S-bend. The mix counts pieces, and not their lengths.
+- Pieces are turned and reversed, but never mirrored. A mirror image is another piece.
+- An overpass is any two pieces that share a cell, whether they cross or one runs along above the
+  other. Supports for raised track aren't modeled.
+- A footprint has to include the cells of both ends, and may have gaps, as a jump does.
+- Quantities, footprint coordinates, rises and the starting pose have to fit in 32 bits, so that
+  their sums can't overflow.
+- `grow` may replace any piece of the starting loop, so the result needn't pass through its start.
+  A `size` below the loop's own is taken as the loop's own, which rearranges it.

@@ -1,2 +1,96 @@
 # circuits
-Grows a small loop of track into an elaborate circuit, from a limited box of pieces.
+A Stet package that grows a small loop of track into an elaborate circuit, for racing games and toy
+railway planners. You list the pieces in your box. It discovers short runs that have the same
+endpoints, and keeps swapping one for another, so the track is closed at every step.
+
+```text
+                          ┏━━━━━┓
+              ┏━━━━━━━━━━━┛     ┃
+┏━━━────╮     ┃                 ┃
+┃   ┏━━━┓   ╭─┃ ──────────────━━┛
+┃   ┃   ┃   │ ┗━━━━━━━━━────╮
+┃   ┃   ┗━━━━━━━━━┓         │
+┃   ┃       │     ┃         │
+┃ ──┃       │     ┃         │
+┗━━━┛ ──────╯     ┃         │
+                  ┗━━━──────╯
+```
+That's the demo's layout, with raised track in heavy lines. To draw others:
+
+    stet build demo/main.stet -o tmp/demo
+    tmp/demo --seed 7 --bend-percent 30
+
+## Using it
+Add this folder to your project with `stet add PATH local/circuits`.
+
+```stet
+import local/circuits { Connector, Kit, Options, Piece, Site, Span }
+
+fn main() {
+  kit = Kit([
+    Piece { name: "straight", quantity: 24 },
+    Piece { name: "bend", quantity: 30, exit: Connector { heading: :north } },
+    Piece { name: "ramp", quantity: 6, rise: 1 },
+  ])
+
+  floor = Site { clearance: 1, height: Span { low: 0 } }
+  start = circuits.smallest_loop(kit, floor) else panic("four bends make a circle")
+  track = circuits.grow(start, Options { seed: 1, bend_percent: 40 })
+
+  for placement in track.placements {
+    Console.print("{kit.pieces[placement.step.piece].name} on {placement.cells}")
+  }
+
+  for overpass in track.overpasses() { Console.print("{overpass.upper} is over {overpass.lower}") }
+  for at, piece in kit.pieces { Console.print("{piece.name}: {track.leftover[at]} left") }
+}
+```
+
+A `Piece` has a `footprint` of cells, an `entry` and an `exit`, a `rise` and a `quantity`. Each end
+is a cell of the footprint and the heading of travel there, with x to the east and y to the north.
+What you leave out describes a level straight of one cell, heading east. demo/main.stet has larger
+pieces. A piece may be laid exit first, which makes a left bend go right and a ramp go down, unless
+you say `is_reversible: false`.
+
+A `Site` gives the `clearance`, which is how far the lower end of a piece has to be above the upper
+end of any piece under it. It can also bound `x`, `y` and `height`. By default nothing is bounded, so
+track may dip below where it starts.
+
+| Call | What it does |
+|-|-|
+| `Kit(pieces)` | Checks the inventory. `kit.step("bend")` names a piece for a run, and `.reversed()` turns it around. |
+| `smallest_loop(kit, site)` | Finds a starting loop of up to 8 pieces, or of up to `longest`. |
+| `Track(kit, steps, site)` | Lays a starting loop of your own, or fails with a `Refusal`. |
+| `grow(track, options)` | Returns the grown track, with its `placements`, `overpasses()` and `leftover`. |
+| `interchangeable(kit, run, longest)` | Lists the other runs that have the same endpoints. |
+| `track.substitute(at, count, steps)` | Makes one swap by hand, or fails with a `Refusal`. |
+
+| Option | Default | What it sets |
+|-|-|-|
+| `seed` | 0 | Which circuit you get. |
+| `bend_percent` | Any mix | How many pieces in a hundred should be bends. |
+| `size` | All that the box can supply in that mix | The most pieces to grow to. |
+| `longest_run` | 10, or down to 4 for a varied kit | The most pieces in a swap. Time and memory rise steeply with it. |
+| `patience` | 20 | How many rounds without progress end the growth. |
+
+Growth is a random search, so it can leave pieces that a cleverer layout would use. It took about
+0.1 s for 60 pieces, 0.7 s for 1,200 and 6 s for 12,000.
+
+## What's proved
+These hold for every `Track`, so they hold after every substitution, whether it's yours or `grow`'s.
+- Each piece starts at the position, heading and height at which the one before it ends, and the
+  first starts where the last ends.
+- For each kind of piece, those used and those left over add up to your quantity, and no more are
+  used than you have.
+- Two pieces share a cell only if one is above the other by the clearance.
+- A substitution puts in the pieces that it was given and moves no others. One that's refused leaves
+  the placements and the leftovers as they were.
+
+## What's only tested
+The proofs are about each placement's recorded ends and cells. Working out its cells, and its exit's
+position and heading, from the piece's drawing is only tested, against a separate plain model. So is
+that every legal substitution is accepted, that track stays on the site, that a one-way piece is
+never reversed, and that the lists of overpasses and of interchangeable runs are right and complete.
+Examples test that the smallest loop is found, and that growth reaches the size and the mix.
+
+Overflow and indexes are checked at run time.
