@@ -11,6 +11,17 @@ fn boxes(count: Int) -> Kit {
   ])
 }
 
+// An oval of 24 pieces, which leaves two bends in its box.
+fn oval() -> Track {
+  kit = Kit([
+    Piece { name: "straight", quantity: 20 },
+    Piece { name: "bend", quantity: 6, exit: Connector { heading: :north } },
+  ])
+
+  half = List.filled(10, kit.step("straight")) + List.filled(2, kit.step("bend"))
+  Track(kit, half + half)
+}
+
 test "the README's example uses every straight, and the bends that its mix allows" {
   start = try circuits.smallest_loop(boxes(1), Site { height: Span { low: 0 } })
   track = circuits.grow(start, Options { seed: 1, bend_percent: 40 })
@@ -33,4 +44,22 @@ test "a loop of one's own can be grown by hand, and a refusal can be shown" {
   var message = ""
   track.substitute(0, 1, [kit.step("ramp")]) catch refusal { message = "{refusal}" }
   expect message == "the track doesn't close: it ends at (1, 0), heading east at height 1"
+}
+
+test "a loop doesn't lose pieces to a mix that the box can't supply" {
+  options = Options { seed: each(0..10), bend_percent: each(80, 100) }
+  expect circuits.grow(oval(), options).placements.size >= 24
+}
+
+test "a size that's no more than the loop's own only rearranges it" {
+  options = Options { seed: each(0..10), size: each(0, 24), bend_percent: 100 }
+  track = circuits.grow(oval(), options)
+  expect track.placements.size == 24
+  expect track.leftover == [2, 0]
+}
+
+test "a substitution by hand may shorten a track" {
+  var track = oval()
+  track.substitute(9, 4, [track.kit.step("bend"); 2])
+  expect track.placements.size == 22
 }
