@@ -66,6 +66,10 @@ pub fn interchangeable(
 // that `options` asks for. If no substitution helps, that may be no longer than `start`.
 pub fn grow(take start: Track, options: Options = Options {}) -> Track {
   claim result.kit.pieces == old start.kit.pieces and result.site == old start.site
+  claim result.placements.size >= old start.placements.size
+  claim if options.size is some(most) {
+    result.placements.size <= max(most, old start.placements.size)
+  }
 
   growth.grow(start, options)
 }

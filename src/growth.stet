@@ -39,6 +39,10 @@ const temperature = 50.0
 
 pub fn grow(take start: Track, options: Options) -> Track {
   claim result.kit.pieces == old start.kit.pieces and result.site == old start.site
+  claim result.placements.size >= old start.placements.size
+  claim if options.size is some(most) {
+    result.placements.size <= max(most, old start.placements.size)
+  }
 
   var best = copy start, grower = Grower(start, options), idle_rounds = 0
   var best_distance = grower.distance(), milestone = best_distance
