@@ -17,6 +17,7 @@
 3. No two pieces share a cell unless one clears the other by the headroom that I asked for.
 4. A substitution changes only the run that it replaces, and a refused one changes nothing.
 5. Every place where track passes over track is reported, and nothing else is.
+6. Growing never leaves me with fewer pieces on the track than I started with.
 
 ## Other rules
 - A piece is a straight if it leaves along the line that it came in on, whether or not it climbs.

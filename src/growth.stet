@@ -44,17 +44,20 @@ pub fn grow(take start: Track, options: Options) -> Track {
     result.placements.size <= max(most, old start.placements.size)
   }
 
-  var best = copy start, grower = Grower(start, options), idle_rounds = 0
-  var best_distance = grower.distance(), milestone = best_distance
+  goal = Target(start, options.size, options.bend_percent)
+  var best = copy start, grower = Grower(start, goal, options), idle_rounds = 0
+  var milestone = grower.distance()
   while idle_rounds < options.patience {
     invariant best.kit.pieces == old start.kit.pieces and best.site == old start.site
     invariant grower.track.kit.pieces == best.kit.pieces and grower.track.site == best.site
+    invariant old start.placements.size <= best.placements.size <= goal.size
+    invariant grower.target == goal and grower.track.placements.size <= goal.size
 
     for _ in 0..grower.tally.total() * attempts_per_piece + extra_attempts { grower.attempt() }
     distance = grower.distance()
 
     // A tie goes to the later track, which has had longer to wander and to cross itself.
-    if distance <= best_distance { (best, best_distance) = (grower.track, distance) }
+    if goal.rank(grower.track) <= goal.rank(best) { best = grower.track }
     if milestone - distance >= grower.tally.total() * progress_percent {
       (milestone, idle_rounds) = (distance, 0)
     } else {
@@ -76,10 +79,10 @@ type Grower {
   rng: random.Rng,
 }
 
-fn Grower.new(take track: Track, options: Options) -> Grower {
+fn Grower.new(take track: Track, goal: Target, options: Options) -> Grower {
   Grower {
     tally: target.used(track),
-    target: Target(track, options.size, options.bend_percent),
+    target: goal,
     catalog: discover(track, options.longest_run),
     is_bend: track.kit.pieces.map(piece => piece.is_bend()),
     rng: random.new(options.seed),
@@ -112,6 +115,7 @@ fn Grower.distance(self) -> Int { @target.distance(@tally) }
 // Picks a run of the track and a replacement for it, and makes the swap if it's wanted and legal.
 fn Grower.attempt(edit self) {
   claim @track.kit.pieces == old @track.kit.pieces and @track.site == old @track.site
+  claim @track.placements.size <= max(@target.size, old @track.placements.size)
 
   (size, longest) = (@track.placements.size, @catalog.longest_run())
   (at, count) = (@rng.below(size), @rng.between(1, min(longest, size)))

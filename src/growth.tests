@@ -104,7 +104,7 @@ test "every substitution keeps the rules, whatever the pieces" (
 ) {
   kit = Kit(sample_kit(4, 8, 4).pieces + [a.piece("a"), b.piece("b")])
   start = Track(kit, circle, Site { clearance: if is_tall { 2 } else { 1 } })
-  var grower = Grower(start, Options { seed, longest_run: 4 })
+  var grower = Grower(start, Target(start, none, none), Options { seed, longest_run: 4 })
   for _ in 0..300 {
     before = grower.track.steps()
     grower.attempt()

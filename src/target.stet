@@ -26,7 +26,12 @@ fn tally_by(track: Track, count_of: fn(Int) -> Int) -> Tally {
   tally
 }
 
-pub data Target { size: Int, bend_percent: Percent? }
+pub data Target {
+  size: Int,
+  // Up to this many, one more piece matters more than any mix.
+  firm_size: Int,
+  bend_percent: Percent?,
+}
 
 // Works out how far to grow `start`. That's never below its own size, nor beyond the inventory.
 pub fn Target.new(start: Track, size: Size?, bend_percent: Percent?) -> Target {
@@ -42,7 +47,11 @@ pub fn Target.new(start: Track, size: Size?, bend_percent: Percent?) -> Target {
     stock.total()
   }
 
-  Target { size: max(wanted, start.placements.size), bend_percent }
+  Target {
+    size: max(wanted, start.placements.size),
+    firm_size: start.placements.size,
+    bend_percent,
+  }
 }
 
 // Returns the most that can be drawn from `stock` in this mix, which uses up one of the two kinds.
@@ -58,13 +67,23 @@ fn most_in_mix(stock: Tally, percent: Percent) -> Tally {
   }
 }
 
+// Returns how many pieces a track of this size lacks of the firm size.
+pub fn Target.shortfall(self, size: Int) -> Int { max(@firm_size - size, 0) }
+
+// Of two tracks, the one with the lower rank is the better result.
+pub fn Target.rank(self, track: Track) -> (Int, Int) {
+  (@shortfall(track.placements.size), @distance(used(track)))
+}
+
 // Returns how far a track is from the target, in hundredths of a piece. That's the pieces that are
 // missing, plus the bends that it has too many or too few of. One more piece never counts against
-// a track, whichever kind it is.
+// a track, whichever kind it is. But the mix can cancel all that it gains, so the shortfall counts
+// a second time, or the search would drift below the firm size and stay there.
 pub fn Target.distance(self, tally: Tally) -> Int {
   missing = 100 * (@size - tally.total())
   percent = @bend_percent else return missing
-  missing + (100 * tally.bends - percent * tally.total()).abs()
+  mismatch = (100 * tally.bends - percent * tally.total()).abs()
+  missing + mismatch + 100 * @shortfall(tally.total())
 }
 
 // Returns how readily to pick a bend, or a straight. It's never zero, since a run of the wanted
