@@ -2,6 +2,8 @@
 
 import circuits { Connector, Kit, Options, Piece, Site, Span, Track }
 
+const floor = Site { height: Span { low: 0 } }
+
 // Returns this many copies of the README's box.
 fn boxes(count: Int) -> Kit {
   Kit([
@@ -23,7 +25,7 @@ fn oval() -> Track {
 }
 
 test "the README's example uses every straight, and the bends that its mix allows" {
-  start = try circuits.smallest_loop(boxes(1), Site { height: Span { low: 0 } })
+  start = try circuits.smallest_loop(boxes(1), floor)
   track = circuits.grow(start, Options { seed: 1, bend_percent: 40 })
   expect track.leftover == [0, 10, 0]
 }
@@ -56,6 +58,21 @@ test "a size that's no more than the loop's own only rearranges it" {
   track = circuits.grow(oval(), options)
   expect track.placements.size == 24
   expect track.leftover == [2, 0]
+}
+
+test "a size that needs the whole box empties it, whatever the mix" {
+  options = Options { seed: each(0..10), size: 26, bend_percent: each(80, 100) }
+  track = circuits.grow(oval(), options)
+  expect track.placements.size == 26
+  expect track.leftover == [0, 0]
+}
+
+test "a size is reached first, and then the nearest mix that the box has for it" {
+  (bend_percent, bends) = each((0, 20), (100, 30))
+  start = try circuits.smallest_loop(boxes(1), floor)
+  track = circuits.grow(start, Options { seed: each(0..10), size: 50, bend_percent })
+  expect track.placements.size == 50
+  expect track.steps().count(step => step.piece == 1) == bends
 }
 
 test "a substitution by hand may shorten a track" {
