@@ -71,6 +71,25 @@ test "a loop keeps its size if it isn't allowed to grow" {
   expect grow(Track(kit, circle), Options { patience: 0 }).steps() == circle
 }
 
+type Few = Int where 0 <= it <= 12
+
+test "when a size is asked for, a mix never costs a piece" (
+  spares: (Few, Few, Few),
+  unwanted: Few,
+  room: Few,
+  bend_percent: Percent,
+  seed: Int,
+) {
+  kit = sample_kit(12 + spares.0, 4 + spares.1, spares.2)
+  span = Span { low: -1, high: 1 + room }
+  start = Track(kit, circle, Site { x: span, y: span })
+  size = kit.pieces.sum(piece => piece.quantity) - unwanted
+  options = Options { seed, size, longest_run: 5, patience: 1 }
+  mixed = grow(start, Options { ..options, bend_percent })
+  model.expect_sound(mixed)
+  expect mixed.placements.size >= grow(start, options).placements.size
+}
+
 type Small = Int where -2 <= it <= 2
 
 // A piece of any shape, even one with gaps, repeated cells or an exit that leads back into it.
