@@ -1,14 +1,5 @@
 # Notes
 
-## Open questions
-- Are diagonal headings wanted? The spec says "grid", so there are four headings, and pieces are
-  laid at quarter turns. Two 45-degree bends have to be listed as one piece.
-- How high is a ramp halfway along? The spec gives only its height change, so a piece is taken to
-  fill every height between its two ends, on all of its cells. That refuses some tight fits that a
-  real ramp would allow, and never allows one that it wouldn't.
-- Does the requested mix outrank using up the box? It's taken to, so pieces that would spoil the mix
-  are left over, unless the caller also asks for a size.
-
 ## Rules that always hold
 1. The track always comes back to where it began: each piece starts at the very position, heading
    and height at which the one before it ends, and the first follows the last.
@@ -20,6 +11,9 @@
 6. Growing never leaves me with fewer pieces on the track than I started with.
 
 ## Other rules
+- There are four headings, and pieces are laid at quarter turns. Two 45-degree bends have to be
+  listed as one piece.
+- A piece fills every height between its two ends, on all of its cells.
 - A piece is a straight if it leaves along the line that it came in on, whether or not it climbs.
   Anything else is a bend, including an S-bend. The mix counts pieces, and not their lengths.
 - Pieces are turned and reversed, but never mirrored. A mirror image is another piece.
@@ -30,3 +24,6 @@
   their sums can't overflow.
 - `grow` may replace any piece of the starting loop, so the result needn't pass through its start.
   A `size` below the loop's own is taken as the loop's own, which rearranges it.
+- With no `size`, the mix outranks emptying the box, so pieces that would spoil it are left over.
+- A `size` comes before the mix, which only chooses among circuits that are equally near that size.
+  It's an upper limit, and the search may fall short of it where it finds no way on.

@@ -45,13 +45,31 @@ pub fn grow(take start: Track, options: Options) -> Track {
   }
 
   goal = Target(start, options.size, options.bend_percent)
+  grown = approach(start, goal, options)
+  if goal.bend_percent is none or goal.shortfall(grown.placements.size) == 0 { return grown }
+
+  // A search that favors a mix seldom draws the other kind of piece, and can box itself in, so one
+  // that ignores the mix may get further.
+  unmixed = approach(start, Target { ..goal, bend_percent: none }, options)
+  if unmixed.placements.size <= grown.placements.size { return grown }
+  approach(unmixed, goal, options)
+}
+
+// Searches from `start` until its patience runs out, and returns the best track that ended a round.
+fn approach(take start: Track, goal: Target, options: Options) -> Track {
+  claim result.kit.pieces == old start.kit.pieces and result.site == old start.site
+  claim result.placements.size >= min(goal.firm_size, old start.placements.size)
+  claim result.placements.size <= max(goal.size, old start.placements.size)
+
   var best = copy start, grower = Grower(start, goal, options), idle_rounds = 0
   var milestone = grower.distance()
   while idle_rounds < options.patience {
     invariant best.kit.pieces == old start.kit.pieces and best.site == old start.site
     invariant grower.track.kit.pieces == best.kit.pieces and grower.track.site == best.site
-    invariant old start.placements.size <= best.placements.size <= goal.size
-    invariant grower.target == goal and grower.track.placements.size <= goal.size
+    invariant best.placements.size >= min(goal.firm_size, old start.placements.size)
+    invariant best.placements.size <= max(goal.size, old start.placements.size)
+    invariant grower.track.placements.size <= max(goal.size, old start.placements.size)
+    invariant grower.target == goal
 
     for _ in 0..grower.tally.total() * attempts_per_piece + extra_attempts { grower.attempt() }
     distance = grower.distance()

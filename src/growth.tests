@@ -71,6 +71,14 @@ test "a loop keeps its size if it isn't allowed to grow" {
   expect grow(Track(kit, circle), Options { patience: 0 }).steps() == circle
 }
 
+test "a size is reached even if it takes only pieces that the mix doesn't want" {
+  expect grown(sample_kit(200, 4), Options { size: 204, bend_percent: 100 }).placements.size == 204
+
+  span = Span { low: -1, high: 1 }
+  options = Options { size: 16, bend_percent: 0, longest_run: 5 }
+  expect grown(sample_kit(12, 4), options, Site { x: span, y: span }).placements.size == 8
+}
+
 type Few = Int where 0 <= it <= 12
 
 test "when a size is asked for, a mix never costs a piece" (

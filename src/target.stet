@@ -28,7 +28,8 @@ fn tally_by(track: Track, count_of: fn(Int) -> Int) -> Tally {
 
 pub data Target {
   size: Int,
-  // Up to this many, one more piece matters more than any mix.
+  // Up to this many, one more piece matters more than any mix. It's all of `size` if that was asked
+  // for, and otherwise the starting loop's.
   firm_size: Int,
   bend_percent: Percent?,
 }
@@ -47,11 +48,9 @@ pub fn Target.new(start: Track, size: Size?, bend_percent: Percent?) -> Target {
     stock.total()
   }
 
-  Target {
-    size: max(wanted, start.placements.size),
-    firm_size: start.placements.size,
-    bend_percent,
-  }
+  most = max(wanted, start.placements.size)
+  firm_size = if size is none { start.placements.size } else { most }
+  Target { size: most, firm_size, bend_percent }
 }
 
 // Returns the most that can be drawn from `stock` in this mix, which uses up one of the two kinds.

@@ -20,6 +20,14 @@ test "a size outranks the mix, within what the box and the starting loop allow" 
   expect size_for(0, percent) == 4
 }
 
+test "a size is firm if it was asked for, and otherwise only the starting loop's is" {
+  start = Track(sample_kit(30, 60), circle)
+  expect Target(start, 70, 25).firm_size == 70
+  expect Target(start, 1000, 25).firm_size == 90
+  expect Target(start, 0, 25).firm_size == 4
+  expect Target(start, none, 25).firm_size == 4
+}
+
 test "a track is nearer the target for being longer, or better mixed" {
   target = Target { size: 20, firm_size: 4, bend_percent: 25 }
   expect target.distance(Tally { straights: 15, bends: 5 }) == 0
