@@ -1,6 +1,6 @@
 // Uses the package as an importer sees it.
 
-import circuits { Connector, Kit, Options, Piece, Site, Span, Track }
+import circuits { Connector, Kit, Options, Piece, Pose, Site, Span, Track }
 
 const floor = Site { height: Span { low: 0 } }
 
@@ -24,10 +24,17 @@ fn oval() -> Track {
   Track(kit, half + half)
 }
 
-test "the README's example uses every straight, and the bends that its mix allows" {
+test "the README's example stands on the floor, and uses all that its mix allows" {
   start = try circuits.smallest_loop(boxes(1), floor)
-  track = circuits.grow(start, Options { seed: 1, bend_percent: 40 })
+  track = circuits.grow(start, Options { seed: each(0..20), bend_percent: 40 })
+  expect track.placements.map(placement => placement.entry.height).min() == 0
   expect track.leftover == [0, 10, 0]
+}
+
+test "a loop that starts above height 0, with no floor, keeps its own ground level" {
+  start = try circuits.smallest_loop(boxes(1), start: Pose { height: 5 })
+  track = circuits.grow(start, Options { seed: each(0..10), bend_percent: 40 })
+  expect track.placements.any(placement => placement.entry.height == 5)
 }
 
 test "a circuit of over a thousand pieces uses them all" {
@@ -79,4 +86,12 @@ test "a substitution by hand may shorten a track" {
   var track = oval()
   track.substitute(9, 4, [track.kit.step("bend"); 2])
   expect track.placements.size == 22
+}
+
+test "substitutions by hand may lift a track off the ground" {
+  kit = boxes(1)
+  (on, bend, up) = (kit.step("straight"), kit.step("bend"), kit.step("ramp"))
+  var track = Track(kit, [up, bend, bend, on, on, bend, bend, up.reversed()], floor)
+  track.substitute(7, 2, [on, on])
+  expect track.placements.all(placement => placement.entry.height == 1)
 }
