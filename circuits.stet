@@ -8,6 +8,7 @@ import ./src/kit
 import ./src/overpass
 import ./src/piece
 import ./src/refusal
+import ./src/rules { is_ground_level, touches }
 import ./src/search
 import ./src/site
 import ./src/target
@@ -69,6 +70,10 @@ pub fn grow(take start: Track, options: Options = Options {}) -> Track {
   claim result.placements.size >= old start.placements.size
   claim if options.size is some(most) {
     result.placements.size <= max(most, old start.placements.size)
+  }
+
+  claim every height: Int {
+    if is_ground_level(old start.placements, height) { touches(result.placements, height) }
   }
 
   growth.grow(start, options)

@@ -5,6 +5,7 @@ import random
 import ./catalog { Catalog }
 import ./grid { Pose }
 import ./piece { Step }
+import ./rules { is_ground_level, touches }
 import ./target { Percent, Tally, Target }
 import ./track { Track }
 
@@ -42,6 +43,10 @@ pub fn grow(take start: Track, options: Options) -> Track {
   claim result.placements.size >= old start.placements.size
   claim if options.size is some(most) {
     result.placements.size <= max(most, old start.placements.size)
+  }
+
+  claim every height: Int {
+    if is_ground_level(old start.placements, height) { touches(result.placements, height) }
   }
 
   goal = Target(start, options.size, options.bend_percent)

@@ -11,6 +11,19 @@ pub spec fn is_closed(run: [Placement]) -> Bool {
   run.size > 0 and is_joined(run) and run[run.size - 1].exit == run[0].entry
 }
 
+// Some piece begins or ends at exactly this height.
+pub spec fn touches(run: [Placement], height: Int) -> Bool {
+  any placement in run {
+    placement.entry.height == height or placement.exit.height == height
+  }
+}
+
+// This is the lowest height at which any piece begins or ends.
+pub spec fn is_ground_level(run: [Placement], height: Int) -> Bool {
+  touches(run, height)
+    and every placement in run { min(placement.entry.height, placement.exit.height) >= height }
+}
+
 pub spec fn count_used(run: [Placement], piece: Int) -> Int {
   run.count(placement => placement.step.piece == piece)
 }
