@@ -9,6 +9,8 @@
 4. A substitution changes only the run that it replaces, and a refused one changes nothing.
 5. Every place where track passes over track is reported, and nothing else is.
 6. Growing never leaves me with fewer pieces on the track than I started with.
+7. A grown circuit always touches the ground level of the loop that it grew from, which is the
+   lowest height at which any piece of that loop begins or ends.
 
 ## Other rules
 - There are four headings, and pieces are laid at quarter turns. Two 45-degree bends have to be

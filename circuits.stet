@@ -64,7 +64,8 @@ pub fn interchangeable(
 }
 
 // Substitutes runs into `start`, and returns the track that came nearest to the size and the mix
-// that `options` asks for. If no substitution helps, that may be no longer than `start`.
+// that `options` asks for. A size that's given comes before the mix. The result has at least as
+// many pieces as `start`, and touches the lowest height that `start` does.
 pub fn grow(take start: Track, options: Options = Options {}) -> Track {
   claim result.kit.pieces == old start.kit.pieces and result.site == old start.site
   claim result.placements.size >= old start.placements.size

@@ -1,5 +1,5 @@
-// Grows a track by random substitutions. This module only proposes them. Track.substitute decides
-// whether each is legal, so nothing here can break a rule.
+// Grows a track by random substitutions. Track.substitute decides whether each is legal, so nothing
+// here can break a track's rules. Growth adds two: it loses no pieces, and it stays on the ground.
 
 import random
 import ./catalog { Catalog }
@@ -62,9 +62,11 @@ pub fn grow(take start: Track, options: Options) -> Track {
 
 // Searches from `start` until its patience runs out, and returns the best track that ended a round.
 fn approach(take start: Track, goal: Target, options: Options) -> Track {
+  proved require touches(start.placements, goal.ground_level)
   claim result.kit.pieces == old start.kit.pieces and result.site == old start.site
   claim result.placements.size >= min(goal.firm_size, old start.placements.size)
   claim result.placements.size <= max(goal.size, old start.placements.size)
+  claim touches(result.placements, goal.ground_level)
 
   var best = copy start, grower = Grower(start, goal, options), idle_rounds = 0
   var milestone = grower.distance()
@@ -74,7 +76,8 @@ fn approach(take start: Track, goal: Target, options: Options) -> Track {
     invariant best.placements.size >= min(goal.firm_size, old start.placements.size)
     invariant best.placements.size <= max(goal.size, old start.placements.size)
     invariant grower.track.placements.size <= max(goal.size, old start.placements.size)
-    invariant grower.target == goal
+    invariant touches(best.placements, goal.ground_level)
+    invariant grower.target == goal and touches(grower.track.placements, goal.ground_level)
 
     for _ in 0..grower.tally.total() * attempts_per_piece + extra_attempts { grower.attempt() }
     distance = grower.distance()
@@ -139,6 +142,9 @@ fn Grower.distance(self) -> Int { @target.distance(@tally) }
 fn Grower.attempt(edit self) {
   claim @track.kit.pieces == old @track.kit.pieces and @track.site == old @track.site
   claim @track.placements.size <= max(@target.size, old @track.placements.size)
+  claim if touches(old @track.placements, @target.ground_level) {
+    touches(@track.placements, @target.ground_level)
+  }
 
   (size, longest) = (@track.placements.size, @catalog.longest_run())
   (at, count) = (@rng.below(size), @rng.between(1, min(longest, size)))
@@ -157,6 +163,7 @@ fn Grower.attempt(edit self) {
 
   gain = @distance() - @target.distance(tally)
   if not @rng.chance((F64(gain) / temperature).exp()) { return }
+  if @track.touches_only_inside(at, count, @target.ground_level) { return }
 
   // Most are refused, since a run is drawn with no thought for what's in its way.
   @track.substitute(at, count, replacement) catch _ { return }

@@ -2,7 +2,7 @@ import ./grid { Heading }
 import ./kit { Kit }
 import ./model
 import ./piece { Connector, Piece }
-import ./samples { cell, circle, sample_kit }
+import ./samples { cell, circle, down, left, sample_kit, straight, up }
 import ./site { Site, Span }
 
 // Grows a circle, with less patience than usual to keep the tests quick.
@@ -77,6 +77,16 @@ test "a size is reached even if it takes only pieces that the mix doesn't want" 
   span = Span { low: -1, high: 1 }
   options = Options { size: 16, bend_percent: 0, longest_run: 5 }
   expect grown(sample_kit(12, 4), options, Site { x: span, y: span }).placements.size == 8
+}
+
+test "a loop that begins up high, and only dips to the ground, grows and stays on it" {
+  site = Site { height: each(Span {}, Span { low: -1 }, Span { low: -1, high: 0 }) }
+  dip = [straight, straight, left, left, down, up, left, left]
+  start = Track(sample_kit(12, 12, 4), dip, site)
+  track = grow(start, Options { seed: each(0..3), patience: 3 })
+  model.expect_sound(track)
+  expect track.leftover == [0, 0, 0, 0, 0]
+  expect track.placements.any(placement => placement.entry.height == -1)
 }
 
 type Few = Int where 0 <= it <= 12

@@ -1,4 +1,4 @@
-// What growth aims for: a number of pieces, and a mix of straights and bends.
+// What growth aims for: a number of pieces, a mix of straights and bends, and a ground to stand on.
 
 import ./track { Track }
 
@@ -32,6 +32,8 @@ pub data Target {
   // for, and otherwise the starting loop's.
   firm_size: Int,
   bend_percent: Percent?,
+  // The height at which some piece always has to begin or end.
+  ground_level: Int,
 }
 
 // Works out how far to grow `start`. That's never below its own size, nor beyond the inventory.
@@ -50,7 +52,7 @@ pub fn Target.new(start: Track, size: Size?, bend_percent: Percent?) -> Target {
 
   most = max(wanted, start.placements.size)
   firm_size = if size is none { start.placements.size } else { most }
-  Target { size: most, firm_size, bend_percent }
+  Target { size: most, firm_size, bend_percent, ground_level: start.ground_level() }
 }
 
 // Returns the most that can be drawn from `stock` in this mix, which uses up one of the two kinds.

@@ -29,14 +29,14 @@ test "a size is firm if it was asked for, and otherwise only the starting loop's
 }
 
 test "a track is nearer the target for being longer, or better mixed" {
-  target = Target { size: 20, firm_size: 4, bend_percent: 25 }
+  target = Target { size: 20, firm_size: 4, bend_percent: 25, ground_level: 0 }
   expect target.distance(Tally { straights: 15, bends: 5 }) == 0
   expect target.distance(Tally { straights: 13, bends: 7 }) == 200
   expect target.distance(Tally { straights: 12, bends: 4 }) == 400
 }
 
 test "up to the firm size, even pieces of the wrong kind bring a track nearer" {
-  target = Target { size: 20, firm_size: 10, bend_percent: 100 }
+  target = Target { size: 20, firm_size: 10, bend_percent: 100, ground_level: 0 }
   expect [2, 4, 6, 8].map(straights => target.distance(Tally { straights, bends: 4 }))
     == [2000, 1800, 1600, 1600]
 }
@@ -45,7 +45,7 @@ test "a track of the firm size outranks a shorter one, however well that's mixed
   kit = sample_kit(10, 12)
   (arm, half) = ([left, left, left.reversed()], List.filled(5, straight) + [left, left])
   (cross, oval) = (Track(kit, circle.flat_map(_ => arm)), Track(kit, half + half))
-  target = Target { size: 14, firm_size: 14, bend_percent: 100 }
+  target = Target { size: 14, firm_size: 14, bend_percent: 100, ground_level: 0 }
   expect target.distance(used(cross)) < target.distance(used(oval))
   expect target.rank(oval) < target.rank(cross)
 }

@@ -6,8 +6,10 @@ import ./occupancy { Occupancy }
 import ./overpass { Overpass }
 import ./piece { Placement, Step }
 import ./refusal { Refusal }
-import ./rules { clears_all, count_used, has_no_overlap, is_closed, is_joined }
-import ./site { Site, is_in_range }
+import ./rules {
+  clears_all, count_used, has_no_overlap, is_closed, is_ground_level, is_joined, touches,
+}
+import ./site { Site, heights, is_in_range }
 
 pub type Track {
   pub readonly kit: Kit,
@@ -67,6 +69,7 @@ pub fn Track.substitute(edit self, at: Int, count: Int, replacement: [Step]) fai
     @placements.size == before.size + replacement.size + after.size
       and @placements[..before.size] == before
       and @placements[before.size + replacement.size..] == after
+      and @placements[before.size].entry == (old @placements)[at].entry
       and every i, step in replacement { @placements[before.size + i].step == step }
   }
 
@@ -89,6 +92,27 @@ pub fn Track.substitute(edit self, at: Int, count: Int, replacement: [Step]) fai
   @placements.replace_range(at, end, incoming)
   @placements.remove_range(0, wrapped)
   @leftover = leftover
+}
+
+// Returns the lowest height at which any piece begins or ends.
+internal fn Track.ground_level(self) -> Int {
+  claim is_ground_level(@placements, result)
+
+  @placements.map(placement => heights(placement).low).min() else panic("a track has pieces")
+}
+
+// Says whether the track touches this height, but only at joints inside `run(at, count)`, which a
+// substitution could move. Most runs don't touch it, which saves a search of the whole track.
+internal fn Track.touches_only_inside(self, at: Int, count: Int, height: Int) -> Bool {
+  wrapped = max(at + count - @placements.size, 0)
+  end = at + count - wrapped
+  (any_begins_at(@placements[at + 1..end], height) or any_begins_at(@placements[..wrapped], height))
+    and not any_begins_at(@placements[end..], height)
+    and not any_begins_at(@placements[wrapped..at + 1], height)
+}
+
+fn any_begins_at(run: [Placement], height: Int) -> Bool {
+  run.any(placement => placement.entry.height == height)
 }
 
 // Returns each pair of pieces of which one passes over the other, in order of the upper one.

@@ -31,6 +31,12 @@ test "the README's example stands on the floor, and uses all that its mix allows
   expect track.leftover == [0, 10, 0]
 }
 
+test "most circuits from the README's box cross themselves" {
+  start = try circuits.smallest_loop(boxes(1), floor)
+  tracks = List.filled_by(20, seed => circuits.grow(start, Options { seed, patience: 2 }))
+  expect tracks.count(track => not track.overpasses().is_empty()) > 10
+}
+
 test "a loop that starts above height 0, with no floor, keeps its own ground level" {
   start = try circuits.smallest_loop(boxes(1), start: Pose { height: 5 })
   track = circuits.grow(start, Options { seed: each(0..10), bend_percent: 40 })
