@@ -69,12 +69,17 @@ track may dip below where it starts.
 |-|-|-|
 | `seed` | 0 | Which circuit you get. |
 | `bend_percent` | Any mix | How many pieces in a hundred should be bends. |
-| `size` | All that the box can supply in that mix | The most pieces to grow to. |
+| `size` | All that the box can supply in that mix | The most pieces to grow to. If you give one, it comes before the mix. |
 | `longest_run` | 10, or down to 4 for a varied kit | The most pieces in a swap. Time and memory rise steeply with it. |
 | `patience` | 20 | How many rounds without progress end the growth. |
 
+A grown circuit never has fewer pieces than the starting loop, and keeps its ground level, which is
+the lowest height at which any of that loop's pieces begins or ends. Track may climb above that
+level, and dip below it where the site allows.
+
 Growth is a random search, so it can leave pieces that a cleverer layout would use. It took about
-0.1 s for 60 pieces, 0.7 s for 1,200 and 6 s for 12,000.
+0.1 s for 60 pieces, 0.7 s for 1,200 and 6 s for 12,000. If it falls short of your size in your mix,
+it searches again without the mix, and takes two or three times as long.
 
 ## What's proved
 These hold for every `Track`, so they hold after every substitution, whether it's yours or `grow`'s.
@@ -86,11 +91,17 @@ These hold for every `Track`, so they hold after every substitution, whether it'
 - A substitution puts in the pieces that it was given and moves no others. One that's refused leaves
   the placements and the leftovers as they were.
 
+These hold for whatever `grow` returns, with any options.
+- It has at least as many pieces as the starting loop.
+- If you give a size, it has no more pieces than that, or than the starting loop if that's larger.
+- One of its pieces begins or ends at exactly the starting loop's ground level.
+
 ## What's only tested
 The proofs are about each placement's recorded ends and cells. Working out its cells, and its exit's
 position and heading, from the piece's drawing is only tested, against a separate plain model. So is
 that every legal substitution is accepted, that track stays on the site, that a one-way piece is
 never reversed, and that the lists of overpasses and of interchangeable runs are right and complete.
-Examples test that the smallest loop is found, and that growth reaches the size and the mix.
+Examples test that the smallest loop is found, that growth reaches the size and the mix, and that
+circuits cross themselves. Generated cases test that, given a size, a mix never costs a piece.
 
 Overflow and indexes are checked at run time.
