@@ -2,7 +2,7 @@
 
 import ./grid { Pose }
 import ./piece { Piece, Placement, Step }
-import ./rules { is_joined }
+import ./rules { is_allowed, is_joined }
 
 // Each case holds the name of the piece that it's about.
 pub type KitError =
@@ -59,6 +59,8 @@ pub fn Kit.step(self, name: Str) -> Step fails KitError {
 
 // Says whether the kit lists this piece, and lets it be laid in this direction.
 pub fn Kit.allows(self, step: Step) -> Bool {
+  claim result == is_allowed(step, @pieces)
+
   step.piece < @pieces.size and (@pieces[step.piece].is_reversible or not step.is_reversed)
 }
 

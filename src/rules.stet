@@ -1,6 +1,7 @@
 // The terms in which the claims state the rules. None of this runs.
 
-import ./piece { Placement }
+import ./piece { Piece, Placement, Step }
+import ./site { Site }
 
 // Each piece starts at the position, heading and height at which the one before it ends.
 pub spec fn is_joined(run: [Placement]) -> Bool {
@@ -9,6 +10,20 @@ pub spec fn is_joined(run: [Placement]) -> Bool {
 
 pub spec fn is_closed(run: [Placement]) -> Bool {
   run.size > 0 and is_joined(run) and run[run.size - 1].exit == run[0].entry
+}
+
+// The piece is in the list, and isn't a one-way piece that's laid exit first.
+pub spec fn is_allowed(step: Step, pieces: [Piece]) -> Bool {
+  step.piece < pieces.size and not (step.is_reversed and not pieces[step.piece].is_reversible)
+}
+
+// Both of its ends, and all of its cells, are within the site's bounds.
+pub spec fn is_on_site(placement: Placement, bounds: Site) -> Bool {
+  bounds.height.low <= min(placement.entry.height, placement.exit.height)
+    and max(placement.entry.height, placement.exit.height) <= bounds.height.high
+    and every cell in placement.cells {
+      bounds.x.low <= cell.x <= bounds.x.high and bounds.y.low <= cell.y <= bounds.y.high
+    }
 }
 
 // Some piece begins or ends at exactly this height.

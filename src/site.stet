@@ -2,6 +2,7 @@
 
 import ./grid { Pose }
 import ./piece { Placement }
+import ./rules { is_on_site }
 
 // The whole numbers from `low` to `high`, including both. An end that's left out is open.
 pub data Span { low: Int = Int.min_value(), high: Int = Int.max_value() }
@@ -27,6 +28,8 @@ pub fn heights(placement: Placement) -> Span {
 }
 
 internal fn Site.contains(self, placement: Placement) -> Bool {
+  claim result == is_on_site(placement, self)
+
   @height.has(placement.entry.height)
     and @height.has(placement.exit.height)
     and placement.cells.all(cell => @x.has(cell.x) and @y.has(cell.y))

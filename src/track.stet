@@ -7,7 +7,8 @@ import ./overpass { Overpass }
 import ./piece { Placement, Step }
 import ./refusal { Refusal }
 import ./rules {
-  clears_all, count_used, has_no_overlap, is_closed, is_ground_level, is_joined, touches,
+  clears_all, count_used, has_no_overlap, is_allowed, is_closed, is_ground_level, is_joined,
+  is_on_site, touches,
 }
 import ./site { Site, heights, is_in_range }
 
@@ -21,6 +22,8 @@ pub type Track {
   occupancy: Occupancy,
 }
   claim is_closed(@placements)
+  claim every placement in @placements { is_allowed(placement.step, @kit.pieces) }
+  claim every placement in @placements { is_on_site(placement, @site) }
   claim @leftover.size == @kit.pieces.size
   claim every at, piece in @kit.pieces {
     @leftover[at] >= 0 and count_used(@placements, at) + @leftover[at] == piece.quantity
@@ -131,6 +134,12 @@ fn lay_between(kit: Kit, site: Site, run: [Step], from: Pose, to: Pose) -> List<
   claim if succeeds { result.size > 0 and is_joined(result) }
   claim if succeeds {
     result[0].entry == from and result[result.size - 1].exit == to
+  }
+
+  claim if succeeds {
+    every placement in result {
+      is_allowed(placement.step, kit.pieces) and is_on_site(placement, site)
+    }
   }
 
   if run.first_where(step => not kit.allows(step)) is some(step) { fail :bad_step(step) }
