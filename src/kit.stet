@@ -3,6 +3,7 @@
 import ./grid { Pose }
 import ./piece { Piece, Placement, Step }
 import ./rules { is_allowed, is_joined }
+import ./shape { is_as_drawn }
 
 // Each case holds the name of the piece that it's about.
 pub type KitError =
@@ -65,6 +66,8 @@ pub fn Kit.allows(self, step: Step) -> Bool {
 }
 
 internal fn Kit.place(self, step: Step, entry: Pose) -> Placement {
+  claim result.step == step and result.entry == entry and is_as_drawn(result, @pieces)
+
   @pieces[step.piece].place(step, entry)
 }
 
@@ -72,6 +75,7 @@ internal fn Kit.place(self, step: Step, entry: Pose) -> Placement {
 internal fn Kit.lay(self, run: [Step], start: Pose) -> List<Placement> {
   claim result.size == run.size and every at, step in run { result[at].step == step }
   claim is_joined(result) and (run.is_empty() or result[0].entry == start)
+  claim every placement in result { is_as_drawn(placement, @pieces) }
 
   var laid = List<Placement>(), pose = start
   for at, step in run {

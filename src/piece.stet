@@ -1,6 +1,7 @@
 // A kind of track piece, and where one lies once it's joined on at a pose.
 
 import ./grid { Cell, Heading, Pose }
+import ./shape { has_cells_of, has_exit_of, position }
 
 // One end of a piece: the cell of its footprint at that end, and the way the track travels there.
 pub data Connector { cell: Cell = Cell {}, heading: Heading = :east }
@@ -37,6 +38,10 @@ pub Placement is Equal
 
 // A straight leaves along the line that it came in on. All else is a bend, including an S-bend.
 pub fn Piece.is_bend(self) -> Bool {
+  claim result
+    == (@exit.heading != @entry.heading
+      or position(@exit.cell, @entry.cell, @entry.heading).left != 0)
+
   offset = @entry.pose().offset_to(@exit.pose())
   offset.heading != grid.origin.heading or offset.cell.y != 0
 }
@@ -45,6 +50,8 @@ pub fn Piece.is_bend(self) -> Bool {
 internal fn Piece.place(self, step: Step, entry: Pose) -> Placement {
   claim result.step == step and result.entry == entry
   claim result.exit.height - entry.height == if step.is_reversed { -@rise } else { @rise }
+  claim has_cells_of(result, self)
+  claim has_exit_of(result, self)
 
   (first, last, rise) = if step.is_reversed {
     (@exit.reversed(), @entry.reversed(), -@rise)

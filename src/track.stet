@@ -10,6 +10,7 @@ import ./rules {
   clears_all, count_used, has_no_overlap, is_allowed, is_closed, is_ground_level, is_joined,
   is_on_site, touches,
 }
+import ./shape { is_as_drawn }
 import ./site { Site, heights, is_in_range }
 
 pub type Track {
@@ -22,6 +23,7 @@ pub type Track {
   occupancy: Occupancy,
 }
   claim is_closed(@placements)
+  claim every placement in @placements { is_as_drawn(placement, @kit.pieces) }
   claim every placement in @placements { is_allowed(placement.step, @kit.pieces) }
   claim every placement in @placements { is_on_site(placement, @site) }
   claim @leftover.size == @kit.pieces.size
@@ -140,6 +142,10 @@ fn lay_between(kit: Kit, site: Site, run: [Step], from: Pose, to: Pose) -> List<
     every placement in result {
       is_allowed(placement.step, kit.pieces) and is_on_site(placement, site)
     }
+  }
+
+  claim if succeeds {
+    every placement in result { is_as_drawn(placement, kit.pieces) }
   }
 
   if run.first_where(step => not kit.allows(step)) is some(step) { fail :bad_step(step) }
