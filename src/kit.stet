@@ -27,6 +27,9 @@ pub KitError is Shown {
 
 pub type Kit { pub readonly pieces: List<Piece> }
   claim every piece in @pieces { piece.quantity >= 0 }
+  claim every piece in @pieces {
+    piece.footprint.has(piece.entry.cell) and piece.footprint.has(piece.exit.cell)
+  }
 
 pub fn Kit.new(take pieces: List<Piece>) -> Kit fails KitError {
   claim if succeeds { result.pieces == old pieces }
