@@ -10,13 +10,29 @@ pub type Occupancy { columns: Map<Cell, List<Span>> }
 
 pub fn Occupancy.new() -> Occupancy { Occupancy { columns: Map() } }
 
-spec fn Occupancy.holds(self, cell: Cell, span: Span) -> Bool {
-  @columns.get(cell) is some(column) and column.has(span)
+// Some heights over one cell. To the claims, the index is a set of these.
+data Slot { cell: Cell, span: Span }
+
+spec fn Occupancy.holds(self, slot: Slot) -> Bool {
+  @columns.get(slot.cell) is some(column) and column.has(slot.span)
+}
+
+spec fn fills(placement: Placement, slot: Slot) -> Bool {
+  placement.cells.has(slot.cell) and heights(placement) == slot.span
+}
+
+spec fn any_fills(run: [Placement], slot: Slot) -> Bool {
+  any placement in run { fills(placement, slot) }
 }
 
 // The index has all of the room that this piece takes up.
 pub spec fn Occupancy.covers(self, placement: Placement) -> Bool {
-  every cell in placement.cells { @holds(cell, heights(placement)) }
+  every cell in placement.cells { @holds(Slot { cell, span: heights(placement) }) }
+}
+
+// The index has no room but what these pieces take up, so track that's gone is in nobody's way.
+pub spec fn Occupancy.has_only(self, run: [Placement]) -> Bool {
+  every slot: Slot { not @holds(slot) or any_fills(run, slot) }
 }
 
 // Adds a run whose pieces clear each other and all that's here. If they don't, it adds nothing, and
@@ -32,11 +48,21 @@ pub fn Occupancy.add_if_clear(edit self, run: [Placement], clearance: Clearance)
     }
   }
 
+  claim every slot: Slot {
+    @holds(slot) == ((old self).holds(slot) or (result is none and any_fills(run, slot)))
+  }
+
   for at, placement in run {
     invariant has_no_overlap(run[..at], clearance) and every added in run[..at] { @covers(added) }
     invariant every other: Placement {
       if (old self).covers(other) { @covers(other) and clears_all(other, run[..at], clearance) }
     }
+
+    invariant every slot: Slot {
+      @holds(slot) == ((old self).holds(slot) or any_fills(run[..at], slot))
+    }
+
+    invariant every slot: Slot { not ((old self).holds(slot) and any_fills(run[..at], slot)) }
 
     if @find_overlap(placement, clearance) is some(cell) {
       @remove(run[..at])
@@ -68,6 +94,11 @@ pub fn Occupancy.replace_if_clear(
     }
   }
 
+  claim every slot: Slot {
+    is_kept = (old self).holds(slot) and not any_fills(outgoing, slot)
+    @holds(slot) == (is_kept or any_fills(if result is none { incoming } else { outgoing }, slot))
+  }
+
   @remove(outgoing)
   cell = try @add_if_clear(incoming, clearance)
   for placement in outgoing { @add(placement) }
@@ -79,6 +110,10 @@ fn Occupancy.find_overlap(self, placement: Placement, clearance: Clearance) -> C
     every other: Placement {
       if @covers(other) { are_clear(other, placement, clearance) }
     }
+  }
+
+  claim if result is none {
+    every slot: Slot { not (@holds(slot) and fills(placement, slot)) }
   }
 
   span = heights(placement)
@@ -95,18 +130,15 @@ fn are_apart(a: Span, b: Span, clearance: Clearance) -> Bool {
 }
 
 fn Occupancy.add(edit self, placement: Placement) {
-  claim @covers(placement)
-  claim every other: Placement {
-    if (old self).covers(other) { @covers(other) }
+  claim every slot: Slot {
+    @holds(slot) == ((old self).holds(slot) or fills(placement, slot))
   }
 
   span = heights(placement)
   for at, cell in placement.cells {
-    invariant every done in placement.cells[..at] { @holds(done, span) }
-    invariant every spot: Cell {
-      every held: Span {
-        if (old self).holds(spot, held) { @holds(spot, held) }
-      }
+    invariant every slot: Slot {
+      is_added = slot.span == span and placement.cells[..at].has(slot.cell)
+      @holds(slot) == ((old self).holds(slot) or is_added)
     }
 
     @columns.get_or_insert(cell, []).push(span)
@@ -118,23 +150,24 @@ pub fn Occupancy.remove(edit self, run: [Placement]) {
     if (old self).covers(other) and clears_all(other, run, 1) { @covers(other) }
   }
 
+  claim every slot: Slot {
+    @holds(slot) == ((old self).holds(slot) and not any_fills(run, slot))
+  }
+
   for placement in run { @remove_one(placement) }
 }
 
 // Two pieces never fill the same heights of a cell, so a span is enough to tell whose it is.
 fn Occupancy.remove_one(edit self, placement: Placement) {
-  claim every other: Placement {
-    if (old self).covers(other) and are_clear(other, placement, 1) { @covers(other) }
+  claim every slot: Slot {
+    @holds(slot) == ((old self).holds(slot) and not fills(placement, slot))
   }
 
   span = heights(placement)
-  for cell in placement.cells {
-    invariant every spot: Cell {
-      every held: Span {
-        if (old self).holds(spot, held) and not (held == span and placement.cells.has(spot)) {
-          @holds(spot, held)
-        }
-      }
+  for at, cell in placement.cells {
+    invariant every slot: Slot {
+      is_removed = slot.span == span and placement.cells[..at].has(slot.cell)
+      @holds(slot) == ((old self).holds(slot) and not is_removed)
     }
 
     if edit @columns.get(cell) is some(column) { column.retain(other => other != span) }

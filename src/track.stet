@@ -33,6 +33,7 @@ pub type Track {
 
   claim has_no_overlap(@placements, @site.clearance)
   claim every placement in @placements { @occupancy.covers(placement) }
+  claim @occupancy.has_only(@placements)
 
 // Lays a loop that begins and ends at `start`.
 pub fn Track.new(take kit: Kit, steps: [Step], site: Site = Site {}, start: Pose = origin) -> Track
