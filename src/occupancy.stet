@@ -35,6 +35,19 @@ pub spec fn Occupancy.has_only(self, run: [Placement]) -> Bool {
   every slot: Slot { not @holds(slot) or any_fills(run, slot) }
 }
 
+spec fn is_in_the_way(slot: Slot, placement: Placement, clearance: Int) -> Bool {
+  span = heights(placement)
+  placement.cells.has(slot.cell)
+    and span.low < slot.span.high + clearance
+    and slot.span.low < span.high + clearance
+}
+
+spec fn Occupancy.has_room_for(self, placement: Placement, clearance: Int) -> Bool {
+  every slot: Slot {
+    not (@holds(slot) and is_in_the_way(slot, placement, clearance))
+  }
+}
+
 // Adds a run whose pieces clear each other and all that's here. If they don't, it adds nothing, and
 // returns a cell where two come too close.
 pub fn Occupancy.add_if_clear(edit self, run: [Placement], clearance: Clearance) -> Cell? {
@@ -50,6 +63,11 @@ pub fn Occupancy.add_if_clear(edit self, run: [Placement], clearance: Clearance)
 
   claim every slot: Slot {
     @holds(slot) == ((old self).holds(slot) or (result is none and any_fills(run, slot)))
+  }
+
+  claim if has_no_overlap(run, clearance)
+      and every added in run { (old self).has_room_for(added, clearance) } {
+    result is none
   }
 
   for at, placement in run {
@@ -116,9 +134,12 @@ fn Occupancy.find_overlap(self, placement: Placement, clearance: Clearance) -> C
     every slot: Slot { not (@holds(slot) and fills(placement, slot)) }
   }
 
+  claim if @has_room_for(placement, clearance) { result is none }
+
   span = heights(placement)
   for cell in placement.cells {
     column = @columns.get(cell) else continue
+    prove every other in column { @holds(Slot { cell, span: other }) }
     if not column.all(other => are_apart(span, other, clearance)) { return cell }
   }
 

@@ -1,6 +1,8 @@
 // The terms in which the claims state the rules. None of this runs.
 
+import ./grid { Pose }
 import ./piece { Piece, Placement, Step }
+import ./shape { is_as_drawn }
 import ./site { Site }
 
 // Each piece starts at the position, heading and height at which the one before it ends.
@@ -98,4 +100,42 @@ pub proof fn splice_keeps_clear(
   require every kept in run[first..gap_start] { clears_all(kept, incoming, clearance) }
   require every kept in run[gap_end..] { clears_all(kept, incoming, clearance) }
   claim has_no_overlap(run[first..gap_start] + incoming + run[gap_end..], clearance)
+}
+
+// These are the steps' pieces, as they're drawn, end to end from `start`.
+pub spec fn is_laid_from(run: [Placement], steps: [Step], start: Pose, pieces: [Piece]) -> Bool {
+  run.size == steps.size
+    and every at, placement in run {
+      placement.step == steps[at] and is_as_drawn(placement, pieces)
+    }
+    and is_joined(run)
+    and (run.is_empty() or run[0].entry == start)
+}
+
+// There's only one way to lay them.
+pub proof fn laid_runs_agree(
+  a: [Placement],
+  b: [Placement],
+  steps: [Step],
+  start: Pose,
+  pieces: [Piece],
+) {
+  require is_laid_from(a, steps, start, pieces), is_laid_from(b, steps, start, pieces)
+  claim a == b
+
+  if not steps.is_empty() {
+    last = steps.size - 1
+    laid_runs_agree(a[..last], b[..last], steps[..last], start, pieces)
+    shape.drawing_settles_placement(a[last], b[last], pieces)
+  }
+}
+
+// It keeps every rule for which a loop may be refused.
+pub spec fn is_legal(run: [Placement], pieces: [Piece], bounds: Site) -> Bool {
+  is_closed(run)
+    and every placement in run {
+      is_allowed(placement.step, pieces) and is_on_site(placement, bounds)
+    }
+    and every at, kind in pieces { count_used(run, at) <= kind.quantity }
+    and has_no_overlap(run, bounds.clearance)
 }

@@ -77,3 +77,13 @@ pub spec fn is_as_drawn(placement: Placement, pieces: [Piece]) -> Bool {
     and has_cells_of(placement, drawing)
     and has_exit_of(placement, drawing)
 }
+
+// So nothing about a placement is left open, once its step and its entry are given.
+pub proof fn drawing_settles_placement(a: Placement, b: Placement, pieces: [Piece]) {
+  require is_as_drawn(a, pieces), is_as_drawn(b, pieces), a.step == b.step, a.entry == b.entry
+  claim a == b
+
+  prove a.exit == b.exit
+  prove every at in 0..a.cells.size { a.cells[at] == b.cells[at] }
+  prove a.cells == b.cells
+}

@@ -37,5 +37,9 @@ internal fn Site.contains(self, placement: Placement) -> Bool {
 
 // Starting beyond 32 bits could make a coordinate overflow, even on a site with no bounds.
 internal fn is_in_range(start: Pose) -> Bool {
+  claim result == every number in [start.cell.x, start.cell.y, start.height] {
+    -(1 << 31) <= number < (1 << 31)
+  }
+
   [start.cell.x, start.cell.y, start.height].all(number => i32.of(number) is not none)
 }

@@ -8,7 +8,7 @@ import ./piece { Placement, Step }
 import ./refusal { Refusal }
 import ./rules {
   clears_all, count_used, has_no_overlap, is_allowed, is_closed, is_ground_level, is_joined,
-  is_on_site, touches,
+  is_laid_from, is_legal, is_on_site, touches,
 }
 import ./shape { is_as_drawn }
 import ./site { Site, heights, is_in_range }
@@ -41,6 +41,13 @@ pub fn Track.new(take kit: Kit, steps: [Step], site: Site = Site {}, start: Pose
   claim if succeeds { result.kit.pieces == old kit.pieces and result.site == site }
   claim if succeeds {
     result.steps() == steps and result.placements[0].entry == start
+  }
+
+  // A loop that keeps the rules is never refused.
+  claim every laid: List<Placement> {
+    if is_laid_from(laid, steps, start, old kit.pieces) {
+      succeeds == (is_in_range(start) and is_legal(laid, old kit.pieces, site))
+    }
   }
 
   if not is_in_range(start) { fail :out_of_bounds }
@@ -149,8 +156,26 @@ fn lay_between(kit: Kit, site: Site, run: [Step], from: Pose, to: Pose) -> List<
     every placement in result { is_as_drawn(placement, kit.pieces) }
   }
 
+  claim every wanted: List<Placement> {
+    if is_laid_from(wanted, run, from, kit.pieces) {
+      if succeeds {
+        result == wanted
+      } else {
+        wanted.last()?.exit != to or any placement in wanted {
+          not (is_allowed(placement.step, kit.pieces) and is_on_site(placement, site))
+        }
+      }
+    }
+  }
+
   if run.first_where(step => not kit.allows(step)) is some(step) { fail :bad_step(step) }
   laid = kit.lay(run, from)
+  prove every wanted: List<Placement> {
+    if is_laid_from(wanted, run, from, kit.pieces) { laid == wanted }
+  } by {
+    rules.laid_runs_agree(laid, wanted, run, from, kit.pieces)
+  }
+
   last = laid.last() else fail :no_pieces
   if last.exit != to { fail :does_not_close(last.exit) }
   if not laid.all(placement => site.contains(placement)) { fail :out_of_bounds }
@@ -164,6 +189,10 @@ fn exchange(kit: Kit, stock: [Int], returned: [Placement], taken: [Placement]) -
     result.size == stock.size and every at, count in result {
       count >= 0 and count == stock[at] + count_used(returned, at) - count_used(taken, at)
     }
+  }
+
+  claim if fails {
+    any at, count in stock { count + count_used(returned, at) < count_used(taken, at) }
   }
 
   var counts = copy stock
