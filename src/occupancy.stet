@@ -117,6 +117,15 @@ pub fn Occupancy.replace_if_clear(
     @holds(slot) == (is_kept or any_fills(if result is none { incoming } else { outgoing }, slot))
   }
 
+  // It's only refused for track that's really there.
+  claim every kept: List<Placement> {
+    if (old self).has_only(kept + outgoing)
+        and has_no_overlap(incoming, clearance)
+        and every other in kept { clears_all(other, incoming, clearance) } {
+      result is none
+    }
+  }
+
   @remove(outgoing)
   cell = try @add_if_clear(incoming, clearance)
   for placement in outgoing { @add(placement) }

@@ -139,3 +139,63 @@ pub spec fn is_legal(run: [Placement], pieces: [Piece], bounds: Site) -> Bool {
     and every at, kind in pieces { count_used(run, at) <= kind.quantity }
     and has_no_overlap(run, bounds.clearance)
 }
+
+// The loop with `incoming` in place of the `count` pieces from `at` on, which may go past its end.
+pub spec fn spliced(run: [Placement], at: Int, count: Int, incoming: [Placement]) -> [Placement] {
+  require 0 <= at < run.size, 1 <= count <= run.size
+
+  run[max(at + count - run.size, 0)..at] + incoming + run[min(at + count, run.size)..]
+}
+
+// A substitution only checks what comes in, and that passes if the whole loop would be legal.
+pub proof fn legal_splice_passes_each_check(
+  run: [Placement],
+  at: Int,
+  count: Int,
+  pieces: [Piece],
+  bounds: Site,
+) {
+  require 0 <= at < run.size, 1 <= count <= run.size, is_closed(run)
+
+  spec (first, gap_end) = (max(at + count - run.size, 0), min(at + count, run.size))
+  spec (kept, outgoing) = (run[first..at] + run[gap_end..], run[at..gap_end] + run[..first])
+  claim every incoming: List<Placement> {
+    if incoming.first()?.entry == run[at].entry
+        and is_legal(spliced(run, at, count, incoming), pieces, bounds) {
+      incoming[incoming.size - 1].exit == outgoing[count - 1].exit
+        and every added in incoming { is_allowed(added.step, pieces) and is_on_site(added, bounds) }
+        and every kind in 0..pieces.size {
+          count_used(run, kind) + count_used(incoming, kind) - count_used(outgoing, kind)
+            <= pieces[kind].quantity
+        }
+        and has_no_overlap(incoming, bounds.clearance)
+        and every other in kept { clears_all(other, incoming, bounds.clearance) }
+    }
+  } by {
+    part_of_legal_loop(run[first..at], incoming, run[gap_end..], pieces, bounds)
+    splice_keeps_count(run, first, at, gap_end, incoming)
+  }
+}
+
+// What a run needs if the loop that it's part of is to be legal.
+proof fn part_of_legal_loop(
+  before: [Placement],
+  run: [Placement],
+  after: [Placement],
+  pieces: [Piece],
+  bounds: Site,
+) {
+  require is_legal(before + run + after, pieces, bounds), not run.is_empty()
+  claim run[run.size - 1].exit == (after + before + run)[0].entry
+  claim every placement in run {
+    is_allowed(placement.step, pieces) and is_on_site(placement, bounds)
+  }
+
+  claim has_no_overlap(run, bounds.clearance)
+  claim every other in before + after { clears_all(other, run, bounds.clearance) }
+
+  whole = before + run + after
+  prove every at, placement in before { whole[at] == placement }
+  prove every at, placement in run { whole[before.size + at] == placement }
+  prove every at, placement in after { whole[before.size + run.size + at] == placement }
+}

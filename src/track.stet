@@ -8,7 +8,7 @@ import ./piece { Placement, Step }
 import ./refusal { Refusal }
 import ./rules {
   clears_all, count_used, has_no_overlap, is_allowed, is_closed, is_ground_level, is_joined,
-  is_laid_from, is_legal, is_on_site, touches,
+  is_laid_from, is_legal, is_on_site, spliced, touches,
 }
 import ./shape { is_as_drawn }
 import ./site { Site, heights, is_in_range }
@@ -86,18 +86,32 @@ pub fn Track.substitute(edit self, at: Int, count: Int, replacement: [Step]) fai
       and every i, step in replacement { @placements[before.size + i].step == step }
   }
 
+  // It's made exactly when the track that it would leave keeps the rules.
+  spec has_run = 0 <= at < old @placements.size and 1 <= count <= old @placements.size
+  claim has_run or fails :no_such_run
+  claim every laid: List<Placement> {
+    if has_run and is_laid_from(laid, replacement, (old @placements)[at].entry, @kit.pieces) {
+      succeeds
+        == (not laid.is_empty()
+          and is_legal(spliced(old @placements, at, count, laid), @kit.pieces, @site))
+    }
+  }
+
   size = @placements.size
   if not (0 <= at < size and 1 <= count <= size) { fail :no_such_run }
 
+  wrapped = max(at + count - size, 0)
+  end = at + count - wrapped
   outgoing = @run(at, count)
+  prove @occupancy.has_only(@placements[wrapped..at] + @placements[end..] + outgoing)
+  proof rules.legal_splice_passes_each_check(@placements, at, count, @kit.pieces, @site)
+
   incoming = lay_between(@kit, @site, replacement, outgoing[0].entry, outgoing[count - 1].exit)
   leftover = exchange(@kit, @leftover, outgoing, incoming)
   if @occupancy.replace_if_clear(outgoing, incoming, @site.clearance) is some(cell) {
     fail :overlap(cell)
   }
 
-  wrapped = max(at + count - size, 0)
-  end = at + count - wrapped
   proof rules.splice_keeps_count(@placements, wrapped, at, end, incoming)
   prove every kept in @placements[wrapped..at] { clears_all(kept, outgoing, @site.clearance) }
   prove every kept in @placements[end..] { clears_all(kept, outgoing, @site.clearance) }
