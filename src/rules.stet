@@ -70,6 +70,10 @@ pub spec fn passes_over(upper: Placement, lower: Placement, clearance: Int) -> B
     >= max(lower.entry.height, lower.exit.height) + clearance
 }
 
+pub spec fn share_a_cell(a: Placement, b: Placement) -> Bool {
+  any cell in a.cells { b.cells.has(cell) }
+}
+
 pub spec fn are_clear(a: Placement, b: Placement, clearance: Int) -> Bool {
   passes_over(a, b, clearance)
     or passes_over(b, a, clearance)

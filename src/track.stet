@@ -3,12 +3,12 @@
 import ./grid { Pose, origin }
 import ./kit { Kit }
 import ./occupancy { Occupancy }
-import ./overpass { Overpass }
+import ./overpass { Overpass, is_in_order, reports }
 import ./piece { Placement, Step }
 import ./refusal { Refusal }
 import ./rules {
   clears_all, count_used, has_no_overlap, is_allowed, is_closed, is_ground_level, is_joined,
-  is_laid_from, is_legal, is_on_site, spliced, touches,
+  is_laid_from, is_legal, is_on_site, share_a_cell, spliced, touches,
 }
 import ./shape { is_as_drawn }
 import ./site { Site, heights, is_in_range }
@@ -143,7 +143,22 @@ fn any_begins_at(run: [Placement], height: Int) -> Bool {
 }
 
 // Returns each pair of pieces of which one passes over the other, in order of the upper one.
-pub fn Track.overpasses(self) -> List<Overpass> { overpass.find_all(@placements) }
+pub fn Track.overpasses(self) -> List<Overpass> {
+  claim every found in result {
+    found.is_true_of(@placements) and found.headroom >= @site.clearance
+  }
+
+  claim is_in_order(result)
+
+  // No two pieces share a cell without being reported.
+  claim every i, a in @placements {
+    every j, b in @placements {
+      if i != j and share_a_cell(a, b) { reports(result, i, j) or reports(result, j, i) }
+    }
+  }
+
+  overpass.find_all(@placements)
+}
 
 // Returns the steps that lay this track again, from the entry of its first placement.
 pub fn Track.steps(self) -> List<Step> { @placements.map(placement => placement.step) }
