@@ -26,7 +26,7 @@ pub KitError is Shown {
 }
 
 pub type Kit { pub readonly pieces: List<Piece> }
-  claim every piece in @pieces { piece.quantity >= 0 }
+  claim every piece in @pieces { 0 <= piece.quantity < (1 << 31) }
   claim every piece in @pieces {
     piece.footprint.has(piece.entry.cell) and piece.footprint.has(piece.exit.cell)
   }
@@ -69,6 +69,7 @@ pub fn Kit.allows(self, step: Step) -> Bool {
 }
 
 internal fn Kit.place(self, step: Step, entry: Pose) -> Placement {
+  require step.piece < @pieces.size
   claim result.step == step and result.entry == entry and is_as_drawn(result, @pieces)
 
   @pieces[step.piece].place(step, entry)
@@ -76,6 +77,7 @@ internal fn Kit.place(self, step: Step, entry: Pose) -> Placement {
 
 // Lays a run end to end from `start`, whatever the quantities, and even if it runs into itself.
 internal fn Kit.lay(self, run: [Step], start: Pose) -> List<Placement> {
+  proved require every step in run { step.piece < @pieces.size }
   claim result.size == run.size and every at, step in run { result[at].step == step }
   claim is_joined(result) and (run.is_empty() or result[0].entry == start)
   claim every placement in result { is_as_drawn(placement, @pieces) }

@@ -50,6 +50,14 @@ pub fn Track.new(take kit: Kit, steps: [Step], site: Site = Site {}, start: Pose
     }
   }
 
+  // Only a coordinate or a height beyond 64 bits can keep it from answering.
+  claim never panics except [
+    grid.Cell.carried,
+    grid.Cell.neighbor,
+    piece.Piece.place,
+    occupancy.are_apart,
+  ]
+
   if not is_in_range(start) { fail :out_of_bounds }
   placements = lay_between(kit, site, steps, start, start)
   leftover = exchange(kit, kit.pieces.map(piece => piece.quantity), [], placements)
@@ -96,6 +104,14 @@ pub fn Track.substitute(edit self, at: Int, count: Int, replacement: [Step]) fai
           and is_legal(spliced(old @placements, at, count, laid), @kit.pieces, @site))
     }
   }
+
+  // Only a coordinate or a height beyond 64 bits can keep it from answering.
+  claim never panics except [
+    grid.Cell.carried,
+    grid.Cell.neighbor,
+    piece.Piece.place,
+    occupancy.are_apart,
+  ]
 
   size = @placements.size
   if not (0 <= at < size and 1 <= count <= size) { fail :no_such_run }
@@ -214,6 +230,9 @@ fn lay_between(kit: Kit, site: Site, run: [Step], from: Pose, to: Pose) -> List<
 // Returns what's in the box once one run has been put back, and another taken out.
 fn exchange(kit: Kit, stock: [Int], returned: [Placement], taken: [Placement]) -> List<Int>
     fails Refusal {
+  proved require stock.size == kit.pieces.size and every count in stock { 0 <= count < (1 << 31) }
+  proved require every placement in returned + taken { placement.step.piece < stock.size }
+  claim never panics
   claim if succeeds {
     result.size == stock.size and every at, count in result {
       count >= 0 and count == stock[at] + count_used(returned, at) - count_used(taken, at)
