@@ -2,7 +2,7 @@
 
 import ./grid { Pose }
 import ./piece { Piece, Placement, Step }
-import ./rules { is_allowed, is_joined }
+import ./rules { is_allowed, is_joined, is_well_formed }
 import ./shape { is_as_drawn }
 
 // Each case holds the name of the piece that it's about.
@@ -26,13 +26,13 @@ pub KitError is Shown {
 }
 
 pub type Kit { pub readonly pieces: List<Piece> }
-  claim every piece in @pieces { 0 <= piece.quantity < (1 << 31) }
-  claim every piece in @pieces {
-    piece.footprint.has(piece.entry.cell) and piece.footprint.has(piece.exit.cell)
-  }
+  claim every piece in @pieces { is_well_formed(piece) }
 
 pub fn Kit.new(take pieces: List<Piece>) -> Kit fails KitError {
   claim if succeeds { result.pieces == old pieces }
+  claim succeeds == every at, piece in old pieces {
+    is_well_formed(piece) and every earlier in (old pieces)[..at] { earlier.name != piece.name }
+  }
 
   var names = Set<Text>()
   for piece in pieces {
@@ -44,6 +44,8 @@ pub fn Kit.new(take pieces: List<Piece>) -> Kit fails KitError {
 }
 
 fn check_piece(piece: Piece) fails KitError {
+  claim succeeds == is_well_formed(piece)
+
   if piece.quantity < 0 { fail :negative_quantity(piece.name) }
 
   // These are added up along a track, and the sums have to fit in an Int.
@@ -58,6 +60,11 @@ fn check_piece(piece: Piece) fails KitError {
 
 // Returns the step that lays the named piece, entry first.
 pub fn Kit.step(self, name: Str) -> Step fails KitError {
+  claim succeeds == @pieces.any(piece => piece.name == name)
+  claim if succeeds {
+    @pieces[result.piece].name == name and not result.is_reversed
+  }
+
   Step { piece: @pieces.find_where(piece => piece.name == name) else fail :unknown_name(name) }
 }
 

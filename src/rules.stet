@@ -5,6 +5,18 @@ import ./piece { Piece, Placement, Step }
 import ./shape { is_as_drawn }
 import ./site { Site }
 
+pub spec fn fits_32_bits(number: Int) -> Bool { -(1 << 31) <= number < (1 << 31) }
+
+// What a piece needs to be listed in a kit.
+pub spec fn is_well_formed(kind: Piece) -> Bool {
+  kind.quantity >= 0
+    and fits_32_bits(kind.quantity)
+    and fits_32_bits(kind.rise)
+    and every cell in kind.footprint { fits_32_bits(cell.x) and fits_32_bits(cell.y) }
+    and kind.footprint.has(kind.entry.cell)
+    and kind.footprint.has(kind.exit.cell)
+}
+
 // Each piece starts at the position, heading and height at which the one before it ends.
 pub spec fn is_joined(run: [Placement]) -> Bool {
   every at in 1..run.size { run[at - 1].exit == run[at].entry }

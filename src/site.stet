@@ -2,7 +2,7 @@
 
 import ./grid { Pose }
 import ./piece { Placement }
-import ./rules { is_on_site }
+import ./rules { fits_32_bits, is_on_site }
 
 // The whole numbers from `low` to `high`, including both. An end that's left out is open.
 pub data Span { low: Int = Int.min_value(), high: Int = Int.max_value() }
@@ -37,9 +37,8 @@ internal fn Site.contains(self, placement: Placement) -> Bool {
 
 // Starting beyond 32 bits could make a coordinate overflow, even on a site with no bounds.
 internal fn is_in_range(start: Pose) -> Bool {
-  claim result == every number in [start.cell.x, start.cell.y, start.height] {
-    -(1 << 31) <= number < (1 << 31)
-  }
+  claim result
+    == every number in [start.cell.x, start.cell.y, start.height] { fits_32_bits(number) }
 
   [start.cell.x, start.cell.y, start.height].all(number => i32.of(number) is not none)
 }
