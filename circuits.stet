@@ -2,13 +2,13 @@
 
 pub module
 
-import ./src/grid
+import ./src/grid { origin }
 import ./src/growth
 import ./src/kit
 import ./src/overpass
 import ./src/piece
 import ./src/refusal
-import ./src/rules { is_ground_level, touches }
+import ./src/rules { connects, is_allowed, is_ground_level, is_laid_from, touches }
 import ./src/search
 import ./src/site
 import ./src/target
@@ -47,6 +47,9 @@ pub fn smallest_loop(
   longest: Size = 8,
 ) -> Track? {
   claim if result is some(found) { found.kit.pieces == kit.pieces and found.site == site }
+  claim if result is some(found) {
+    found.placements[0].entry == start and found.placements.size <= longest
+  }
 
   search.smallest_loop(kit, site, start, longest)
 }
@@ -60,6 +63,16 @@ pub fn interchangeable(
   longest: Size,
   clearance: Clearance = 1,
 ) -> List<List<Step>> fails Refusal {
+  claim succeeds == (not run.is_empty() and every step in run { is_allowed(step, kit.pieces) })
+  claim every laid: List<Placement> {
+    if succeeds and is_laid_from(laid, run, origin, kit.pieces) {
+      exit = laid[laid.size - 1].exit
+      every other in result {
+        other.size <= longest and connects(other, origin, exit, kit.pieces, Site { clearance })
+      }
+    }
+  }
+
   search.interchangeable(kit, run, longest, clearance)
 }
 

@@ -6,24 +6,40 @@
 
 import ./grid { Pose, origin }
 import ./kit { Kit }
-import ./piece { Step }
+import ./piece { Piece, Placement, Step }
+import ./rules { is_allowed }
+import ./shape { is_as_drawn, reach }
 
 // A way to lay a piece, and where it ends if it starts at the origin.
 pub data Move { step: Step, offset: Pose }
+
+// The kit allows it, and it spans its offset wherever it's laid.
+pub spec fn Move.is_true_of(self, pieces: [Piece]) -> Bool {
+  is_allowed(@step, pieces) and every placement: Placement {
+    if placement.step == @step and is_as_drawn(placement, pieces) {
+      reach(placement.entry, placement.exit) == reach(origin, @offset)
+    }
+  }
+}
 
 pub type Catalog {
   pub readonly moves: List<Move>,
   // offsets[n] has the offset of every run of exactly n pieces.
   offsets: List<Set<Pose>>,
 }
+  claim @offsets.size >= 1 and every offset in @offsets[0] { offset == origin }
 
 // Returns a catalog of the runs of one piece.
 pub fn Catalog.new(kit: Kit) -> Catalog {
+  claim every move in result.moves { move.is_true_of(kit.pieces) }
+
   var moves = List<Move>()
   for at, piece in kit.pieces {
     if piece.quantity == 0 { continue }
     step = Step { piece: at }
     (forward, backward) = (kit.place(step, origin), kit.place(step.reversed(), origin))
+    proof shape.reach_is_the_same_anywhere(forward, kit.pieces)
+    proof shape.reach_is_the_same_anywhere(backward, kit.pieces)
     moves.push(Move { step, offset: forward.exit })
 
     is_symmetric = forward.exit == backward.exit and Set.of(forward.cells) == Set.of(backward.cells)
@@ -55,6 +71,7 @@ pub fn Catalog.deepen(edit self) {
 // account of quantities or overlap.
 pub fn Catalog.can_begin(self, move: Move, gap: Pose, count: Int) -> Bool {
   require 1 <= count <= @longest_run()
+  claim if result and count == 1 { move.offset == gap }
 
   @offsets[count - 1].has(move.offset.offset_to(gap))
 }

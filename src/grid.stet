@@ -1,5 +1,7 @@
 // Cells, headings and poses on a square grid, where x grows to the east and y to the north.
 
+import ./shape { reach }
+
 // The cases go counterclockwise, so a heading's position is its number of left turns from east.
 pub type Heading = east | north | west | south
 
@@ -55,6 +57,7 @@ internal fn Pose.advanced(self, offset: Pose) -> Pose {
 // Returns where a run that leads from here to `end` ends, if it starts at the origin instead.
 internal fn Pose.offset_to(self, end: Pose) -> Pose {
   claim @advanced(result) == end
+  claim reach(origin, result) == reach(self, end)
 
   turns = @heading.turns_to(origin.heading)
   Pose {

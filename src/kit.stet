@@ -2,7 +2,7 @@
 
 import ./grid { Pose }
 import ./piece { Piece, Placement, Step }
-import ./rules { is_allowed, is_joined, is_well_formed }
+import ./rules { is_allowed, is_joined, is_laid_from, is_well_formed }
 import ./shape { is_as_drawn }
 
 // Each case holds the name of the piece that it's about.
@@ -88,6 +88,11 @@ internal fn Kit.lay(self, run: [Step], start: Pose) -> List<Placement> {
   claim result.size == run.size and every at, step in run { result[at].step == step }
   claim is_joined(result) and (run.is_empty() or result[0].entry == start)
   claim every placement in result { is_as_drawn(placement, @pieces) }
+  claim every other: List<Placement> {
+    if is_laid_from(other, run, start, @pieces) { result == other }
+  } by {
+    rules.laid_runs_agree(result, other, run, start, @pieces)
+  }
 
   var laid = List<Placement>(), pose = start
   for at, step in run {

@@ -146,14 +146,27 @@ pub proof fn laid_runs_agree(
   }
 }
 
-// It keeps every rule for which a loop may be refused.
-pub spec fn is_legal(run: [Placement], pieces: [Piece], bounds: Site) -> Bool {
-  is_closed(run)
+// It can be built from the box, on the site, without running into itself.
+pub spec fn can_build(run: [Placement], pieces: [Piece], bounds: Site) -> Bool {
+  has_no_overlap(run, bounds.clearance)
     and every placement in run {
       is_allowed(placement.step, pieces) and is_on_site(placement, bounds)
     }
     and every at, kind in pieces { count_used(run, at) <= kind.quantity }
-    and has_no_overlap(run, bounds.clearance)
+}
+
+// It keeps every rule for which a loop may be refused.
+pub spec fn is_legal(run: [Placement], pieces: [Piece], bounds: Site) -> Bool {
+  is_closed(run) and can_build(run, pieces, bounds)
+}
+
+// These steps can be built, and lead from the one pose to the other.
+pub spec fn connects(steps: [Step], from: Pose, to: Pose, pieces: [Piece], bounds: Site) -> Bool {
+  any run: List<Placement> {
+    is_laid_from(run, steps, from, pieces)
+      and run.last()?.exit == to
+      and can_build(run, pieces, bounds)
+  }
 }
 
 // The loop with `incoming` in place of the `count` pieces from `at` on, which may go past its end.

@@ -5,8 +5,9 @@ import ./catalog { Catalog }
 import ./grid { Pose, origin }
 import ./kit { Kit }
 import ./occupancy { Occupancy }
-import ./piece { Step }
+import ./piece { Placement, Step }
 import ./refusal { Refusal }
+import ./rules { can_build, connects, count_used, is_laid_from }
 import ./site { Clearance, Site, is_in_range }
 import ./track { Track }
 
@@ -16,11 +17,25 @@ pub fn interchangeable(
   longest: Size,
   clearance: Clearance,
 ) -> List<List<Step>> fails Refusal {
+  claim every laid: List<Placement> {
+    if succeeds and is_laid_from(laid, run, origin, kit.pieces) {
+      exit = laid[laid.size - 1].exit
+      every other in result {
+        other.size <= longest and connects(other, origin, exit, kit.pieces, Site { clearance })
+      }
+    }
+  }
+
   if run.first_where(step => not kit.allows(step)) is some(step) { fail :bad_step(step) }
   end = kit.lay(run, origin).last()?.exit else fail :no_pieces
 
   var catalog = Catalog(kit), found = List<List<Step>>()
   for count in 1..=longest {
+    invariant every move in catalog.moves { move.is_true_of(kit.pieces) }
+    invariant every other in found {
+      other.size <= longest and connects(other, origin, end, kit.pieces, Site { clearance })
+    }
+
     if count > catalog.longest_run() { catalog.deepen() }
     found.append(find_runs(catalog, Goal {
       kit,
@@ -60,20 +75,42 @@ data Goal {
   is_one_enough: Bool = false,
 }
 
+spec fn Goal.is_met_by(self, run: [Step]) -> Bool {
+  run.size == @count and connects(run, @start, @end, @kit.pieces, @site)
+}
+
 // A depth-first search, and the part of a run that it has laid so far.
 type Search {
   steps: List<Step> = [],
+  laid: ProofOnly<List<Placement>> = proof_only([]),
   occupancy: Occupancy = Occupancy(),
   found: List<List<Step>> = [],
 }
 
+spec fn Search.is_sound(self, goal: Goal) -> Bool {
+  is_laid_from(@laid, @steps, goal.start, goal.kit.pieces)
+    and can_build(@laid, goal.kit.pieces, goal.site)
+    and every placement in @laid { @occupancy.covers(placement) }
+    and every run in @found { goal.is_met_by(run) }
+}
+
 fn find_runs(catalog: Catalog, goal: Goal) -> List<List<Step>> {
+  proved require goal.count >= 1
+    and every move in catalog.moves { move.is_true_of(goal.kit.pieces) }
+  claim every run in result { goal.is_met_by(run) }
+
   var search = Search {}
   search.extend(catalog, goal, goal.start, goal.count)
   search.found
 }
 
 fn Search.extend(edit self, catalog: Catalog, goal: Goal, from: Pose, remaining: Size) {
+  proved require goal.count >= 1
+    and every move in catalog.moves { move.is_true_of(goal.kit.pieces) }
+  proved require @is_sound(goal) and @steps.size + remaining == goal.count
+  proved require from == (@laid.last()?.exit else goal.start)
+    and (remaining > 0 or from == goal.end)
+  claim @is_sound(goal) and @steps == old @steps and @laid == old @laid
   decreases remaining
 
   if remaining == 0 {
@@ -83,8 +120,12 @@ fn Search.extend(edit self, catalog: Catalog, goal: Goal, from: Pose, remaining:
 
   gap = from.offset_to(goal.end)
   for move in catalog.moves {
+    invariant @is_sound(goal) and @steps == old @steps and @laid == old @laid
+
     if not catalog.can_begin(move, gap, remaining) { continue }
     used = @steps.count(step => step.piece == move.step.piece)
+    prove @laid.map(placement => placement.step) == @steps
+    prove used == count_used(@laid, move.step.piece)
     if used == goal.kit.pieces[move.step.piece].quantity { continue }
 
     placed = [goal.kit.place(move.step, from)]
@@ -92,10 +133,13 @@ fn Search.extend(edit self, catalog: Catalog, goal: Goal, from: Pose, remaining:
     if @occupancy.add_if_clear(placed, goal.site.clearance) is not none { continue }
 
     @steps.push(move.step)
+    @laid = proof_only(@laid + placed)
+    prove remaining > 1 or placed[0].exit == goal.end
 
     // allow(deep-input): it goes as deep as the catalog, which would fill memory long before.
     @extend(catalog, goal, placed[0].exit, remaining - 1)
     @steps.pop()
+    @laid = proof_only(old @laid)
     @occupancy.remove(placed)
     if goal.is_one_enough and not @found.is_empty() { return }
   }

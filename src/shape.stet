@@ -3,7 +3,7 @@
 // The code turns a drawing and slides it into place. These terms turn nothing: they say that a
 // driver who enters the placement sees just what one who enters the drawing does.
 
-import ./grid { Cell, Heading }
+import ./grid { Cell, Heading, Pose }
 import ./piece { Piece, Placement }
 
 // How far something is ahead of a driver, and how far to their left.
@@ -86,4 +86,25 @@ pub proof fn drawing_settles_placement(a: Placement, b: Placement, pieces: [Piec
   prove a.exit == b.exit
   prove every at in 0..a.cells.size { a.cells[at] == b.cells[at] }
   prove a.cells == b.cells
+}
+
+// How one joint looks to a driver at another.
+pub spec data Reach { position: View, direction: View, rise: Int }
+
+pub spec fn reach(from: Pose, to: Pose) -> Reach {
+  Reach {
+    position: position(to.cell, from.cell, from.heading),
+    direction: direction(to.heading, from.heading),
+    rise: to.height - from.height,
+  }
+}
+
+// A piece leads just as far wherever it's laid.
+pub proof fn reach_is_the_same_anywhere(sample: Placement, pieces: [Piece]) {
+  require is_as_drawn(sample, pieces)
+  claim every other: Placement {
+    if other.step == sample.step and is_as_drawn(other, pieces) {
+      reach(other.entry, other.exit) == reach(sample.entry, sample.exit)
+    }
+  }
 }

@@ -215,12 +215,6 @@ fn lay_between(kit: Kit, site: Site, run: [Step], from: Pose, to: Pose) -> List<
 
   if run.first_where(step => not kit.allows(step)) is some(step) { fail :bad_step(step) }
   laid = kit.lay(run, from)
-  prove every wanted: List<Placement> {
-    if is_laid_from(wanted, run, from, kit.pieces) { laid == wanted }
-  } by {
-    rules.laid_runs_agree(laid, wanted, run, from, kit.pieces)
-  }
-
   last = laid.last() else fail :no_pieces
   if last.exit != to { fail :does_not_close(last.exit) }
   if not laid.all(placement => site.contains(placement)) { fail :out_of_bounds }
