@@ -1,8 +1,6 @@
-import ./grid { Heading }
 import ./kit { Kit }
 import ./model
-import ./piece { Connector, Piece }
-import ./samples { cell, circle, down, left, sample_kit, straight, up }
+import ./samples { Odd, circle, down, left, sample_kit, straight, up }
 import ./site { Site, Span }
 
 // Grows a circle, with less patience than usual to keep the tests quick.
@@ -106,31 +104,6 @@ test "when a size is asked for, a mix never costs a piece" (
   mixed = grow(start, Options { ..options, bend_percent })
   model.expect_sound(mixed)
   expect mixed.placements.size >= grow(start, options).placements.size
-}
-
-type Small = Int where -2 <= it <= 2
-
-// A piece of any shape, even one with gaps, repeated cells or an exit that leads back into it.
-data Odd {
-  exit: (Small, Small),
-  extra: (Small, Small),
-  way_in: Heading,
-  way_out: Heading,
-  rise: Small,
-  is_reversible: Bool,
-}
-
-fn Odd.piece(self, name: Str) -> Piece {
-  exit = Connector { cell: cell(@exit.0, @exit.1), heading: @way_out }
-  Piece {
-    name,
-    quantity: 4,
-    footprint: [cell(0, 0), cell(@extra.0, @extra.1), exit.cell],
-    entry: Connector { heading: @way_in },
-    exit,
-    rise: @rise,
-    is_reversible: @is_reversible,
-  }
 }
 
 test "every substitution keeps the rules, whatever the pieces" (

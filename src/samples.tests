@@ -1,6 +1,6 @@
 // The pieces that the tests share.
 
-import ./grid { Cell }
+import ./grid { Cell, Heading }
 import ./kit { Kit }
 import ./piece { Connector, Piece, Step }
 
@@ -55,4 +55,29 @@ pub fn all_runs(steps: [Step], longest: Int) -> List<List<Step>> {
   }
 
   runs
+}
+
+pub type Small = Int where -2 <= it <= 2
+
+// A piece of any shape, even one with gaps, repeated cells or an exit that leads back into it.
+pub data Odd {
+  exit: (Small, Small),
+  extra: (Small, Small),
+  way_in: Heading,
+  way_out: Heading,
+  rise: Small,
+  is_reversible: Bool,
+}
+
+pub fn Odd.piece(self, name: Str) -> Piece {
+  exit = Connector { cell: cell(@exit.0, @exit.1), heading: @way_out }
+  Piece {
+    name,
+    quantity: 4,
+    footprint: [cell(0, 0), cell(@extra.0, @extra.1), exit.cell],
+    entry: Connector { heading: @way_in },
+    exit,
+    rise: @rise,
+    is_reversible: @is_reversible,
+  }
 }

@@ -1,6 +1,9 @@
+import ./grid { Heading }
 import ./model
+import ./piece { Connector, Piece }
 import ./samples {
-  all_runs, booster, circle, down, left, right, sample_kit, straight, up, wide_left,
+  Odd, Small, all_runs, booster, cell, circle, down, left, right, sample_kit, straight, up,
+  wide_left,
 }
 import ./site { Span }
 
@@ -59,4 +62,76 @@ test "the smallest loop stays on the site" {
   expect (try smallest_loop(kit, Site { y: Span { high: 0 } }, origin, 8)).steps() == [right; 4]
   expect smallest_loop(kit, Site { y: Span { low: 0, high: 0 } }, origin, 8) is none
   expect smallest_loop(kit, Site {}, Pose { height: Int.max_value() }, 8) is none
+}
+
+test "a straight that bulges to one side is given both ways, unless it's one-way" {
+  bulge = Piece { name: "bulge", quantity: 1, footprint: [cell(0, 0), cell(0, 1)] }
+  step = Step { piece: 0 }
+  expect interchangeable(Kit([bulge]), [step], 1, 1) == [[step.reversed()]]
+  expect interchangeable(Kit([bulge]), [step.reversed()], 1, 1) == [[step]]
+  expect interchangeable(Kit([Piece { ..bulge, is_reversible: false }]), [step], 1, 1).is_empty()
+}
+
+test "a loop may have as few as two pieces, or one" {
+  exit = Connector { cell: cell(0, 1), heading: :west }
+  hairpin = Piece { name: "hairpin", quantity: 2, footprint: [cell(0, 0), cell(0, 1)], exit }
+  ring = Piece {
+    name: "ring",
+    quantity: 1,
+    footprint: [cell(0, 0), cell(0, 1), cell(-1, 1), cell(-1, 0)],
+    exit: Connector { cell: cell(-1, 0) },
+  }
+
+  (extra, size) = each((hairpin, 2), (ring, 1))
+  kit = Kit(sample_kit(9, 9).pieces + [extra])
+  expect smallest_loop(kit, Site {}, origin, 8)?.placements.size == size
+}
+
+// Returns each way to lay a piece that the model can tell from the others.
+fn distinct_steps(kit: Kit) -> List<Step> {
+  var steps = List<Step>()
+  for piece in 0..kit.pieces.size {
+    forward = model.lay(kit.pieces, [Step { piece }], origin)[0]
+    backward = model.lay(kit.pieces, [Step { piece, is_reversed: true }], origin)[0]
+    steps.push(forward.step)
+    if forward.exit != backward.exit or forward.cells.any(spot => not backward.cells.has(spot)) {
+      steps.push(backward.step)
+    }
+  }
+
+  steps
+}
+
+// Tries every sequence of up to four pieces on the model.
+fn all_routes(kit: Kit, site: Site, from: Pose, to: Pose) -> List<List<Step>> {
+  all_runs(distinct_steps(kit), 4).filter(run => {
+    laid = model.lay(kit.pieces, run, from)
+    laid.last()?.exit == to and model.can_build(kit.pieces, site, laid)
+  })
+}
+
+// Has too few bends for a circle, so that any loop needs an odd piece.
+fn odd_kit(a: Odd, b: Odd) -> Kit {
+  Kit(sample_kit(2, 3).pieces[..2] + [a.piece("a"), b.piece("b")])
+}
+
+test "no interchangeable run is missed, whatever the pieces" (a: Odd, b: Odd, is_tall: Bool) {
+  (kit, clearance) = (odd_kit(a, b), if is_tall { 2 } else { 1 })
+  run: List<Step> = [Step { piece: 2 }, left]
+  end = model.lay(kit.pieces, run, origin)[1].exit
+  expected = all_routes(kit, Site { clearance }, origin, end).filter(other => other != run)
+  expect interchangeable(kit, run, 4, clearance) == expected
+}
+
+test "no smaller loop is missed, whatever the pieces and wherever it starts" (
+  a: Odd,
+  b: Odd,
+  place: (Small, Small, Small),
+  heading: Heading,
+) {
+  (kit, span) = (odd_kit(a, b), Span { low: -4, high: 4 })
+  site = Site { x: span, y: span, height: span }
+  start = Pose { cell: cell(place.0, place.1), heading, height: place.2 }
+  expected = all_routes(kit, site, start, start).first()?.size
+  expect smallest_loop(kit, site, start, 4)?.placements.size == expected
 }

@@ -1,6 +1,6 @@
 // Uses the package as an importer sees it.
 
-import circuits { Connector, Kit, Options, Piece, Pose, Site, Span, Track }
+import circuits { Cell, Connector, Kit, Options, Piece, Pose, Site, Span, Track }
 
 const floor = Site { height: Span { low: 0 } }
 
@@ -100,4 +100,20 @@ test "substitutions by hand may lift a track off the ground" {
   var track = Track(kit, [up, bend, bend, on, on, bend, bend, up.reversed()], floor)
   track.substitute(7, 2, [on, on])
   expect track.placements.all(placement => placement.entry.height == 1)
+}
+
+// Three tight bends and a wide one, whose only loop takes `2 * width` straights.
+fn lopsided(width: Int) -> Kit {
+  exit = Connector { cell: Cell { x: width, y: width }, heading: :north }
+  Kit([
+    Piece { name: "straight", quantity: 2 * width },
+    Piece { name: "bend", quantity: 3, exit: Connector { heading: :north } },
+    Piece { name: "wide bend", quantity: 1, footprint: [Cell {}, exit.cell], exit },
+  ])
+}
+
+test "a starting loop has up to eight pieces, unless more are asked for" {
+  expect circuits.smallest_loop(lopsided(2))?.placements.size == 8
+  expect circuits.smallest_loop(lopsided(3)) is none
+  expect circuits.smallest_loop(lopsided(3), longest: 10)?.placements.size == 10
 }
