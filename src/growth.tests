@@ -1,6 +1,7 @@
 import ./kit { Kit }
 import ./model
-import ./samples { Odd, circle, down, left, sample_kit, straight, up }
+import ./piece { Connector, Piece }
+import ./samples { Odd, cell, circle, down, left, sample_kit, straight, up }
 import ./site { Site, Span }
 
 // Grows a circle, with less patience than usual to keep the tests quick.
@@ -75,6 +76,30 @@ test "a size is reached even if it takes only pieces that the mix doesn't want" 
   span = Span { low: -1, high: 1 }
   options = Options { size: 16, bend_percent: 0, longest_run: 5 }
   expect grown(sample_kit(12, 4), options, Site { x: span, y: span }).placements.size == 8
+}
+
+test "a size that takes a search without the mix still gets the nearest mix" {
+  span = Span { low: -1, high: 4 }
+  start = Track(sample_kit(20, 60), circle, Site { x: span, y: span })
+  options = Options { seed: 3, size: 36, bend_percent: 0, patience: 1 }
+
+  // With this seed, neither search is enough alone. If the search changes, find another such seed.
+  expect approach(start, Target(start, 36, 0), options).placements.size < 36
+  expect target.used(approach(start, Target(start, 36, none), options)).straights < 20
+
+  expect target.used(grow(start, options)) == Tally { straights: 20, bends: 16 }
+}
+
+test "by default, runs have ten pieces in a plain kit, down to four in a varied one" {
+  jumps = List.filled_by(30, n => {
+    exit = Connector { cell: cell(n * n, n), heading: :north }
+    Piece { name: "jump {n}", quantity: 1, footprint: [cell(0, 0), exit.cell], exit, rise: n }
+  })
+
+  (plain, varied) = (sample_kit(9, 9), Kit(sample_kit(9, 9).pieces + jumps))
+  expect discover(Track(plain, circle), none).longest_run() == 10
+  expect discover(Track(varied, circle), none).longest_run() == 4
+  expect discover(Track(plain, circle), 12).longest_run() == 12
 }
 
 test "a loop that begins up high, and only dips to the ground, grows and stays on it" {
