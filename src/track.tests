@@ -94,6 +94,25 @@ test "a ramp can't pass under track that only its lower end would clear" {
   expect track.substitute(0, 2, [down, up]) succeeds
 }
 
+// Says whether the model finds the very fault that the refusal names.
+fn is_true_reason(refusal: Refusal, track: Track, laid: [model.Laid], kept: [model.Laid]) -> Bool {
+  (pieces, whole) = (track.kit.pieces, laid + kept)
+  match refusal {
+    :does_not_close(end) => laid.last()?.exit == end and end != kept[0].entry
+    :out_of_stock(name) => pieces.any(piece => {
+      piece.name == name
+        and whole.count(one => pieces[one.step.piece].name == name) > piece.quantity
+    })
+    :out_of_bounds => laid.any(one => not model.can_build(pieces, track.site, [one]))
+    :overlap(spot) => {
+      stack =
+        whole.filter(one => one.cells.has(spot)).map(one => model.Laid { ..one, cells: [spot] })
+      not model.can_build(pieces, Site { clearance: track.site.clearance }, stack)
+    }
+    :no_pieces | :bad_step(_) | :no_such_run => false
+  }
+}
+
 test "a substitution is made exactly when the model can build its result" {
   var rng = random.new(each(0..3))
   var runs = samples.all_runs([straight, left, right, up, down], 4)
@@ -112,6 +131,7 @@ test "a substitution is made exactly when the model can build its result" {
       is_legal = laid.last()?.exit == kept[0].entry and model.can_build(pieces, site, laid + kept)
       track.substitute(at, count, run) catch refusal {
         expect not is_legal
+        expect is_true_reason(refusal, track, laid, kept)
         if refusal is :overlap(_) { overlaps += 1 }
         continue
       }
