@@ -51,6 +51,9 @@ pub fn interchangeable(
 }
 
 pub fn smallest_loop(kit: Kit, site: Site, start: Pose, longest: Size) -> Track? {
+  // So the panic below can't happen.
+  claim Track.new never failed
+
   if not is_in_range(start) { return none }
 
   var catalog = Catalog(kit)
