@@ -38,6 +38,8 @@ pub fn Catalog.new(kit: Kit) -> Catalog {
     if piece.quantity == 0 { continue }
     step = Step { piece: at }
     (forward, backward) = (kit.place(step, origin), kit.place(step.reversed(), origin))
+
+    // Laying it at the origin is enough to know what it spans anywhere.
     proof shape.reach_is_the_same_anywhere(forward, kit.pieces)
     proof shape.reach_is_the_same_anywhere(backward, kit.pieces)
     moves.push(Move { step, offset: forward.exit })

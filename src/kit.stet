@@ -96,7 +96,6 @@ internal fn Kit.lay(self, run: [Step], start: Pose) -> List<Placement> {
 
   var laid = List<Placement>(), pose = start
   for at, step in run {
-    invariant laid.size == at and every i in 0..at { laid[i].step == run[i] }
     invariant if at == 0 {
       pose == start
     } else {

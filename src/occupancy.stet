@@ -72,14 +72,16 @@ pub fn Occupancy.add_if_clear(edit self, run: [Placement], clearance: Clearance)
 
   for at, placement in run {
     invariant has_no_overlap(run[..at], clearance) and every added in run[..at] { @covers(added) }
-    invariant every other: Placement {
-      if (old self).covers(other) { @covers(other) and clears_all(other, run[..at], clearance) }
-    }
-
     invariant every slot: Slot {
       @holds(slot) == ((old self).holds(slot) or any_fills(run[..at], slot))
     }
 
+    // What was here before clears each piece that has been added.
+    invariant every other: Placement {
+      if (old self).covers(other) { @covers(other) and clears_all(other, run[..at], clearance) }
+    }
+
+    // So taking them out again removes nothing else.
     invariant every slot: Slot { not ((old self).holds(slot) and any_fills(run[..at], slot)) }
 
     if @find_overlap(placement, clearance) is some(cell) {

@@ -65,6 +65,7 @@ pub fn find_all(placements: [Placement]) -> List<Overpass> {
     add_stack(edit found, placements, cell, stack)
   }
 
+  // Each real crossing is now listed once, and no other at all. The claims follow from that.
   prove every crossing: Crossing {
     times_found(found, crossing) == if crossing.is_real(placements) { 1 } else { 0 }
   }
@@ -99,13 +100,6 @@ fn pieces_by_cell(placements: [Placement]) -> Map<Cell, List<Int>> {
 
   var stacks = Map<Cell, List<Int>>()
   for at, placement in placements {
-    invariant every spot: Cell {
-      every other: Int {
-        times_stacked(stacks, spot, other)
-          == if other < at and is_on(placements, other, spot) { 1 } else { 0 }
-      }
-    }
-
     for done, cell in placement.cells {
       invariant every spot: Cell {
         every other: Int {
@@ -174,7 +168,6 @@ fn add_stack(edit found: Found, placements: [Placement], cell: Cell, stack: [Int
   }
 
   for i, upper in stack {
-    invariant is_filed_by_pair(found, placements)
     invariant every crossing: Crossing {
       is_new = crossing.cell == cell and crossing.is_real(placements)
       times_found(found, crossing)
@@ -184,7 +177,6 @@ fn add_stack(edit found: Found, placements: [Placement], cell: Cell, stack: [Int
 
     spec before = found
     for j, lower in stack {
-      invariant is_filed_by_pair(found, placements)
       invariant every crossing: Crossing {
         is_new = crossing.cell == cell and crossing.upper == upper and crossing.is_real(placements)
         times_found(found, crossing)
@@ -192,9 +184,7 @@ fn add_stack(edit found: Found, placements: [Placement], cell: Cell, stack: [Int
             + if is_new { stack[..j].count_of(crossing.lower) } else { 0 }
       }
 
-      prove is_on(placements, upper, cell) and is_on(placements, lower, cell) by {
-        prove stack.count_of(upper) >= 1 and stack.count_of(lower) >= 1
-      }
+      prove is_on(placements, upper, cell) and is_on(placements, lower, cell)
 
       headroom = heights(placements[upper]).low - heights(placements[lower]).high
       if headroom <= 0 { continue }

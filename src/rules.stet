@@ -222,9 +222,4 @@ proof fn part_of_legal_loop(
 
   claim has_no_overlap(run, bounds.clearance)
   claim every other in before + after { clears_all(other, run, bounds.clearance) }
-
-  whole = before + run + after
-  prove every at, placement in before { whole[at] == placement }
-  prove every at, placement in run { whole[before.size + at] == placement }
-  prove every at, placement in after { whole[before.size + run.size + at] == placement }
 }

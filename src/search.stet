@@ -31,11 +31,6 @@ pub fn interchangeable(
 
   var catalog = Catalog(kit), found = List<List<Step>>()
   for count in 1..=longest {
-    invariant every move in catalog.moves { move.is_true_of(kit.pieces) }
-    invariant every other in found {
-      other.size <= longest and connects(other, origin, end, kit.pieces, Site { clearance })
-    }
-
     if count > catalog.longest_run() { catalog.deepen() }
     found.append(find_runs(catalog, Goal {
       kit,

@@ -84,8 +84,6 @@ pub proof fn drawing_settles_placement(a: Placement, b: Placement, pieces: [Piec
   claim a == b
 
   prove a.exit == b.exit
-  prove every at in 0..a.cells.size { a.cells[at] == b.cells[at] }
-  prove a.cells == b.cells
 }
 
 // How one joint looks to a driver at another.
