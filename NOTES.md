@@ -11,6 +11,10 @@
 6. Growing never leaves me with fewer pieces on the track than I started with.
 7. A grown circuit always touches the ground level of the loop that it grew from, which is the
    lowest height at which any piece of that loop begins or ends.
+8. Every piece on the track has the shape that I drew, stays on the site, and is only reversed if I
+   allowed that.
+9. A substitution of one or more pieces for a run of the track is never refused if its result would
+   keep rules 1, 2, 3 and 8.
 
 ## Other rules
 - There are four headings, and pieces are laid at quarter turns. Two 45-degree bends have to be

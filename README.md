@@ -83,25 +83,51 @@ it searches again without the mix, and takes two or three times as long.
 
 ## What's proved
 These hold for every `Track`, so they hold after every substitution, whether it's yours or `grow`'s.
+- Each placement has the cells and the exit of its piece's drawing, moved and turned to its entry,
+  and never mirrored.
 - Each piece starts at the position, heading and height at which the one before it ends, and the
   first starts where the last ends.
 - For each kind of piece, those used and those left over add up to your quantity, and no more are
   used than you have.
 - Two pieces share a cell only if one is above the other by the clearance.
+- All of the track is on the site, and no one-way piece is reversed.
+- So a train that leaves a piece finds track under it, and never comes to the same cell at two
+  joints without the clearance between them.
+- `overpasses()` lists every two pieces that share a cell, once and in order, and nothing else. Each
+  has the right upper piece, shared cells and headroom.
+
+These hold for each call.
+- `Kit(pieces)` accepts a list exactly when its names differ, no quantity is negative, its numbers
+  fit in 32 bits and each footprint includes its ends. `kit.step` finds the piece that you name, and
+  `is_bend` is true of just the pieces that turn or step aside.
+- `Track(…)` and `substitute` succeed exactly when the track that they'd make keeps the rules above,
+  provided that you give some pieces, and a start that fits in 32 bits or a run that the track has.
+  Neither can panic, except in the four functions that add up coordinates and heights, where an
+  overflow of 64 bits is checked at run time.
 - A substitution puts in the pieces that it was given and moves no others. One that's refused leaves
-  the placements and the leftovers as they were.
+  the placements and the leftovers as they were, and has no effect on which are accepted later.
+- Each run from `interchangeable` has your run's endpoints, is no longer than `longest`, can be
+  built from the kit, and keeps the clearance from itself.
+- A loop from `smallest_loop` has your kit and site, begins at your start, and is no longer than
+  `longest`.
 
 These hold for whatever `grow` returns, with any options.
-- It has at least as many pieces as the starting loop.
+- It has the starting loop's kit and site, and at least as many pieces.
 - If you give a size, it has no more pieces than that, or than the starting loop if that's larger.
 - One of its pieces begins or ends at exactly the starting loop's ground level.
 
-## What's only tested
-The proofs are about each placement's recorded ends and cells. Working out its cells, and its exit's
-position and heading, from the piece's drawing is only tested, against a separate plain model. So is
-that every legal substitution is accepted, that track stays on the site, that a one-way piece is
-never reversed, and that the lists of overpasses and of interchangeable runs are right and complete.
-Examples test that the smallest loop is found, that growth reaches the size and the mix, and that
-circuits cross themselves. Generated cases test that, given a size, a mix never costs a piece.
+The claims' terms are defined in src/rules.stet, src/shape.stet and at the top of src/overpass.stet.
+They call none of the code that they judge.
 
-Overflow and indexes are checked at run time.
+## What's only tested
+The proofs say that what a search returns is right, and not that it finds anything.
+- That `interchangeable` misses no run, leaves out your own and puts the shortest first, and that
+  `smallest_loop` finds a loop if there is one, and the smallest, are tested on generated pieces,
+  against trying every short sequence on a separate plain model.
+- Examples test that growth reaches the size and the mix, that circuits cross themselves, and that a
+  seed repeats its circuit. Generated cases test that, given a size, a mix never costs a piece.
+
+Which reason a `Refusal` or a `KitError` gives is only tested too.
+
+Nothing is proved about how long a call takes, or that it ends. Apart from what's said of panics
+above, the proofs cover the calls that return, and overflow and indexes are checked at run time.
