@@ -3,6 +3,7 @@
 import circuits { Cell, Connector, Kit, Options, Piece, Pose, Site, Span, Track }
 
 const floor = Site { height: Span { low: 0 } }
+const flat = Site { height: Span { low: 0, high: 0 } }
 
 // Returns this many copies of the README's box.
 fn boxes(count: Int) -> Kit {
@@ -116,4 +117,17 @@ test "a starting loop has up to eight pieces, unless more are asked for" {
   expect circuits.smallest_loop(lopsided(2))?.placements.size == 8
   expect circuits.smallest_loop(lopsided(3)) is none
   expect circuits.smallest_loop(lopsided(3), longest: 10)?.placements.size == 10
+}
+
+test "ramps that a flat site can't take don't keep the other pieces in the box" {
+  ramps = List.filled_by(3, n => Piece { name: "ramp {n}", quantity: 6, rise: n + 1 })
+  kit = Kit(
+    ramps + [
+      Piece { name: "straight", quantity: 200 },
+      Piece { name: "bend", quantity: 20, exit: Connector { heading: :north } },
+    ]
+  )
+
+  start = try circuits.smallest_loop(kit, flat)
+  expect circuits.grow(start, Options { seed: each(0..5) }).leftover == [6, 6, 6, 0, 0]
 }
