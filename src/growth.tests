@@ -1,3 +1,4 @@
+import ./grid { Heading }
 import ./kit { Kit }
 import ./model
 import ./piece { Connector, Piece }
@@ -146,4 +147,37 @@ test "every substitution keeps the rules, whatever the pieces" (
     if grower.track.steps() != before { model.expect_sound(grower.track) }
     expect grower.tally == target.used(grower.track)
   }
+}
+
+// Why a piece can't be part of any circuit on `tabletop`.
+type Misfit = too_high | too_long | too_broad
+
+const tabletop = Site {
+  x: Span { low: -20, high: 20 },
+  y: Span { low: -10, high: 10 },
+  height: Span { low: 0, high: 1 },
+}
+
+fn Misfit.piece(self, is_bend: Bool, quantity: Int) -> Piece {
+  heading: Heading = if is_bend { :north } else { :east }
+  plain = Piece { name: "misfit", quantity, exit: Connector { heading } }
+  match self {
+    :too_high => Piece { ..plain, rise: -2 }
+    :too_long => Piece { ..plain, footprint: [cell(0, 0), cell(41, 0)] }
+    :too_broad => Piece { ..plain, footprint: [cell(0, 0), cell(-9, 21), cell(12, 0)] }
+  }
+}
+
+test "a piece that's too large for the site makes no difference to the circuit" (
+  spares: (Few, Few, Few),
+  misfit: Misfit,
+  is_bend: Bool,
+  bend_percent: Percent?,
+  seed: Int,
+) {
+  usable = sample_kit(spares.0, 4 + spares.1, spares.2)
+  kit = Kit(usable.pieces + [misfit.piece(is_bend, 9)])
+  options = Options { seed, bend_percent, longest_run: 5, patience: 1 }
+  expect grow(Track(kit, circle, tabletop), options).placements
+    == grow(Track(usable, circle, tabletop), options).placements
 }
