@@ -30,6 +30,7 @@
   their sums can't overflow.
 - `grow` may replace any piece of the starting loop, so the result needn't pass through its start.
   A `size` below the loop's own is taken as the loop's own, which rearranges it.
+- A piece that's too large for the site stays in the box, and makes no difference to the circuit.
 - With no `size`, the mix outranks emptying the box, so pieces that would spoil it are left over.
 - A `size` comes before the mix, which only chooses among circuits that are equally near that size.
   It's an upper limit, and the search may fall short of it where it finds no way on.

@@ -9,6 +9,7 @@ import ./kit { Kit }
 import ./piece { Piece, Placement, Step }
 import ./rules { is_allowed }
 import ./shape { is_as_drawn, reach }
+import ./site { Site }
 
 // A way to lay a piece, and where it ends if it starts at the origin.
 pub data Move { step: Step, offset: Pose }
@@ -29,13 +30,14 @@ pub type Catalog {
 }
   claim @offsets.size >= 1 and every offset in @offsets[0] { offset == origin }
 
-// Returns a catalog of the runs of one piece.
-pub fn Catalog.new(kit: Kit) -> Catalog {
+// Returns a catalog of the runs of one piece. It leaves out pieces that are too large for the site,
+// since growth would never run out of those, and would draw them into nearly every run.
+pub fn Catalog.new(kit: Kit, site: Site) -> Catalog {
   claim every move in result.moves { move.is_true_of(kit.pieces) }
 
   var moves = List<Move>()
   for at, piece in kit.pieces {
-    if piece.quantity == 0 { continue }
+    if piece.quantity == 0 or not site.has_room_for(piece) { continue }
     step = Step { piece: at }
     (forward, backward) = (kit.place(step, origin), kit.place(step.reversed(), origin))
 

@@ -124,7 +124,7 @@ const longest_default_run = 10
 const deepening_budget = 2_000_000
 
 fn discover(track: Track, longest_run: RunLength?) -> Catalog {
-  var catalog = Catalog(track.kit)
+  var catalog = Catalog(track.kit, track.site)
   for _ in 1..(longest_run else shortest_default_run) { catalog.deepen() }
   if longest_run is none {
     for _ in shortest_default_run..longest_default_run {

@@ -29,16 +29,11 @@ pub fn interchangeable(
   if run.first_where(step => not kit.allows(step)) is some(step) { fail :bad_step(step) }
   end = kit.lay(run, origin).last()?.exit else fail :no_pieces
 
-  var catalog = Catalog(kit), found = List<List<Step>>()
+  site = Site { clearance }
+  var catalog = Catalog(kit, site), found = List<List<Step>>()
   for count in 1..=longest {
     if count > catalog.longest_run() { catalog.deepen() }
-    found.append(find_runs(catalog, Goal {
-      kit,
-      site: Site { clearance },
-      start: origin,
-      end,
-      count,
-    }))
+    found.append(find_runs(catalog, Goal { kit, site, start: origin, end, count }))
   }
 
   original = run.map(step => catalog.listed_as(step))
@@ -51,7 +46,7 @@ pub fn smallest_loop(kit: Kit, site: Site, start: Pose, longest: Size) -> Track?
 
   if not is_in_range(start) { return none }
 
-  var catalog = Catalog(kit)
+  var catalog = Catalog(kit, site)
   for count in 1..=longest {
     if count > catalog.longest_run() { catalog.deepen() }
     goal = Goal { kit, site, start, end: start, count, is_one_enough: true }

@@ -1,8 +1,9 @@
 // Where track may go, and how close it may come to other track.
 
 import ./grid { Pose }
-import ./piece { Placement }
+import ./piece { Piece, Placement }
 import ./rules { fits_32_bits, is_on_site }
+import ./shape { has_cells_of, has_exit_of }
 
 // The whole numbers from `low` to `high`, including both. An end that's left out is open.
 pub data Span { low: Int = Int.min_value(), high: Int = Int.max_value() }
@@ -33,6 +34,29 @@ internal fn Site.contains(self, placement: Placement) -> Bool {
   @height.has(placement.entry.height)
     and @height.has(placement.exit.height)
     and placement.cells.all(cell => @x.has(cell.x) and @y.has(cell.y))
+}
+
+// Says whether the piece would fit somewhere on the empty site, facing one way or another.
+internal fn Site.has_room_for(self, piece: Piece) -> Bool {
+  // No piece that could be laid is ruled out.
+  claim every laid: Placement {
+    if has_cells_of(laid, piece) and has_exit_of(laid, piece) and is_on_site(laid, self) { result }
+  }
+
+  length = extent(piece.footprint.map(cell => cell.x))
+  breadth = extent(piece.footprint.map(cell => cell.y))
+  fits_as_drawn = @x.can_hold(length) and @y.can_hold(breadth)
+  fits_turned = @x.can_hold(breadth) and @y.can_hold(length)
+  (fits_as_drawn or fits_turned) and @height.can_hold(piece.rise.abs())
+}
+
+// Says whether it has two numbers that are this far apart.
+fn Span.can_hold(self, distance: Int) -> Bool { i128(@high) - i128(@low) >= distance }
+
+// Returns how far apart the lowest and the highest are.
+fn extent(coordinates: [Int]) -> Int {
+  (some(low), some(high)) = (coordinates.min(), coordinates.max()) else panic("a piece has cells")
+  high - low
 }
 
 // Starting beyond 32 bits could make a coordinate overflow, even on a site with no bounds.

@@ -17,7 +17,11 @@ pub fn used(track: Track) -> Tally {
   tally_by(track, at => track.kit.pieces[at].quantity - track.leftover[at])
 }
 
-fn owned(track: Track) -> Tally { tally_by(track, at => track.kit.pieces[at].quantity) }
+// Counts the kit's pieces, apart from those that are too large for the site.
+fn usable(track: Track) -> Tally {
+  pieces = track.kit.pieces
+  tally_by(track, at => if track.site.has_room_for(pieces[at]) { pieces[at].quantity } else { 0 })
+}
 
 fn tally_by(track: Track, count_of: fn(Int) -> Int) -> Tally {
   var tally = Tally { straights: 0, bends: 0 }
@@ -38,7 +42,7 @@ pub data Target {
 
 // Works out how far to grow `start`. That's never below its own size, nor beyond the inventory.
 pub fn Target.new(start: Track, size: Size?, bend_percent: Percent?) -> Target {
-  (laid, stock) = (used(start), owned(start))
+  (laid, stock) = (used(start), usable(start))
   wanted = if size is some(pieces) {
     min(pieces, stock.total())
   } else if bend_percent is some(percent) {
