@@ -131,3 +131,19 @@ test "ramps that a flat site can't take don't keep the other pieces in the box" 
   start = try circuits.smallest_loop(kit, flat)
   expect circuits.grow(start, Options { seed: each(0..5) }).leftover == [6, 6, 6, 0, 0]
 }
+
+test "with no size, straights that can't be laid aren't made up for with bends" {
+  // No loop can have a ramp that only climbs, nor any ramp on a flat site.
+  climb = Piece { name: "ramp", quantity: 6, rise: 1, is_reversible: false }
+  (kit, site) = each((Kit(boxes(1).pieces[..2] + [climb]), floor), (boxes(1), flat))
+  start = try circuits.smallest_loop(kit, site)
+  track = circuits.grow(start, Options { seed: each(0..5), bend_percent: 40 })
+  expect track.leftover == [0, 14, 6]
+}
+
+test "with no size, bends that can't be laid aren't made up for with straights" {
+  shelf = Site { ..flat, y: Span { low: 0, high: 1 } }
+  start = try circuits.smallest_loop(boxes(1), shelf)
+  track = circuits.grow(start, Options { seed: each(0..5), bend_percent: 25 })
+  expect track.leftover == [12, 26, 6]
+}
