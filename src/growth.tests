@@ -181,3 +181,44 @@ test "a piece that's too large for the site makes no difference to the circuit" 
   expect grow(Track(kit, circle, tabletop), options).placements
     == grow(Track(usable, circle, tabletop), options).placements
 }
+
+// Why a circuit can't have as many pieces of one kind as the box has.
+type Obstacle = too_large(Misfit) | only_climbs | narrow_shelf
+
+type Middling = Int where 25 <= it <= 75
+
+test "with no size, the mix is kept, whichever pieces can't be laid" (
+  spares: (Few, Few, Few),
+  obstacle: Obstacle,
+  is_bend: Bool,
+  bend_percent: Middling,
+  seed: Int,
+) {
+  var layable = Tally { straights: 12 + 2 * spares.0, bends: 12 + 2 * spares.1 }
+  var pieces = copy sample_kit(layable.straights, layable.bends).pieces, site = tabletop
+  match obstacle {
+    :too_large(misfit) => pieces.push(misfit.piece(is_bend, 4 * spares.2))
+    :only_climbs => {
+      level = pieces[if is_bend { left.piece } else { straight.piece }]
+      pieces.push(Piece {
+        ..level,
+        name: "climb",
+        quantity: 4 * spares.2,
+        rise: 1,
+        is_reversible: false,
+      })
+    }
+    :narrow_shelf => {
+      site.y = Span { low: 0, high: 1 }
+      layable.bends = 4
+    }
+  }
+
+  laid = target.used(grown(Kit(pieces), Options { seed, bend_percent }, site))
+
+  // These pieces only close a loop in pairs, so the bends can be a pair off their share.
+  expect (100 * laid.bends - bend_percent * laid.total()).abs() <= 200
+
+  // The mix isn't kept by staying small: one kind is down to its last two pairs, or fewer.
+  expect layable.straights - laid.straights <= 4 or layable.bends - laid.bends <= 4
+}
