@@ -32,5 +32,8 @@
   A `size` below the loop's own is taken as the loop's own, which rearranges it.
 - A piece that's too large for the site stays in the box, and makes no difference to the circuit.
 - With no `size`, the mix outranks emptying the box, so pieces that would spoil it are left over.
+  Where a circuit is off the mix by a piece or more, growth looks for the one with the most pieces
+  within the mix, less those beyond it. So a piece beyond the mix is only worth laying if it lets
+  at least one within the mix be laid too.
 - A `size` comes before the mix, which only chooses among circuits that are equally near that size.
   It's an upper limit, and the search may fall short of it where it finds no way on.

@@ -79,7 +79,8 @@ level, and dip below it where the site allows.
 
 Growth is a random search, so it can leave pieces that a cleverer layout would use. It took about
 0.1 s for 60 pieces, 0.7 s for 1,200 and 6 s for 12,000. If it falls short of your size in your mix,
-it searches again without the mix, and takes two or three times as long.
+it searches again without the mix, and takes two or three times as long. If you give no size and it
+misses your mix, it goes on to put back the pieces that spoil it, and takes about twice as long.
 
 ## What's proved
 These hold for every `Track`, so they hold after every substitution, whether it's yours or `grow`'s.

@@ -51,6 +51,13 @@ pub fn grow(take start: Track, options: Options) -> Track {
 
   goal = Target(start, options.size, options.bend_percent)
   grown = approach(start, goal, options)
+
+  // That search takes any piece that it can lay, which fills a site best. But where it can't lay
+  // enough of one kind, it makes up the number with the other, which only a given size excuses.
+  if options.size is none and goal.mismatch(target.used(grown)) >= 100 {
+    return approach(grown, Target { ..goal, is_strict: true }, options)
+  }
+
   if goal.bend_percent is none or goal.shortfall(grown.placements.size) == 0 { return grown }
 
   // A search that favors a mix seldom draws the other kind of piece, and can box itself in, so one

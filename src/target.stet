@@ -38,6 +38,8 @@ pub data Target {
   bend_percent: Percent?,
   // The height at which some piece always has to begin or end.
   ground_level: Int,
+  // Whether a piece that the mix has no room for is better left in the box.
+  is_strict: Bool = false,
 }
 
 // Works out how far to grow `start`. That's never below its own size, nor beyond the inventory.
@@ -80,15 +82,26 @@ pub fn Target.rank(self, track: Track) -> (Int, Int) {
   (@shortfall(track.placements.size), @distance(used(track)))
 }
 
+// Returns how many bends a track has too many or too few of, in hundredths of a piece.
+pub fn Target.mismatch(self, tally: Tally) -> Int {
+  percent = @bend_percent else return 0
+  (100 * tally.bends - percent * tally.total()).abs()
+}
+
 // Returns how far a track is from the target, in hundredths of a piece. That's the pieces that are
-// missing, plus the bends that it has too many or too few of. One more piece never counts against
-// a track, whichever kind it is. But the mix can cancel all that it gains, so the shortfall counts
-// a second time, or the search would drift below the firm size and stay there.
+// missing, plus a charge for being off the mix. The shortfall is charged at the same rate, or the
+// search would drift below the firm size and stay there.
 pub fn Target.distance(self, tally: Tally) -> Int {
   missing = 100 * (@size - tally.total())
   percent = @bend_percent else return missing
-  mismatch = (100 * tally.bends - percent * tally.total()).abs()
-  missing + mismatch + 100 * @shortfall(tally.total())
+  if @is_strict {
+    // A piece beyond the mix costs as much as one within it gains.
+    surplus = tally.total() - most_in_mix(tally, percent).total()
+    return missing + 200 * (surplus + @shortfall(tally.total()))
+  }
+
+  // One more piece never counts against a track, whichever kind it is.
+  missing + @mismatch(tally) + 100 * @shortfall(tally.total())
 }
 
 // Returns how readily to pick a bend, or a straight. It's never zero, since a run of the wanted

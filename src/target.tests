@@ -49,3 +49,9 @@ test "a track of the firm size outranks a shorter one, however well that's mixed
   expect target.distance(used(cross)) < target.distance(used(oval))
   expect target.rank(oval) < target.rank(cross)
 }
+
+test "a strict target only wants pieces beyond the mix up to the firm size" {
+  target = Target { size: 20, firm_size: 10, bend_percent: 50, ground_level: 0, is_strict: true }
+  expect [2, 4, 6, 8].map(straights => target.distance(Tally { straights, bends: 4 }))
+    == [2600, 1600, 1400, 1600]
+}
