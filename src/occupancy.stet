@@ -7,6 +7,8 @@ import ./rules { are_clear, clears_all, has_no_overlap }
 import ./site { Clearance, Span, heights }
 
 pub type Occupancy { columns: Map<Cell, List<Span>> }
+  // So its memory follows the track that's there, and not all that has ever been.
+  claim every _, column in @columns { not column.is_empty() }
 
 pub fn Occupancy.new() -> Occupancy { Occupancy { columns: Map() } }
 
