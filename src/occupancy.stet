@@ -204,6 +204,9 @@ fn Occupancy.remove_one(edit self, placement: Placement) {
       @holds(slot) == ((old self).holds(slot) and not is_removed)
     }
 
-    if edit @columns.get(cell) is some(column) { column.retain(other => other != span) }
+    // It's gone already if the footprint lists this cell twice.
+    edit column = @columns.get(cell) else continue
+    column.retain(other => other != span)
+    if column.is_empty() { @columns.swap_remove(cell) }
   }
 }
