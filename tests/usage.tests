@@ -147,3 +147,15 @@ test "with no size, bends that can't be laid aren't made up for with straights" 
   track = circuits.grow(start, Options { seed: each(0..5), bend_percent: 25 })
   expect track.leftover == [12, 26, 6]
 }
+
+test "a limit that's far beyond a small box costs nothing" {
+  (kit, plenty) = (lopsided(1), 1_000_000)
+  expect circuits.smallest_loop(Kit(kit.pieces[..2]), longest: plenty) is none
+
+  (straight, bend) = (kit.step("straight"), kit.step("bend"))
+  expect circuits.interchangeable(kit, [kit.step("wide bend")], plenty)[0]
+    == [straight, bend, straight]
+
+  start = try circuits.smallest_loop(kit)
+  expect circuits.grow(start, Options { longest_run: plenty }).leftover == [0, 0, 0]
+}
