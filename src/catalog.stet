@@ -25,19 +25,25 @@ pub spec fn Move.is_true_of(self, pieces: [Piece]) -> Bool {
 
 pub type Catalog {
   pub readonly moves: List<Move>,
+  // How many pieces the box has for those moves, all told.
+  pub readonly piece_count: Int,
   // offsets[n] has the offset of every run of exactly n pieces.
   offsets: List<Set<Pose>>,
 }
   claim @offsets.size >= 1 and every offset in @offsets[0] { offset == origin }
+
+  // No time or memory goes into runs of more pieces than there are.
+  claim @offsets.size <= max(@piece_count, 1)
 
 // Returns a catalog of the runs of one piece. It leaves out pieces that are too large for the site,
 // since growth would never run out of those, and would draw them into nearly every run.
 pub fn Catalog.new(kit: Kit, site: Site) -> Catalog {
   claim every move in result.moves { move.is_true_of(kit.pieces) }
 
-  var moves = List<Move>()
+  var moves = List<Move>(), piece_count = 0
   for at, piece in kit.pieces {
     if piece.quantity == 0 or not site.has_room_for(piece) { continue }
+    piece_count += piece.quantity
     step = Step { piece: at }
     (forward, backward) = (kit.place(step, origin), kit.place(step.reversed(), origin))
 
@@ -52,7 +58,7 @@ pub fn Catalog.new(kit: Kit, site: Site) -> Catalog {
     }
   }
 
-  Catalog { moves, offsets: [Set.of([origin])] }
+  Catalog { moves, piece_count, offsets: [Set.of([origin])] }
 }
 
 // Returns the number of pieces in the longest runs that it covers.
@@ -63,6 +69,8 @@ pub fn Catalog.cost_to_deepen(self) -> Int { @offsets[@offsets.size - 1].size * 
 
 // Covers runs of one piece more.
 pub fn Catalog.deepen(edit self) {
+  proved require @longest_run() < @piece_count
+
   var next = Set<Pose>()
   for rest in @offsets[@offsets.size - 1] {
     for move in @moves { next.add(move.offset.advanced(rest)) }
