@@ -132,12 +132,13 @@ const deepening_budget = 2_000_000
 
 fn discover(track: Track, longest_run: RunLength?) -> Catalog {
   var catalog = Catalog(track.kit, track.site)
-  for _ in 1..(longest_run else shortest_default_run) { catalog.deepen() }
-  if longest_run is none {
-    for _ in shortest_default_run..longest_default_run {
-      if catalog.cost_to_deepen() > deepening_budget { break }
-      catalog.deepen()
-    }
+  longest = min(longest_run else longest_default_run, catalog.piece_count)
+  while catalog.longest_run() < longest {
+    decreases longest - catalog.longest_run()
+
+    is_optional = longest_run is none and catalog.longest_run() >= shortest_default_run
+    if is_optional and catalog.cost_to_deepen() > deepening_budget { break }
+    catalog.deepen()
   }
 
   catalog

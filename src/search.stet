@@ -31,7 +31,7 @@ pub fn interchangeable(
 
   site = Site { clearance }
   var catalog = Catalog(kit, site), found = List<List<Step>>()
-  for count in 1..=longest {
+  for count in 1..=min(longest, catalog.piece_count) {
     if count > catalog.longest_run() { catalog.deepen() }
     found.append(find_runs(catalog, Goal { kit, site, start: origin, end, count }))
   }
@@ -47,7 +47,7 @@ pub fn smallest_loop(kit: Kit, site: Site, start: Pose, longest: Size) -> Track?
   if not is_in_range(start) { return none }
 
   var catalog = Catalog(kit, site)
-  for count in 1..=longest {
+  for count in 1..=min(longest, catalog.piece_count) {
     if count > catalog.longest_run() { catalog.deepen() }
     goal = Goal { kit, site, start, end: start, count, is_one_enough: true }
     if find_runs(catalog, goal).first() is some(steps) {
