@@ -25,6 +25,11 @@ pub data Step { piece: Size, is_reversed: Bool = false }
 
 pub fn Step.reversed(self) -> Step { Step { piece: @piece, is_reversed: not @is_reversed } }
 
+// It's the same piece the other way around, whichever way it faced before.
+claim every step: Step {
+  step.reversed().piece == step.piece and step.reversed() != step
+}
+
 // A piece in its place. `exit` is just beyond its last cell, where the next piece has its `entry`.
 pub type Placement {
   pub readonly step: Step,

@@ -69,6 +69,8 @@ pub fn Track.new(take kit: Kit, steps: [Step], site: Site = Site {}, start: Pose
 // Returns the `count` pieces from position `at` on, going on from the last piece to the first.
 pub fn Track.run(self, at: Int, count: Int) -> List<Placement> {
   require 0 <= at < @placements.size, 0 <= count <= @placements.size
+  claim result.size == count
+    and every i, placement in result { placement == @placements[(at + i) % @placements.size] }
 
   wrapped = max(at + count - @placements.size, 0)
   @placements[at..at + count - wrapped] + @placements[..wrapped]
