@@ -1,5 +1,10 @@
 # Notes
 
+## Open questions
+- Should `smallest_loop` choose its own start when it's given none? It uses the origin, heading
+  east, so it finds no loop on a site whose x begins at 0. It could instead put the loop wherever
+  that fits.
+
 ## Rules that always hold
 1. The track always comes back to where it began: each piece starts at the very position, heading
    and height at which the one before it ends, and the first follows the last.

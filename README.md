@@ -56,11 +56,16 @@ A `Site` gives the `clearance`, which is how far the lower end of a piece has to
 end of any piece under it. It can also bound `x`, `y` and `height`. By default nothing is bounded, so
 track may dip below where it starts.
 
+A starting loop begins and ends at `start`, which by default is cell (0, 0) at height 0, heading
+east. It has to come back there through the cell behind, so that has to be on the site too. If your
+site's cells are numbered from 0, pass a start such as `Pose { cell: Cell { x: 5, y: 5 } }`, or
+`smallest_loop` finds nothing.
+
 | Call | What it does |
 |-|-|
 | `Kit(pieces)` | Checks the inventory. `kit.step("bend")` names a piece for a run, and `.reversed()` turns it around. |
-| `smallest_loop(kit, site)` | Finds a starting loop of up to 8 pieces, or of up to `longest`. |
-| `Track(kit, steps, site)` | Lays a starting loop of your own, or fails with a `Refusal`. |
+| `smallest_loop(kit, site, start)` | Finds a loop through `start` of up to 8 pieces, or of up to `longest`. |
+| `Track(kit, steps, site, start)` | Lays a loop of your own from `start`, or fails with a `Refusal`. |
 | `grow(track, options)` | Returns the grown track, with its `placements`, `overpasses()` and `leftover`. |
 | `interchangeable(kit, run, longest)` | Lists the other runs that have the same endpoints. |
 | `track.substitute(at, count, steps)` | Makes one swap by hand, or fails with a `Refusal`. |
@@ -123,8 +128,8 @@ They call none of the code that they judge.
 ## What's only tested
 The proofs say that what a search returns is right, and not that it finds anything.
 - That `interchangeable` misses no run, leaves out your own and puts the shortest first, and that
-  `smallest_loop` finds a loop if there is one, and the smallest, are tested on generated pieces,
-  against trying every short sequence on a separate plain model.
+  `smallest_loop` finds a loop if there's one through its start, and the smallest, are tested on
+  generated pieces, against trying every short sequence on a separate plain model.
 - Examples test that growth reaches the size and the mix, that circuits cross themselves, and that a
   seed repeats its circuit. Generated cases test that, given a size, a mix never costs a piece.
 

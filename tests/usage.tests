@@ -159,3 +159,9 @@ test "a limit that's far beyond a small box costs nothing" {
   start = try circuits.smallest_loop(kit)
   expect circuits.grow(start, Options { longest_run: plenty }).leftover == [0, 0, 0]
 }
+
+test "a site whose corner is the origin needs a start that track can lead into" {
+  site = Site { x: Span { low: 0, high: 19 }, y: Span { low: 0, high: 9 } }
+  expect circuits.smallest_loop(boxes(1), site) is none
+  expect circuits.smallest_loop(boxes(1), site, Pose { cell: Cell { x: 1 } })?.placements.size == 4
+}
