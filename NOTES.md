@@ -4,6 +4,18 @@
 - Should `smallest_loop` choose its own start when it's given none? It uses the origin, heading
   east, so it finds no loop on a site whose x begins at 0. It could instead put the loop wherever
   that fits.
+- With no `size`, how much should a circuit give up for its mix? A piece beyond the mix costs as
+  much as one within it gains. So 50% bends on a shelf two cells wide gives 8 pieces, but 10% on 20
+  by 20 cells gives some 385, with 19 to 26% bends. A hard limit on the mix would make such a
+  circuit much smaller.
+- Should growth work harder for the mix? A size of 36 on 6 by 6 cells, at 100% bends, has 14 to 28
+  bends by the seed. 2,000 straights and 2,000 bends in the open, at 5%, have about 13%. Starting
+  over several times would help the first, and take that many times as long.
+- Should growth be able to change two distant parts of a loop at once? It swaps one short run at a
+  time, so a square with eight straights to a side and no spare bends doesn't grow at all.
+- Should growth learn to avoid pieces that it keeps failing to lay? It only leaves out those that
+  are too large for the site. On a shelf two cells wide, three kinds of station that are as wide as
+  the shelf keep a circuit to between 8 and 24 pieces, where 204 would fit.
 
 ## Rules that always hold
 1. The track always comes back to where it began: each piece starts at the very position, heading

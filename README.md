@@ -87,6 +87,10 @@ Growth is a random search, so it can leave pieces that a cleverer layout would u
 it searches again without the mix, and takes two or three times as long. If you give no size and it
 misses your mix, it goes on to put back the pieces that spoil it, and takes about twice as long.
 
+`smallest_loop` and `interchangeable` try every run, so their time rises steeply with `longest` and
+with the kinds of piece. Finding that there's no loop took 12 s for 40 kinds of straight and three
+bends.
+
 ## What's proved
 These hold for every `Track`, so they hold after every substitution, whether it's yours or `grow`'s.
 - Each placement has the cells and the exit of its piece's drawing, moved and turned to its entry,
@@ -116,6 +120,9 @@ These hold for each call.
   built from the kit, and keeps the clearance from itself.
 - A loop from `smallest_loop` has your kit and site, begins at your start, and is no longer than
   `longest`.
+- `step.reversed()` is the same piece the other way around, and `track.run(at, count)` is the
+  `count` placements from `at` on, going on from the last to the first.
+- A piece that the searches judge too large for the site can't be laid anywhere on it.
 
 These hold for whatever `grow` returns, with any options.
 - It has the starting loop's kit and site, and at least as many pieces.
@@ -131,7 +138,11 @@ The proofs say that what a search returns is right, and not that it finds anythi
   `smallest_loop` finds a loop if there's one through its start, and the smallest, are tested on
   generated pieces, against trying every short sequence on a separate plain model.
 - Examples test that growth reaches the size and the mix, that circuits cross themselves, and that a
-  seed repeats its circuit. Generated cases test that, given a size, a mix never costs a piece.
+  seed repeats its circuit. Generated cases test that, given a size, a mix never costs a piece, and
+  that a piece that's too large for the site changes no circuit.
+- With no size, generated cases test that a mix of 25 to 75% bends is kept to within two pieces, in
+  a small box of one-cell pieces of which some can't be laid. NOTES.md has cases where growth misses
+  the mix or the size.
 
 Which reason a `Refusal` or a `KitError` gives is only tested too.
 

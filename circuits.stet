@@ -76,8 +76,8 @@ pub fn interchangeable(
   search.interchangeable(kit, run, longest, clearance)
 }
 
-// Substitutes runs into `start`, and returns the track that came nearest to the size and the mix
-// that `options` asks for. A size that's given comes before the mix. The result has at least as
+// Substitutes runs into `start`, in a random search for the size and the mix that `options` asks
+// for, which may miss either. A size that's given comes before the mix. The result has at least as
 // many pieces as `start`, and touches the lowest height that `start` does.
 pub fn grow(take start: Track, options: Options = Options {}) -> Track {
   claim result.kit.pieces == old start.kit.pieces and result.site == old start.site

@@ -129,7 +129,7 @@ fn Search.extend(edit self, catalog: Catalog, goal: Goal, from: Pose, remaining:
     @laid = proof_only(@laid + placed)
     prove remaining > 1 or placed[0].exit == goal.end
 
-    // allow(deep-input): it goes as deep as the catalog, which would fill memory long before.
+    // allow(deep-input): it goes as deep as the run is long, and runs are meant to be short.
     @extend(catalog, goal, placed[0].exit, remaining - 1)
     @steps.pop()
     @laid = proof_only(old @laid)
