@@ -165,3 +165,54 @@ test "a site whose corner is the origin needs a start that track can lead into" 
   expect circuits.smallest_loop(boxes(1), site) is none
   expect circuits.smallest_loop(boxes(1), site, Pose { cell: Cell { x: 1 } })?.placements.size == 4
 }
+
+fn box_with(straights: Int, bends: Int, others: [Piece]) -> Kit {
+  plain: List<Piece> = [
+    Piece { name: "straight", quantity: straights },
+    Piece { name: "bend", quantity: bends, exit: Connector { heading: :north } },
+  ]
+
+  Kit(plain + others)
+}
+
+fn ramps_of(rises: [Int], quantity: Int) -> List<Piece> {
+  rises.map(rise => Piece { name: "ramp {rise}", quantity, rise })
+}
+
+// Straights of length 1, 2 and 3 that are two cells wide, with their track along one side.
+fn stations() -> List<Piece> {
+  [1, 2, 3].map(length => Piece {
+    name: "station {length}",
+    quantity: 1,
+    footprint: List.filled_by(2 * length, n => Cell { x: n / 2, y: n % 2 }),
+    exit: Connector { cell: Cell { x: length - 1 } },
+  })
+}
+
+test "three odd ramps stay in the box, and nothing else does" {
+  start = try circuits.smallest_loop(box_with(200, 20, ramps_of([1, 2, 4], 1)), floor)
+  options = Options { seed: each(0..10), size: each(none, some(220)) }
+  expect circuits.grow(start, options).leftover == [0, 0, 1, 1, 1]
+}
+
+test "a ramp with no partner stays in the box, and nothing else does" {
+  start = try circuits.smallest_loop(box_with(200, 20, ramps_of([1], each(1, 3))), floor)
+  expect circuits.grow(start, Options { seed: each(0..10) }).leftover == [0, 0, 1]
+}
+
+test "stations that are as wide as the shelf stay in the box, and nothing else does" {
+  shelf = Site { ..flat, y: Span { low: 0, high: 1 } }
+  start = try circuits.smallest_loop(box_with(40, 4, stations()), shelf)
+  expect circuits.grow(start, Options { seed: each(0..10) }).leftover == [0, 0, 1, 1, 1]
+}
+
+test "stations and ramps that can be laid are used" {
+  (others, size) = each((stations(), 51), (ramps_of([1, 2, 4], 2), 54))
+  start = try circuits.smallest_loop(box_with(40, 8, others), floor)
+  expect circuits.grow(start, Options { seed: each(0..10) }).placements.size == size
+}
+
+test "odd ramps don't keep a box of bends from growing" {
+  start = try circuits.smallest_loop(box_with(0, 28, ramps_of([1, 2, 4], 1)), floor)
+  expect circuits.grow(start, Options { seed: each(0..10) }).placements.size == 28
+}
