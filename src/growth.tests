@@ -222,3 +222,48 @@ test "with no size, the mix is kept, whichever pieces can't be laid" (
   // The mix isn't kept by staying small: one kind is down to its last two pairs, or fewer.
   expect layable.straights - laid.straights <= 4 or layable.bends - laid.bends <= 4
 }
+
+// Why no circuit can have some more pieces, though the site has room for each.
+type Spare = no_partner | odd_one_out | only_climbs | blocks_the_way_back
+
+// Returns kind number `n` of such pieces, and how many of those can be laid. No rise is the sum or
+// the difference of others.
+fn Spare.piece(self, n: Int, is_bend: Bool) -> (Piece, Int) {
+  heading: Heading = if is_bend { :north } else { :east }
+  ramp = Piece { name: "spare {n}", quantity: 1, exit: Connector { heading }, rise: 5.pow(n) }
+  exit = Connector { cell: cell(n, 0) }
+  match self {
+    :no_partner => (ramp, 0)
+    :odd_one_out => (Piece { ..ramp, quantity: 3 }, 2)
+    :only_climbs => (Piece { ..ramp, quantity: 99, is_reversible: false }, 0)
+    :blocks_the_way_back => {
+      footprint = List.filled_by(n + 1, x => cell(x, 0)) + [cell(0, 1)]
+      (Piece { name: ramp.name, quantity: 99, footprint, exit }, 0)
+    }
+  }
+}
+
+test "pieces that can't be laid keep no others in the box" (
+  pairs: Few,
+  kinds: Few,
+  spare: Spare,
+  is_bend: Bool,
+  has_size: Bool,
+  seed: Int,
+) {
+  var pieces = copy sample_kit(60 + 2 * pairs, 20).pieces, site = Site {}
+  if spare is :blocks_the_way_back {
+    site = Site { y: Span { low: 0, high: 1 }, height: Span { low: 0, high: 0 } }
+    pieces[left.piece].quantity = 4
+  }
+
+  var layable = pieces.sum(piece => piece.quantity)
+  for n in 0..=kinds / 4 {
+    (piece, count) = spare.piece(n, is_bend)
+    pieces.push(piece)
+    layable += count
+  }
+
+  size: Size? = if has_size { layable } else { none }
+  expect grown(Kit(pieces), Options { seed, size }, site).placements.size == layable
+}
