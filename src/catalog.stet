@@ -88,6 +88,12 @@ pub fn Catalog.can_begin(self, move: Move, gap: Pose, count: Int) -> Bool {
   @offsets[count - 1].has(move.offset.offset_to(gap))
 }
 
+// Says whether some run of exactly `count` pieces spans `gap`, whatever it begins with.
+pub fn Catalog.can_span(self, gap: Pose, count: Int) -> Bool {
+  if count < @offsets.size { return @offsets[count].has(gap) }
+  @moves.any(move => @can_begin(move, gap, count))
+}
+
 // Returns the step as `moves` has it, which is entry first if its direction makes no difference.
 pub fn Catalog.listed_as(self, step: Step) -> Step {
   if @moves.any(move => move.step == step) { step } else { Step { piece: step.piece } }

@@ -157,25 +157,63 @@ fn Grower.attempt(edit self) {
   (size, longest) = (@track.placements.size, @catalog.longest_run())
   (at, count) = (@rng.below(size), @rng.between(1, min(longest, size)))
   new_count = @rng.between(max(count - 2, 1), min(longest, count + @target.size - size))
+  gap = @track.placements[at].entry.offset_to(@track.placements[(at + count) % size].entry)
+  if not @catalog.can_span(gap, new_count) { return }
 
-  var stock = copy @track.leftover, tally = @tally
+  plan = Plan { at, count, gap, new_count }
+  if @try_swap(plan, @track.leftover) is not :failed or @target.is_met_by(@tally) { return }
+
+  // One piece that can't be laid spoils a whole run, and a long run is almost sure to draw it.
+  spares = @likely_spares()
+  if @catalog.moves.any(move => spares[move.step.piece] < @track.leftover[move.step.piece]) {
+    _ = @try_swap(plan, spares)
+  }
+}
+
+// To swap the `count` pieces from `at` on, which span `gap`, for `new_count` others.
+data Plan { at: Int, count: Int, gap: Pose, new_count: Int }
+
+type Outcome = swapped | unwanted | failed
+
+// Draws a replacement from `stock` and the pieces that would come out, and tries to lay it.
+fn Grower.try_swap(edit self, plan: Plan, take stock: List<Int>) -> Outcome {
+  claim @track.kit.pieces == old @track.kit.pieces and @track.site == old @track.site
+  claim @track.placements.size <= old @track.placements.size + max(plan.new_count - plan.count, 0)
+  claim if touches(old @track.placements, @target.ground_level) {
+    touches(@track.placements, @target.ground_level)
+  }
+
+  Plan { at, count, gap, new_count } = plan
+  var tally = @tally
   for index in at..at + count {
-    piece = @track.placements[index % size].step.piece
+    piece = @track.placements[index % @track.placements.size].step.piece
     stock[piece] += 1
     tally.add(@is_bend[piece], -1)
   }
 
-  gap = @track.placements[at].entry.offset_to(@track.placements[(at + count) % size].entry)
-  replacement = @draw_run(gap, new_count, stock) else return
+  replacement = @draw_run(gap, new_count, stock) else return :failed
   for step in replacement { tally.add(@is_bend[step.piece], 1) }
 
   gain = @distance() - @target.distance(tally)
-  if not @rng.chance((F64(gain) / temperature).exp()) { return }
-  if @track.touches_only_inside(at, count, @target.ground_level) { return }
+  if not @rng.chance((F64(gain) / temperature).exp()) { return :unwanted }
+  if @track.touches_only_inside(at, count, @target.ground_level) { return :unwanted }
 
   // Most are refused, since a run is drawn with no thought for what's in its way.
-  @track.substitute(at, count, replacement) catch _ { return }
+  @track.substitute(at, count, replacement) catch _ { return :failed }
   @tally = tally
+  :swapped
+}
+
+// Returns the leftovers of just the kinds that the track has plenty of, since more of those can
+// probably be laid. What counts as plenty is drawn anew each time, so a rare kind has its turn.
+fn Grower.likely_spares(edit self) -> List<Int> {
+  (pieces, leftover) = (@track.kit.pieces[..], @track.leftover[..])
+  used = List.filled_by(leftover.size, at => {
+    if leftover[at] > 0 { pieces[at].quantity - leftover[at] } else { 0 }
+  })
+
+  plenty = @rng.between(1, max(used.max() else 1, 1))
+  List.filled_by(leftover.size, at => if used[at] >= plenty { leftover[at] } else { 0 })
 }
 
 // Draws a run of `count` pieces from `stock` that spans `gap`. Returns none if there's no such run,

@@ -82,7 +82,7 @@ test "a size is reached even if it takes only pieces that the mix doesn't want" 
 test "a size that takes a search without the mix still gets the nearest mix" {
   span = Span { low: -1, high: 4 }
   start = Track(sample_kit(20, 60), circle, Site { x: span, y: span })
-  options = Options { seed: 3, size: 36, bend_percent: 0, patience: 1 }
+  options = Options { seed: 4, size: 36, bend_percent: 0, patience: 1 }
 
   // With this seed, neither search is enough alone. If the search changes, find another such seed.
   expect approach(start, Target(start, 36, 0), options).placements.size < 36

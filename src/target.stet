@@ -104,6 +104,9 @@ pub fn Target.distance(self, tally: Tally) -> Int {
   missing + @mismatch(tally) + 100 * @shortfall(tally.total())
 }
 
+// Says whether a track is less than one piece from the target.
+pub fn Target.is_met_by(self, tally: Tally) -> Bool { @distance(tally) < 100 }
+
 // Returns how readily to pick a bend, or a straight. It's never zero, since a run of the wanted
 // kind may need some of the other.
 pub fn Target.appetite(self, is_bend: Bool) -> F64 {
