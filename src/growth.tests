@@ -267,3 +267,27 @@ test "pieces that can't be laid keep no others in the box" (
   size: Size? = if has_size { layable } else { none }
   expect grown(Kit(pieces), Options { seed, size }, site).placements.size == layable
 }
+
+test "pieces that can't be laid don't cost the others the long runs that they need" {
+  // Only a run of ten grows a circle of bends, and a kit as varied as this has shorter ones.
+  spirals = List.filled_by(6, n => {
+    exit = Connector { cell: cell(n % 3, n / 3), heading: :north }
+    Piece {
+      name: "spiral {n}",
+      quantity: 1,
+      footprint: [cell(0, 0), exit.cell],
+      exit,
+      rise: 1 << n,
+    }
+  })
+
+  // This one has no place on a circle, but it has on a larger track.
+  exit = Connector { cell: cell(0, 1) }
+  chicane = Piece { name: "chicane", quantity: 1, footprint: [cell(0, 0), exit.cell], exit }
+  start = Track(Kit(sample_kit(0, 42).pieces + spirals + [chicane]), circle)
+  expect discover(start, none).longest_run() < 9
+
+  track = grow(start, Options { seed: each(0..3) })
+  model.expect_sound(track)
+  expect track.placements.size == 43
+}
