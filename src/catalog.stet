@@ -36,13 +36,13 @@ pub type Catalog {
   claim @offsets.size <= max(@piece_count, 1)
 
 // Returns a catalog of the runs of one piece. It leaves out pieces that are too large for the site,
-// since growth would never run out of those, and would draw them into nearly every run.
-pub fn Catalog.new(kit: Kit, site: Site) -> Catalog {
+// and those whose positions in the kit are in `set_aside`.
+pub fn Catalog.new(kit: Kit, site: Site, set_aside: Set<Int> = Set()) -> Catalog {
   claim every move in result.moves { move.is_true_of(kit.pieces) }
 
   var moves = List<Move>(), piece_count = 0
   for at, piece in kit.pieces {
-    if piece.quantity == 0 or not site.has_room_for(piece) { continue }
+    if piece.quantity == 0 or set_aside.has(at) or not site.has_room_for(piece) { continue }
     piece_count += piece.quantity
     step = Step { piece: at }
     (forward, backward) = (kit.place(step, origin), kit.place(step.reversed(), origin))

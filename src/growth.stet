@@ -67,7 +67,8 @@ pub fn grow(take start: Track, options: Options) -> Track {
   approach(unmixed, goal, options)
 }
 
-// Searches from `start` until its patience runs out, and returns the best track that ended a round.
+// Returns the best track that it can grow from `start`, with or without the kinds of piece that it
+// never manages to lay.
 fn approach(take start: Track, goal: Target, options: Options) -> Track {
   proved require touches(start.placements, goal.ground_level)
   claim result.kit.pieces == old start.kit.pieces and result.site == old start.site
@@ -75,7 +76,35 @@ fn approach(take start: Track, goal: Target, options: Options) -> Track {
   claim result.placements.size <= max(goal.size, old start.placements.size)
   claim touches(result.placements, goal.ground_level)
 
-  var best = copy start, grower = Grower(start, goal, options), idle_rounds = 0
+  (grown, never_laid) = search(start, goal, options)
+  if never_laid.is_empty() or goal.is_met_by(target.used(grown)) { return grown }
+  others = target.usable(grown).total() - never_laid.keys().sum(at => grown.leftover[at])
+  if grown.placements.size == others { return grown }
+
+  // Those kinds made the catalog shallower, and had it promise runs that can't be built. The track
+  // may have come to a dead end by now, so the search without them starts over.
+  (regrown, _) = search(start, goal, options, set_aside: never_laid)
+  if goal.rank(grown) <= goal.rank(regrown) { return grown }
+
+  // The better track may have a place for some of them after all.
+  search(regrown, goal, options).0
+}
+
+// Searches from `start` until its patience runs out. Returns the best track that ended a round, and
+// the kinds of piece that it drew from but that were never on the track.
+fn search(
+  take start: Track,
+  goal: Target,
+  options: Options,
+  set_aside: Set<Int> = Set(),
+) -> (Track, Set<Int>) {
+  proved require touches(start.placements, goal.ground_level)
+  claim result.0.kit.pieces == old start.kit.pieces and result.0.site == old start.site
+  claim result.0.placements.size >= min(goal.firm_size, old start.placements.size)
+  claim result.0.placements.size <= max(goal.size, old start.placements.size)
+  claim touches(result.0.placements, goal.ground_level)
+
+  var best = copy start, grower = Grower(start, goal, options, set_aside), idle_rounds = 0
   var milestone = grower.distance()
   while idle_rounds < options.patience {
     invariant best.kit.pieces == old start.kit.pieces and best.site == old start.site
@@ -98,7 +127,7 @@ fn approach(take start: Track, goal: Target, options: Options) -> Track {
     }
   }
 
-  best
+  (best, grower.never_laid)
 }
 
 type Grower {
@@ -109,15 +138,27 @@ type Grower {
   catalog: Catalog,
   // For each piece of the kit, whether it's a bend.
   is_bend: List<Bool>,
+  // The positions in the kit of the catalog's pieces that haven't been on the track yet.
+  never_laid: Set<Int>,
   rng: random.Rng,
 }
 
-fn Grower.new(take track: Track, goal: Target, options: Options) -> Grower {
+fn Grower.new(
+  take track: Track,
+  goal: Target,
+  options: Options,
+  set_aside: Set<Int> = Set(),
+) -> Grower {
+  catalog = discover(track, options.longest_run, set_aside)
+  var never_laid = Set.of(catalog.moves.map(move => Int(move.step.piece)))
+  for step in track.steps() { never_laid.swap_remove(step.piece) }
+
   Grower {
     tally: target.used(track),
     target: goal,
-    catalog: discover(track, options.longest_run),
+    catalog,
     is_bend: track.kit.pieces.map(piece => piece.is_bend()),
+    never_laid,
     rng: random.new(options.seed),
     track,
   }
@@ -130,8 +171,8 @@ const longest_default_run = 10
 // By default, the catalog isn't deepened once that would mean working out more offsets than this.
 const deepening_budget = 2_000_000
 
-fn discover(track: Track, longest_run: RunLength?) -> Catalog {
-  var catalog = Catalog(track.kit, track.site)
+fn discover(track: Track, longest_run: RunLength?, set_aside: Set<Int> = Set()) -> Catalog {
+  var catalog = Catalog(track.kit, track.site, set_aside)
   longest = min(longest_run else longest_default_run, catalog.piece_count)
   while catalog.longest_run() < longest {
     decreases longest - catalog.longest_run()
@@ -201,6 +242,7 @@ fn Grower.try_swap(edit self, plan: Plan, take stock: List<Int>) -> Outcome {
   // Most are refused, since a run is drawn with no thought for what's in its way.
   @track.substitute(at, count, replacement) catch _ { return :failed }
   @tally = tally
+  for step in replacement { @never_laid.swap_remove(step.piece) }
   :swapped
 }
 

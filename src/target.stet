@@ -18,7 +18,7 @@ pub fn used(track: Track) -> Tally {
 }
 
 // Counts the kit's pieces, apart from those that are too large for the site.
-fn usable(track: Track) -> Tally {
+pub fn usable(track: Track) -> Tally {
   pieces = track.kit.pieces
   tally_by(track, at => if track.site.has_room_for(pieces[at]) { pieces[at].quantity } else { 0 })
 }
