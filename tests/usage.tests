@@ -160,10 +160,47 @@ test "a limit that's far beyond a small box costs nothing" {
   expect circuits.grow(start, Options { longest_run: plenty }).leftover == [0, 0, 0]
 }
 
-test "a site whose corner is the origin needs a start that track can lead into" {
-  site = Site { x: Span { low: 0, high: 19 }, y: Span { low: 0, high: 9 } }
-  expect circuits.smallest_loop(boxes(1), site) is none
-  expect circuits.smallest_loop(boxes(1), site, Pose { cell: Cell { x: 1 } })?.placements.size == 4
+fn span(low: Int, high: Int) -> Span { Span { low, high } }
+
+fn heights(track: Track) -> List<Int> { track.placements.map(placement => placement.entry.height) }
+
+const tabletop = Site { x: span(0, 19), y: span(0, 9), height: span(0, 2) }
+
+test "a table whose corner is the origin has a starting loop, which grows" {
+  start = circuits.smallest_loop(boxes(1), tabletop) else panic("four bends fit")
+  expect start.leftover == [24, 26, 6] and heights(start) == [0; 4]
+  expect circuits.grow(start, Options { seed: each(0..10), bend_percent: 40 }).placements.size == 50
+}
+
+test "a start that's given is kept, even if no loop passes through it" {
+  expect circuits.smallest_loop(boxes(1), tabletop, Pose {}) is none
+
+  start = Pose { cell: Cell { x: 1 } }
+  track = try circuits.smallest_loop(boxes(1), tabletop, start)
+  expect track.placements.size == 4 and track.placements[0].entry == start
+}
+
+test "a starting loop is found far from the origin, if there's room for it" {
+  ledge = Site { x: span(100, 101), y: span(-8, -7), height: span(3, 5) }
+  track = circuits.smallest_loop(boxes(1), ledge) else panic("four bends fit")
+  expect track.leftover == [24, 26, 6] and heights(track) == [3; 4]
+
+  plank = Site { x: span(0, 19), y: span(0, 0), height: span(0, 5) }
+  expect circuits.smallest_loop(boxes(1), plank) is none
+}
+
+test "a starting loop is turned to fit the site" {
+  exit = Connector { cell: Cell { y: 2 }, heading: :west }
+  footprint = List.filled_by(3, y => Cell { y })
+  kit = Kit([Piece { name: "hairpin", quantity: 2, footprint, exit }])
+  (x, y, size) = each((2, 1, some(2)), (1, 2, some(2)), (1, 1, none))
+  site = Site { ..flat, x: span(0, x), y: span(0, y) }
+  expect circuits.smallest_loop(kit, site)?.placements.size == size
+}
+
+test "a starting loop begins at the origin if it can" {
+  track = try circuits.smallest_loop(boxes(1), floor)
+  expect track.steps() == [track.kit.step("bend"); 4] and track.placements[0].entry == Pose {}
 }
 
 fn box_with(straights: Int, bends: Int, others: [Piece]) -> Kit {
