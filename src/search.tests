@@ -1,3 +1,4 @@
+import ../circuits
 import ./grid { Heading }
 import ./model
 import ./piece { Connector, Piece }
@@ -134,4 +135,50 @@ test "no smaller loop is missed, whatever the pieces and wherever it starts" (
   start = Pose { cell: cell(place.0, place.1), heading, height: place.2 }
   expected = all_routes(kit, site, start, start).first()?.size
   expect smallest_loop(kit, site, start, 4)?.placements.size == expected
+}
+
+// One side of a small site, which is near 0 or straddles an end of the 32-bit numbers.
+data Side { low: Small, slack: Small, far: Small }
+
+fn Side.span(self) -> Span {
+  low = @low - 1 + @far / 2 * (1 << 31)
+  Span { low, high: low + 3 + @slack }
+}
+
+// Tries every pose of a small site on the model.
+fn all_starts(kit: Kit, site: Site, steps: [Step]) -> List<Pose> {
+  var starts = List<Pose>()
+  for x in site.x.low..=site.x.high {
+    for y in site.y.low..=site.y.high {
+      for height in site.height.low..=site.height.high {
+        if [x, y, height].any(number => i32.of(number) is none) { continue }
+        starts.extend(Heading.all.map(heading => Pose { cell: cell(x, y), heading, height }))
+      }
+    }
+  }
+
+  starts.filter(start => model.can_build(kit.pieces, site, model.lay(kit.pieces, steps, start)))
+}
+
+test "with no start, a loop is as small as any on the site, and as near height 0 as it can be" (
+  a: Odd,
+  sides: (Side, Side, Side),
+) {
+  // The second piece undoes the first one's rise, so that many of the loops climb.
+  kit = odd_kit(a, Odd { ..a, rise: -a.rise })
+  site = Site { x: sides.0.span(), y: sides.1.span(), height: sides.2.span() }
+  loops = all_routes(kit, Site {}, origin, origin)
+  size = loops.first_where(steps => not all_starts(kit, site, steps).is_empty())?.size
+  found = circuits.smallest_loop(kit, site, longest: 4)
+  expect found?.placements.size == size
+
+  track = found else return
+  model.expect_sound(track)
+  if smallest_loop(kit, site, origin, 4) is some(usual) and usual.placements.size == size {
+    expect track.placements == usual.placements
+  } else {
+    drop = track.placements[0].entry.height - track.ground_level()
+    grounds = all_starts(kit, site, track.steps()).map(start => (start.height - drop).abs())
+    expect track.ground_level().abs() == grounds.min()
+  }
 }
