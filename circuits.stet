@@ -38,17 +38,20 @@ pub type Options = growth.Options
 pub type Percent = target.Percent
 pub type RunLength = growth.RunLength
 
-// Returns a loop through `start` with as few pieces as possible, or none if the kit can't make one
-// of up to `longest` pieces on this site.
+// Returns a loop with as few pieces as possible, or none if the kit can't make one of up to
+// `longest` pieces on this site. If `start` is given, only loops that begin there count.
+//
+// Otherwise the loop begins at the origin if one that small can. If not, it's put wherever it fits,
+// with its lowest point as near to height 0 as the site allows.
 pub fn smallest_loop(
   kit: Kit,
   site: Site = Site {},
-  start: Pose = Pose {},
+  start: Pose? = none,
   longest: Size = 8,
 ) -> Track? {
   claim if result is some(found) { found.kit.pieces == kit.pieces and found.site == site }
   claim if result is some(found) {
-    found.placements[0].entry == start and found.placements.size <= longest
+    (start is none or found.placements[0].entry == start) and found.placements.size <= longest
   }
 
   search.smallest_loop(kit, site, start, longest)

@@ -5,6 +5,7 @@ import ./catalog { Catalog }
 import ./grid { Pose, origin }
 import ./kit { Kit }
 import ./occupancy { Occupancy }
+import ./outline { Outline }
 import ./piece { Placement, Step }
 import ./refusal { Refusal }
 import ./rules { can_build, connects, count_used, is_laid_from }
@@ -40,22 +41,57 @@ pub fn interchangeable(
   found.filter(other => other != original)
 }
 
-pub fn smallest_loop(kit: Kit, site: Site, start: Pose, longest: Size) -> Track? {
-  // So the panic below can't happen.
-  claim Track.new never failed
-
-  if not is_in_range(start) { return none }
+pub fn smallest_loop(kit: Kit, site: Site, start: Pose?, longest: Size) -> Track? {
+  if start is some(given) and not is_in_range(given) { return none }
 
   var catalog = Catalog(kit, site)
   for count in 1..=min(longest, catalog.piece_count) {
     if count > catalog.longest_run() { catalog.deepen() }
-    goal = Goal { kit, site, start, end: start, count, is_one_enough: true }
-    if find_runs(catalog, goal).first() is some(steps) {
-      return Track(kit, steps, site, start) catch _ { panic("the search only finds legal loops") }
+    found = if start is some(given) {
+      loop_from(catalog, kit, site, given, count)
+    } else {
+      loop_anywhere(catalog, kit, site, count)
     }
+
+    if found is not none { return found }
   }
 
   none
+}
+
+// Returns a loop of exactly `count` pieces, which begins at the origin if any can.
+fn loop_anywhere(catalog: Catalog, kit: Kit, site: Site, count: Int) -> Track? {
+  proved require count >= 1 and every move in catalog.moves { move.is_true_of(kit.pieces) }
+
+  // One search in the open stands for every start, so finding no loop only takes that one.
+  goal = Goal {
+    kit,
+    site: Site { clearance: site.clearance },
+    start: origin,
+    end: origin,
+    count,
+    is_one_enough: true,
+    must_fit: site,
+  }
+
+  runs = find_runs(catalog, goal)
+  steps = try runs.first()
+  start = try Outline {}.around(kit.lay(steps, origin)).start_on(site)
+
+  // Every search tries runs in the same order, so the one from `start` finds those steps again.
+  loop_from(catalog, kit, site, origin, count) else loop_from(catalog, kit, site, start, count)
+}
+
+// Returns a loop of exactly `count` pieces that begins at `start`.
+fn loop_from(catalog: Catalog, kit: Kit, site: Site, start: Pose, count: Int) -> Track? {
+  proved require count >= 1 and every move in catalog.moves { move.is_true_of(kit.pieces) }
+  proved require is_in_range(start)
+
+  // So the panic below can't happen.
+  claim Track.new never failed
+
+  runs = find_runs(catalog, Goal { kit, site, start, end: start, count, is_one_enough: true })
+  Track(kit, try runs.first(), site, start) catch _ { panic("the search only finds legal loops") }
 }
 
 // Asks for runs of exactly `count` pieces.
@@ -66,6 +102,8 @@ data Goal {
   end: Pose,
   count: Int,
   is_one_enough: Bool = false,
+  // Another site, which has to have room somewhere for a run that's laid from the origin.
+  must_fit: Site? = none,
 }
 
 spec fn Goal.is_met_by(self, run: [Step]) -> Bool {
@@ -93,11 +131,18 @@ fn find_runs(catalog: Catalog, goal: Goal) -> List<List<Step>> {
   claim every run in result { goal.is_met_by(run) }
 
   var search = Search {}
-  search.extend(catalog, goal, goal.start, goal.count)
+  search.extend(catalog, goal, goal.start, Outline {}, goal.count)
   search.found
 }
 
-fn Search.extend(edit self, catalog: Catalog, goal: Goal, from: Pose, remaining: Size) {
+fn Search.extend(
+  edit self,
+  catalog: Catalog,
+  goal: Goal,
+  from: Pose,
+  outline: Outline,
+  remaining: Size,
+) {
   proved require goal.count >= 1
     and every move in catalog.moves { move.is_true_of(goal.kit.pieces) }
   proved require @is_sound(goal) and @steps.size + remaining == goal.count
@@ -123,6 +168,8 @@ fn Search.extend(edit self, catalog: Catalog, goal: Goal, from: Pose, remaining:
 
     placed = [goal.kit.place(move.step, from)]
     if not goal.site.contains(placed[0]) { continue }
+    wider = outline.around(placed)
+    if goal.must_fit is some(other) and wider.start_on(other) is none { continue }
     if @occupancy.add_if_clear(placed, goal.site.clearance) is not none { continue }
 
     @steps.push(move.step)
@@ -130,7 +177,7 @@ fn Search.extend(edit self, catalog: Catalog, goal: Goal, from: Pose, remaining:
     prove remaining > 1 or placed[0].exit == goal.end
 
     // allow(deep-input): it goes as deep as the run is long, and runs are meant to be short.
-    @extend(catalog, goal, placed[0].exit, remaining - 1)
+    @extend(catalog, goal, placed[0].exit, wider, remaining - 1)
     @steps.pop()
     @laid = proof_only(old @laid)
     @occupancy.remove(placed)

@@ -203,6 +203,20 @@ test "a starting loop begins at the origin if it can" {
   expect track.steps() == [track.kit.step("bend"); 4] and track.placements[0].entry == Pose {}
 }
 
+test "a starting loop is put clear of the edges, where even bends alone can grow it" {
+  site = each(tabletop, Site { x: Span { low: 0 }, y: Span { low: 0 } })
+  start = try circuits.smallest_loop(box_with(0, 28, []), site)
+  expect circuits.grow(start).placements.size == 28
+}
+
+test "a smaller loop elsewhere comes before a larger one through the origin" {
+  exit = Connector { cell: Cell { y: 2 }, heading: :west }
+  hairpin = Piece { name: "hairpin", quantity: 2, footprint: [Cell {}, exit.cell], exit }
+  (kit, shelf) = (box_with(0, 4, [hairpin]), Site { y: span(0, 1) })
+  expect circuits.smallest_loop(kit, shelf, Pose {})?.placements.size == 4
+  expect circuits.smallest_loop(kit, shelf)?.placements.size == 2
+}
+
 fn box_with(straights: Int, bends: Int, others: [Piece]) -> Kit {
   plain: List<Piece> = [
     Piece { name: "straight", quantity: straights },
