@@ -8,7 +8,7 @@ import ./src/kit
 import ./src/overpass
 import ./src/piece
 import ./src/refusal
-import ./src/rules { connects, is_allowed, is_ground_level, is_laid_from, touches }
+import ./src/rules { connects, is_allowed, is_ground_level, is_laid_from, is_loop, touches }
 import ./src/search
 import ./src/site
 import ./src/target
@@ -52,6 +52,15 @@ pub fn smallest_loop(
   claim if result is some(found) { found.kit.pieces == kit.pieces and found.site == site }
   claim if result is some(found) {
     (start is none or found.placements[0].entry == start) and found.placements.size <= longest
+  }
+
+  // No loop that could be built is missed, and none is smaller.
+  claim every other: List<Placement> {
+    if is_loop(other, kit.pieces, site)
+        and other.size <= longest
+        and (start is none or other[0].entry == start) {
+      result is some(found) and found.placements.size <= other.size
+    }
   }
 
   search.smallest_loop(kit, site, start, longest)

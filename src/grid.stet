@@ -46,6 +46,8 @@ pub const origin = Pose {}
 
 // Returns where a run that leads from the origin to `offset` ends, if it starts here instead.
 internal fn Pose.advanced(self, offset: Pose) -> Pose {
+  claim reach(self, result) == reach(origin, offset)
+
   turns = origin.heading.turns_to(@heading)
   Pose {
     cell: offset.cell.carried(origin.cell, @cell, turns),

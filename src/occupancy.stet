@@ -72,6 +72,14 @@ pub fn Occupancy.add_if_clear(edit self, run: [Placement], clearance: Clearance)
     result is none
   }
 
+  claim every kept: List<Placement> {
+    if (old self).has_only(kept)
+        and has_no_overlap(run, clearance)
+        and every other in kept { clears_all(other, run, clearance) } {
+      result is none
+    }
+  }
+
   for at, placement in run {
     invariant has_no_overlap(run[..at], clearance) and every added in run[..at] { @covers(added) }
     invariant every slot: Slot {

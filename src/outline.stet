@@ -2,25 +2,96 @@
 
 import ./grid { Cell, Heading, Pose, origin }
 import ./piece { Placement }
-import ./site { Site, Span }
+import ./site { Site, Span, is_in_range }
 
 // The smallest box around a run that starts at the origin.
-pub data Outline { x: Span = only_zero, y: Span = only_zero, height: Span = only_zero }
+pub type Outline { x: Span, y: Span, height: Span }
+  claim @x.low <= @x.high and @y.low <= @y.high and @height.low <= @height.high
 
-const only_zero = Span { low: 0, high: 0 }
+// If the origin is moved to `start`, this cell lands on the site.
+pub spec fn lands_on(site: Site, start: Pose, x: Int, y: Int) -> Bool {
+  (east, north) = match start.heading {
+    :east => (x, y)
+    :north => (-y, x)
+    :west => (-x, -y)
+    :south => (y, -x)
+  }
+
+  site.x.low <= start.cell.x + east <= site.x.high
+    and site.y.low <= start.cell.y + north <= site.y.high
+}
+
+// So do this piece's cells, and both of its ends.
+pub spec fn piece_lands_on(site: Site, start: Pose, placement: Placement) -> Bool {
+  site.height.low <= start.height + min(placement.entry.height, placement.exit.height)
+    and start.height + max(placement.entry.height, placement.exit.height) <= site.height.high
+    and every cell in placement.cells { lands_on(site, start, cell.x, cell.y) }
+}
+
+// So does all of this box.
+pub spec fn Outline.fits(self, site: Site, start: Pose) -> Bool {
+  opaque
+  site.height.low <= start.height + @height.low
+    and start.height + @height.high <= site.height.high
+    and lands_on(site, start, @x.low, @y.low)
+    and lands_on(site, start, @x.high, @y.high)
+}
+
+// Returns the outline of a run that has no pieces yet.
+pub fn Outline.new() -> Outline {
+  zero = Span { low: 0, high: 0 }
+  Outline { x: zero, y: zero, height: zero }
+}
 
 // Returns the outline once these pieces have been added to the run.
 pub fn Outline.around(self, run: [Placement]) -> Outline {
-  var outline = self
-  for placement in run {
-    outline.height = widened(outline.height, placement.exit.height)
-    for cell in placement.cells {
-      outline.x = widened(outline.x, cell.x)
-      outline.y = widened(outline.y, cell.y)
+  claim every site: Site {
+    every start: Pose {
+      result.fits(site, start)
+        == (@fits(site, start)
+          and every placement in run { piece_lands_on(site, start, placement) })
     }
   }
 
+  var outline = self
+  for at, placement in run {
+    invariant every site: Site {
+      every start: Pose {
+        outline.fits(site, start)
+          == (@fits(site, start)
+            and every added in run[..at] { piece_lands_on(site, start, added) })
+      }
+    }
+
+    outline = outline.including(placement)
+  }
+
   outline
+}
+
+fn Outline.including(self, placement: Placement) -> Outline {
+  claim every site: Site {
+    every start: Pose {
+      result.fits(site, start) == (@fits(site, start) and piece_lands_on(site, start, placement))
+    }
+  }
+
+  var x = @x, y = @y
+  for at, cell in placement.cells {
+    invariant x.low <= x.high and y.low <= y.high
+    invariant every site: Site {
+      every start: Pose {
+        (lands_on(site, start, x.low, y.low) and lands_on(site, start, x.high, y.high))
+          == (lands_on(site, start, @x.low, @y.low)
+            and lands_on(site, start, @x.high, @y.high)
+            and every done in placement.cells[..at] { lands_on(site, start, done.x, done.y) })
+      }
+    }
+
+    (x, y) = (widened(x, cell.x), widened(y, cell.y))
+  }
+
+  Outline { x, y, height: widened(widened(@height, placement.entry.height), placement.exit.height) }
 }
 
 fn widened(span: Span, number: Int) -> Span {
@@ -34,6 +105,11 @@ const edge_margin = 16
 // Returns a start that fits in 32 bits and puts the whole run on the site, if there is one. The
 // run's lowest point is then as near to height 0 as it can be.
 pub fn Outline.start_on(self, site: Site) -> Pose? {
+  claim if result is some(start) { is_in_range(start) and @fits(site, start) }
+  claim every start: Pose {
+    if is_in_range(start) and @fits(site, start) { result is not none }
+  }
+
   heights = try starts_within(site.height, @height.low, @height.high)
   height = (-@height.low).clamp(heights.low, heights.high)
   for heading in Heading.all {

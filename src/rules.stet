@@ -160,6 +160,16 @@ pub spec fn is_legal(run: [Placement], pieces: [Piece], bounds: Site) -> Bool {
   is_closed(run) and can_build(run, pieces, bounds)
 }
 
+// It's a legal loop of pieces as they're drawn, and its start fits in 32 bits.
+pub spec fn is_loop(run: [Placement], pieces: [Piece], bounds: Site) -> Bool {
+  opaque
+  is_legal(run, pieces, bounds)
+    and every placement in run { is_as_drawn(placement, pieces) }
+    and fits_32_bits(run[0].entry.cell.x)
+    and fits_32_bits(run[0].entry.cell.y)
+    and fits_32_bits(run[0].entry.height)
+}
+
 // These steps can be built, and lead from the one pose to the other.
 pub spec fn connects(steps: [Step], from: Pose, to: Pose, pieces: [Piece], bounds: Site) -> Bool {
   any run: List<Placement> {

@@ -1,14 +1,21 @@
 // Exhaustive searches of the catalog, for runs that can really be built. circuits.stet says what
 // each of them returns.
 
-import ./catalog { Catalog }
+part completeness
+
+import ./catalog { Catalog, Move, can_lay, has_move_for, links_every_run }
 import ./grid { Pose, origin }
 import ./kit { Kit }
+import ./motion { Motion }
 import ./occupancy { Occupancy }
-import ./outline { Outline }
+import ./outline { Outline, piece_lands_on }
 import ./piece { Placement, Step }
 import ./refusal { Refusal }
-import ./rules { can_build, connects, count_used, is_laid_from }
+import ./rules {
+  are_clear, can_build, connects, count_used, has_no_overlap, is_closed, is_laid_from, is_legal,
+  is_loop, is_on_site,
+}
+import ./shape { is_as_drawn, reach }
 import ./site { Clearance, Site, is_in_range }
 import ./track { Track }
 
@@ -42,10 +49,32 @@ pub fn interchangeable(
 }
 
 pub fn smallest_loop(kit: Kit, site: Site, start: Pose?, longest: Size) -> Track? {
+  claim if result is some(found) {
+    found.kit.pieces == kit.pieces
+      and found.site == site
+      and found.placements.size <= longest
+      and (start is none or found.placements[0].entry == start)
+  }
+
+  claim every other: List<Placement> {
+    if is_loop(other, kit.pieces, site)
+        and other.size <= longest
+        and (start is none or other[0].entry == start) {
+      result is some(found) and found.placements.size <= other.size
+    }
+  }
+
   if start is some(given) and not is_in_range(given) { return none }
 
   var catalog = Catalog(kit, site)
-  for count in 1..=min(longest, catalog.piece_count) {
+  for count in 1..min(longest, catalog.piece_count) + 1 {
+    invariant count <= catalog.longest_run() + 1
+    invariant every other: List<Placement> {
+      if is_loop(other, kit.pieces, site) and (start is none or other[0].entry == start) {
+        other.size >= count
+      }
+    }
+
     if count > catalog.longest_run() { catalog.deepen() }
     found = if start is some(given) {
       loop_from(catalog, kit, site, given, count)
@@ -62,36 +91,63 @@ pub fn smallest_loop(kit: Kit, site: Site, start: Pose?, longest: Size) -> Track
 // Returns a loop of exactly `count` pieces, which begins at the origin if any can.
 fn loop_anywhere(catalog: Catalog, kit: Kit, site: Site, count: Int) -> Track? {
   proved require count >= 1 and every move in catalog.moves { move.is_true_of(kit.pieces) }
+  proved require count <= catalog.longest_run() and catalog.has_every_move(kit.pieces, site)
+  claim every wanted: List<Placement> {
+    if is_loop(wanted, kit.pieces, site) and wanted.size == count { result is not none }
+  }
 
   // One search in the open stands for every start, so finding no loop only takes that one.
-  goal = Goal {
-    kit,
-    site: Site { clearance: site.clearance },
-    start: origin,
-    end: origin,
-    count,
-    is_one_enough: true,
-    must_fit: site,
+  in_the_open = loop_goal(kit, Site { clearance: site.clearance }, origin, count)
+  goal = Goal { ..in_the_open, must_fit: site }
+  prove every wanted: List<Placement> {
+    if is_loop(wanted, kit.pieces, site) and wanted.size == count { goal.admits(wanted, catalog) }
+  } by {
+    loop_is_admitted(catalog, goal, site, wanted)
   }
 
   runs = find_runs(catalog, goal)
-  steps = try runs.first()
-  start = try Outline {}.around(kit.lay(steps, origin)).start_on(site)
+  laid = kit.lay(try runs.first(), origin)
+  prove goal.can_move(laid, catalog)
+  start = try Outline().around(laid).start_on(site)
 
-  // Every search tries runs in the same order, so the one from `start` finds those steps again.
+  // Every search tries runs in the same order, so the one from `start` finds that loop again.
+  proof landing_is_admitted(catalog, loop_goal(kit, site, start, count), laid)
   loop_from(catalog, kit, site, origin, count) else loop_from(catalog, kit, site, start, count)
 }
 
 // Returns a loop of exactly `count` pieces that begins at `start`.
 fn loop_from(catalog: Catalog, kit: Kit, site: Site, start: Pose, count: Int) -> Track? {
   proved require count >= 1 and every move in catalog.moves { move.is_true_of(kit.pieces) }
+  proved require count <= catalog.longest_run() and catalog.has_every_move(kit.pieces, site)
   proved require is_in_range(start)
+  claim if result is some(found) {
+    found.kit.pieces == kit.pieces
+      and found.site == site
+      and found.placements.size == count
+      and found.placements[0].entry == start
+  }
+
+  claim every wanted: List<Placement> {
+    if loop_goal(kit, site, start, count).admits(wanted, catalog) { result is not none }
+  }
+
+  claim every wanted: List<Placement> {
+    if is_loop(wanted, kit.pieces, site) and wanted.size == count and wanted[0].entry == start {
+      result is not none
+    }
+  } by {
+    loop_is_admitted(catalog, loop_goal(kit, site, start, count), site, wanted)
+  }
 
   // So the panic below can't happen.
   claim Track.new never failed
 
-  runs = find_runs(catalog, Goal { kit, site, start, end: start, count, is_one_enough: true })
+  runs = find_runs(catalog, loop_goal(kit, site, start, count))
   Track(kit, try runs.first(), site, start) catch _ { panic("the search only finds legal loops") }
+}
+
+fn loop_goal(kit: Kit, site: Site, start: Pose, count: Int) -> Goal {
+  Goal { kit, site, start, end: start, count, is_one_enough: true }
 }
 
 // Asks for runs of exactly `count` pieces.
@@ -106,8 +162,37 @@ data Goal {
   must_fit: Site? = none,
 }
 
-spec fn Goal.is_met_by(self, run: [Step]) -> Bool {
-  run.size == @count and connects(run, @start, @end, @kit.pieces, @site)
+spec fn Goal.is_met_by(self, run: [Step], catalog: Catalog) -> Bool {
+  run.size == @count
+    and connects(run, @start, @end, @kit.pieces, @site)
+    and any laid: List<Placement> {
+      is_laid_from(laid, run, @start, @kit.pieces) and @can_move(laid, catalog)
+    }
+}
+
+// This run is laid from the origin, and would be on the site if it began at `start` instead.
+spec fn lands_from(laid: [Placement], site: Site, start: Pose) -> Bool {
+  is_in_range(start)
+    and Outline().fits(site, start)
+    and every placement in laid { piece_lands_on(site, start, placement) }
+}
+
+spec fn is_outline_of(outline: Outline, laid: [Placement]) -> Bool {
+  opaque
+  every site: Site {
+    every start: Pose {
+      lands_from(laid, site, start) == (is_in_range(start) and outline.fits(site, start))
+    }
+  }
+}
+
+// The catalog's moves can lay this run again, somewhere on the site that it has to fit.
+spec fn Goal.can_move(self, laid: [Placement], catalog: Catalog) -> Bool {
+  opaque
+  every placement in laid { has_move_for(catalog.moves, placement, @kit.pieces) }
+    and if @must_fit is some(other) and not laid.is_empty() {
+      any start: Pose { lands_from(laid, other, start) }
+    }
 }
 
 // A depth-first search, and the part of a run that it has laid so far.
@@ -118,20 +203,27 @@ type Search {
   found: List<List<Step>> = [],
 }
 
-spec fn Search.is_sound(self, goal: Goal) -> Bool {
+spec fn Search.is_sound(self, goal: Goal, catalog: Catalog) -> Bool {
   is_laid_from(@laid, @steps, goal.start, goal.kit.pieces)
     and can_build(@laid, goal.kit.pieces, goal.site)
     and every placement in @laid { @occupancy.covers(placement) }
-    and every run in @found { goal.is_met_by(run) }
+    and @occupancy.has_only(@laid)
+    and goal.can_move(@laid, catalog)
+    and every run in @found { goal.is_met_by(run, catalog) }
 }
 
 fn find_runs(catalog: Catalog, goal: Goal) -> List<List<Step>> {
   proved require goal.count >= 1
     and every move in catalog.moves { move.is_true_of(goal.kit.pieces) }
-  claim every run in result { goal.is_met_by(run) }
+  claim every run in result { goal.is_met_by(run, catalog) }
+  claim every wanted: List<Placement> {
+    if goal.admits(wanted, catalog) { not result.is_empty() }
+  } by {
+    prove goal.is_on_the_way([], wanted, catalog)
+  }
 
   var search = Search {}
-  search.extend(catalog, goal, goal.start, Outline {}, goal.count)
+  search.extend(catalog, goal, goal.start, Outline(), goal.count)
   search.found
 }
 
@@ -145,10 +237,16 @@ fn Search.extend(
 ) {
   proved require goal.count >= 1
     and every move in catalog.moves { move.is_true_of(goal.kit.pieces) }
-  proved require @is_sound(goal) and @steps.size + remaining == goal.count
+  proved require @is_sound(goal, catalog) and @steps.size + remaining == goal.count
   proved require from == (@laid.last()?.exit else goal.start)
     and (remaining > 0 or from == goal.end)
-  claim @is_sound(goal) and @steps == old @steps and @laid == old @laid
+  proved require is_outline_of(outline, @laid)
+  claim @is_sound(goal, catalog) and @steps == old @steps and @laid == old @laid
+  claim @found.size >= old @found.size
+  claim every wanted: List<Placement> {
+    if goal.is_on_the_way(old @laid, wanted, catalog) { not @found.is_empty() }
+  }
+
   decreases remaining
 
   if remaining == 0 {
@@ -157,8 +255,22 @@ fn Search.extend(
   }
 
   gap = from.offset_to(goal.end)
-  for move in catalog.moves {
-    invariant @is_sound(goal) and @steps == old @steps and @laid == old @laid
+  for at, move in catalog.moves {
+    invariant @is_sound(goal, catalog) and @steps == old @steps and @laid == old @laid
+    invariant @found.size >= old @found.size
+    invariant every wanted: List<Placement> {
+      every tried in catalog.moves[..at] {
+        if goal.calls_for(tried, old @laid, wanted, catalog) { not @found.is_empty() }
+      }
+    }
+
+    prove every wanted: List<Placement> {
+      if goal.calls_for(move, old @laid, wanted, catalog) {
+        goal.tries(move, old @laid, gap, catalog)
+      }
+    } by {
+      move_is_tried(catalog, goal, move, old @laid, wanted, gap)
+    }
 
     if not catalog.can_begin(move, gap, remaining) { continue }
     used = @steps.count(step => step.piece == move.step.piece)
@@ -167,6 +279,15 @@ fn Search.extend(
     if used == goal.kit.pieces[move.step.piece].quantity { continue }
 
     placed = [goal.kit.place(move.step, from)]
+    proof motion.own_step_copies(placed[0], goal.kit.pieces)
+    prove every wanted: List<Placement> {
+      if goal.calls_for(move, old @laid, wanted, catalog) {
+        goal.keeps(placed[0], old @laid) and goal.is_on_the_way(old @laid + placed, wanted, catalog)
+      }
+    } by {
+      move_is_kept(catalog, goal, move, old @laid, wanted, placed[0])
+    }
+
     if not goal.site.contains(placed[0]) { continue }
     wider = outline.around(placed)
     if goal.must_fit is some(other) and wider.start_on(other) is none { continue }
@@ -174,6 +295,9 @@ fn Search.extend(
 
     @steps.push(move.step)
     @laid = proof_only(@laid + placed)
+    prove @occupancy.has_only(@laid)
+    prove is_outline_of(wider, @laid)
+    prove goal.can_move(@laid, catalog)
     prove remaining > 1 or placed[0].exit == goal.end
 
     // allow(deep-input): it goes as deep as the run is long, and runs are meant to be short.

@@ -5,6 +5,7 @@
 
 import ./grid { Cell, Heading, Pose }
 import ./piece { Piece, Placement }
+import ./rules { is_well_formed }
 
 // How far something is ahead of a driver, and how far to their left.
 pub spec data View { ahead: Int, left: Int }
@@ -104,5 +105,18 @@ pub proof fn reach_is_the_same_anywhere(sample: Placement, pieces: [Piece]) {
     if other.step == sample.step and is_as_drawn(other, pieces) {
       reach(other.entry, other.exit) == reach(sample.entry, sample.exit)
     }
+  }
+}
+
+// A piece lies on the cell at which it's entered.
+pub proof fn covers_its_entry(placement: Placement, pieces: [Piece]) {
+  require is_as_drawn(placement, pieces), every kind in pieces { is_well_formed(kind) }
+  claim placement.cells.has(placement.entry.cell)
+
+  drawing = pieces[placement.step.piece]
+  way_in = if placement.step.is_reversed { drawing.exit } else { drawing.entry }
+  prove has_cells_of(placement, drawing)
+  if drawing.footprint.find(way_in.cell) is some(index) {
+    prove placement.cells[index] == placement.entry.cell
   }
 }
