@@ -11,6 +11,7 @@ pub proof fn never_runs_into_itself(circuit: Track, first: Size, second: Size) {
   spec (a, b) = (circuit.placements[first].entry, circuit.placements[second].entry)
   claim a.cell != b.cell or (a.height - b.height).abs() >= circuit.site.clearance
 
+  // Each joint is on the piece that begins there, and those two pieces clear each other.
   covers_its_entry(circuit.placements[first], circuit.kit.pieces)
   covers_its_entry(circuit.placements[second], circuit.kit.pieces)
 }

@@ -213,9 +213,7 @@ pub proof fn links_every_run(
   if run.is_empty() { return }
   joint = run[0].exit
   links_every_run(catalog, run[1..], joint, to, pieces)
-  prove has_move_for(catalog.moves, run[0], pieces)
   if catalog.moves.first_where(each => each.can_copy(run[0], pieces)) is some(move) {
-    prove extends(catalog.offsets[run.size], catalog.offsets[run.size - 1], catalog.moves)
     prove any offset in catalog.offsets[run.size] { reach(move.offset, offset) == reach(joint, to) }
     prove every offset: Pose {
       if reach(move.offset, offset) == reach(joint, to) { reach(origin, offset) == reach(from, to) }

@@ -100,8 +100,6 @@ proof fn copies_use_the_same(
   require originals.size == images.size
   require every at, image in images { shift.copies(originals[at], image) }
   claim count_used(images, kind) == count_used(originals, kind)
-
-  prove images.map(image => image.step.piece) == originals.map(original => original.step.piece)
 }
 
 // This piece has room, and clears the others.
@@ -162,6 +160,4 @@ proof fn landing_is_admitted(catalog: Catalog, goal: Goal, laid: [Placement]) {
   require laid.size == goal.count, goal.count <= catalog.longest_run()
   require goal.end == goal.start, goal.must_fit is none
   claim goal.admits(laid, catalog)
-
-  prove every original in laid { goal.has_room_for(original, goal.motion_of(laid)) }
 }

@@ -58,8 +58,6 @@ pub proof fn copy_goes_on(motion: Motion, original: Placement, image: Placement,
   require motion.takes(original.entry, image.entry)
   claim motion.copies(original, image)
 
-  prove Motion { from: original.entry, to: image.entry }.copies(original, image)
-
   same_motion(motion, original.entry, image.entry, original.exit, image.exit)
   same_motion_of_cells(motion, original.entry, image.entry)
 }
@@ -84,8 +82,6 @@ pub proof fn symmetric_step_copies(
 
   own_step_copies(original, pieces)
   own_step_copies(forward, pieces)
-  prove Motion { from: original.entry, to: backward.entry }.copies(original, backward)
-  prove Motion { from: original.entry, to: forward.entry }.copies(original, forward)
 }
 
 pub proof fn copies_stay_clear(

@@ -54,17 +54,7 @@ pub fn Outline.around(self, run: [Placement]) -> Outline {
   }
 
   var outline = self
-  for at, placement in run {
-    invariant every site: Site {
-      every start: Pose {
-        outline.fits(site, start)
-          == (@fits(site, start)
-            and every added in run[..at] { piece_lands_on(site, start, added) })
-      }
-    }
-
-    outline = outline.including(placement)
-  }
+  for placement in run { outline = outline.including(placement) }
 
   outline
 }

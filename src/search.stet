@@ -68,7 +68,6 @@ pub fn smallest_loop(kit: Kit, site: Site, start: Pose?, longest: Size) -> Track
 
   var catalog = Catalog(kit, site)
   for count in 1..min(longest, catalog.piece_count) + 1 {
-    invariant count <= catalog.longest_run() + 1
     invariant every other: List<Placement> {
       if is_loop(other, kit.pieces, site) and (start is none or other[0].entry == start) {
         other.size >= count
@@ -218,8 +217,6 @@ fn find_runs(catalog: Catalog, goal: Goal) -> List<List<Step>> {
   claim every run in result { goal.is_met_by(run, catalog) }
   claim every wanted: List<Placement> {
     if goal.admits(wanted, catalog) { not result.is_empty() }
-  } by {
-    prove goal.is_on_the_way([], wanted, catalog)
   }
 
   var search = Search {}
@@ -257,7 +254,6 @@ fn Search.extend(
   gap = from.offset_to(goal.end)
   for at, move in catalog.moves {
     invariant @is_sound(goal, catalog) and @steps == old @steps and @laid == old @laid
-    invariant @found.size >= old @found.size
     invariant every wanted: List<Placement> {
       every tried in catalog.moves[..at] {
         if goal.calls_for(tried, old @laid, wanted, catalog) { not @found.is_empty() }
@@ -274,7 +270,6 @@ fn Search.extend(
 
     if not catalog.can_begin(move, gap, remaining) { continue }
     used = @steps.count(step => step.piece == move.step.piece)
-    prove @laid.map(placement => placement.step) == @steps
     prove used == count_used(@laid, move.step.piece)
     if used == goal.kit.pieces[move.step.piece].quantity { continue }
 
@@ -298,7 +293,6 @@ fn Search.extend(
     prove @occupancy.has_only(@laid)
     prove is_outline_of(wider, @laid)
     prove goal.can_move(@laid, catalog)
-    prove remaining > 1 or placed[0].exit == goal.end
 
     // allow(deep-input): it goes as deep as the run is long, and runs are meant to be short.
     @extend(catalog, goal, placed[0].exit, wider, remaining - 1)

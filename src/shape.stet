@@ -112,11 +112,4 @@ pub proof fn reach_is_the_same_anywhere(sample: Placement, pieces: [Piece]) {
 pub proof fn covers_its_entry(placement: Placement, pieces: [Piece]) {
   require is_as_drawn(placement, pieces), every kind in pieces { is_well_formed(kind) }
   claim placement.cells.has(placement.entry.cell)
-
-  drawing = pieces[placement.step.piece]
-  way_in = if placement.step.is_reversed { drawing.exit } else { drawing.entry }
-  prove has_cells_of(placement, drawing)
-  if drawing.footprint.find(way_in.cell) is some(index) {
-    prove placement.cells[index] == placement.entry.cell
-  }
 }
