@@ -1,22 +1,5 @@
 # Notes
 
-## Open questions
-- Should `smallest_loop` choose its own start when it's given none? It uses the origin, heading
-  east, so it finds no loop on a site whose x begins at 0. It could instead put the loop wherever
-  that fits.
-- With no `size`, how much should a circuit give up for its mix? A piece beyond the mix costs as
-  much as one within it gains. So 50% bends on a shelf two cells wide gives 8 pieces, but 10% on 20
-  by 20 cells gives some 385, with 19 to 26% bends. A hard limit on the mix would make such a
-  circuit much smaller.
-- Should growth work harder for the mix? A size of 36 on 6 by 6 cells, at 100% bends, has 14 to 28
-  bends by the seed. 2,000 straights and 2,000 bends in the open, at 5%, have about 13%. Starting
-  over several times would help the first, and take that many times as long.
-- Should growth be able to change two distant parts of a loop at once? It swaps one short run at a
-  time, so a square with eight straights to a side and no spare bends doesn't grow at all.
-- Should growth learn to avoid pieces that it keeps failing to lay? It only leaves out those that
-  are too large for the site. On a shelf two cells wide, three kinds of station that are as wide as
-  the shelf keep a circuit to between 8 and 24 pieces, where 204 would fit.
-
 ## Rules that always hold
 1. The track always comes back to where it began: each piece starts at the very position, heading
    and height at which the one before it ends, and the first follows the last.
@@ -32,6 +15,9 @@
    allowed that.
 9. A substitution of one or more pieces for a run of the track is never refused if its result would
    keep rules 1, 2, 3 and 8.
+10. Given no start, I get a starting loop whenever one of up to `longest` pieces fits my box and my
+    site.
+11. Given a start, any loop that I get begins there.
 
 ## Other rules
 - There are four headings, and pieces are laid at quarter turns. Two 45-degree bends have to be
@@ -45,6 +31,10 @@
 - A footprint has to include the cells of both ends, and may have gaps, as a jump does.
 - Quantities, footprint coordinates, rises and the starting pose have to fit in 32 bits, so that
   their sums can't overflow.
+- A starting loop that has no given start and can't begin at the origin faces the first of east,
+  north, west and south that fits. It's as near the origin as it can be while 16 cells clear of the
+  site's edges, or in the middle of a site that's too narrow for that, so that it has room to grow.
+  A start that fits in 32 bits comes before that, and before being near height 0.
 - `grow` may replace any piece of the starting loop, so the result needn't pass through its start.
   A `size` below the loop's own is taken as the loop's own, which rearranges it.
 - A piece that's too large for the site stays in the box, and makes no difference to the circuit.

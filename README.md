@@ -4,16 +4,17 @@ railway planners. You list the pieces in your box. It discovers short runs that 
 endpoints, and keeps swapping one for another, so the track is closed at every step.
 
 ```text
-                          ┏━━━━━┓
-              ┏━━━━━━━━━━━┛     ┃
-┏━━━────╮     ┃                 ┃
-┃   ┏━━━┓   ╭─┃ ──────────────━━┛
-┃   ┃   ┃   │ ┗━━━━━━━━━────╮
-┃   ┃   ┗━━━━━━━━━┓         │
-┃   ┃       │     ┃         │
-┃ ──┃       │     ┃         │
-┗━━━┛ ──────╯     ┃         │
-                  ┗━━━──────╯
+╭─────────╮                           ╭───╮
+│         │                           │   │
+│       ┏━━━━━━━┓                     │   │
+│     ┏━┛ │     ┃ ╭───────────────────╯   │
+╰─────┛   │     ┃ │                   ╭───╯
+          │     ┗━━━━━┓               │
+          │       │   ┃               ╰─────━━┓
+          │     ╭─╯   ┃                       │
+          │     │     ┃                       │
+          │     │     ┃                       │
+          ╰─────╯     ┗━━━━━━━━━━━────────────╯
 ```
 That's the demo's layout, with raised track in heavy lines. To draw others:
 
@@ -56,15 +57,15 @@ A `Site` gives the `clearance`, which is how far the lower end of a piece has to
 end of any piece under it. It can also bound `x`, `y` and `height`. By default nothing is bounded, so
 track may dip below where it starts.
 
-A starting loop begins and ends at `start`, which by default is cell (0, 0) at height 0, heading
-east. It has to come back there through the cell behind, so that has to be on the site too. If your
-site's cells are numbered from 0, pass a start such as `Pose { cell: Cell { x: 5, y: 5 } }`, or
-`smallest_loop` finds nothing.
+With no `start`, `smallest_loop` looks everywhere on the site, facing every way. If a smallest loop
+can begin at cell (0, 0) at height 0, heading east, you get that one. Otherwise it chooses a place,
+the same one every time, with the loop's lowest point as near to height 0 as the site allows. If you
+give a `start`, the loop begins and ends there, so the cell behind it has to be on the site too.
 
 | Call | What it does |
 |-|-|
 | `Kit(pieces)` | Checks the inventory. `kit.step("bend")` names a piece for a run, and `.reversed()` turns it around. |
-| `smallest_loop(kit, site, start)` | Finds a loop through `start` of up to 8 pieces, or of up to `longest`. |
+| `smallest_loop(kit, site, start)` | Finds a loop of up to 8 pieces, or of up to `longest`, through `start` if you give one. |
 | `Track(kit, steps, site, start)` | Lays a loop of your own from `start`, or fails with a `Refusal`. |
 | `grow(track, options)` | Returns the grown track, with its `placements`, `overpasses()` and `leftover`. |
 | `interchangeable(kit, run, longest)` | Lists the other runs that have the same endpoints. |
@@ -76,16 +77,25 @@ site's cells are numbered from 0, pass a start such as `Pose { cell: Cell { x: 5
 | `bend_percent` | Any mix | How many pieces in a hundred should be bends. |
 | `size` | All that the box can supply in that mix | The most pieces to grow to. If you give one, it comes before the mix. |
 | `longest_run` | 10, or down to 4 for a varied kit | The most pieces in a swap. Time and memory rise steeply with it. |
-| `patience` | 20 | How many rounds without progress end the growth. |
+| `patience` | 20 | How many rounds without progress end a search. |
 
 A grown circuit never has fewer pieces than the starting loop, and keeps its ground level, which is
 the lowest height at which any of that loop's pieces begins or ends. Track may climb above that
 level, and dip below it where the site allows.
 
+Pieces that can't be laid, such as a ramp with no partner, stay in the box, and the others grow
+about as far as they would without them.
+
 Growth is a random search, so it can leave pieces that a cleverer layout would use. It took about
 0.1 s for 60 pieces, 0.7 s for 1,200 and 6 s for 12,000. If it falls short of your size in your mix,
 it searches again without the mix, and takes two or three times as long. If you give no size and it
 misses your mix, it goes on to put back the pieces that spoil it, and takes about twice as long.
+Pieces that can't be laid can make it take several times as long.
+
+## Limits
+- The mix is only favored. It can be well off on a crowded site, or when it's extreme.
+- Growth swaps one short run at a time, so a loop with long sides and no spare bends may not grow.
+- A box of very many kinds is slow to grow, and `interchangeable` is for short runs.
 
 `smallest_loop` and `interchangeable` try every run, so their time rises steeply with `longest` and
 with the kinds of piece. Finding that there's no loop took 12 s for 40 kinds of straight and three
@@ -118,8 +128,11 @@ These hold for each call.
   the placements and the leftovers as they were, and has no effect on which are accepted later.
 - Each run from `interchangeable` has your run's endpoints, is no longer than `longest`, can be
   built from the kit, and keeps the clearance from itself.
-- A loop from `smallest_loop` has your kit and site, begins at your start, and is no longer than
-  `longest`.
+- A loop from `smallest_loop` has your kit and site, begins at your start if you give one, and is no
+  longer than `longest`.
+- `smallest_loop` finds a loop whenever one of up to `longest` pieces fits your box and your site,
+  and no loop has fewer pieces. That's among the loops that begin at your start, or with no start,
+  among all of them. Either way the start has to fit in 32 bits.
 - `step.reversed()` is the same piece the other way around, and `track.run(at, count)` is the
   `count` placements from `at` on, going on from the last to the first.
 - A piece that the searches judge too large for the site can't be laid anywhere on it.
@@ -133,16 +146,18 @@ The claims' terms are defined in src/rules.stet, src/shape.stet and at the top o
 They call none of the code that they judge.
 
 ## What's only tested
-The proofs say that what a search returns is right, and not that it finds anything.
-- That `interchangeable` misses no run, leaves out your own and puts the shortest first, and that
-  `smallest_loop` finds a loop if there's one through its start, and the smallest, are tested on
+For `interchangeable` and `grow`, the proofs say that what they return is right, and not that they
+find anything.
+- That `interchangeable` misses no run, leaves out your own and puts the shortest first is tested on
   generated pieces, against trying every short sequence on a separate plain model.
+- So is where `smallest_loop` puts a loop that has no start: at the origin if it can, and otherwise
+  as near to height 0 as it can.
+- Examples and generated cases test that pieces which can't be laid keep no others in the box.
 - Examples test that growth reaches the size and the mix, that circuits cross themselves, and that a
   seed repeats its circuit. Generated cases test that, given a size, a mix never costs a piece, and
   that a piece that's too large for the site changes no circuit.
 - With no size, generated cases test that a mix of 25 to 75% bends is kept to within two pieces, in
-  a small box of one-cell pieces of which some can't be laid. NOTES.md has cases where growth misses
-  the mix or the size.
+  a small box of one-cell pieces of which some can't be laid.
 
 Which reason a `Refusal` or a `KitError` gives is only tested too.
 
