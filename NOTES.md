@@ -14,10 +14,14 @@
 8. Every piece on the track has the shape that I drew, stays on the site, and is only reversed if I
    allowed that.
 9. A substitution of one or more pieces for a run of the track is never refused if its result would
-   keep rules 1, 2, 3 and 8.
+   keep rules 1, 2, 3, 8, 12 and 13. Nor is a loop.
 10. Given no start, I get a starting loop whenever one of up to `longest` pieces fits my box and my
-    site.
+    site, and stands on my supports if I gave any.
 11. Given a start, any loop that I get begins there.
+12. With supports, my track always stands: none of it is below the floor, every raised piece has its
+    pillar or hangs within the span, and no pillar passes through track.
+13. The blocks in pillars and those left add up to the number that I gave, and no more are used than
+    I have.
 
 ## Other rules
 - There are four headings, and pieces are laid at quarter turns. Two 45-degree bends have to be
@@ -27,7 +31,15 @@
   Anything else is a bend, including an S-bend. The mix counts pieces, and not their lengths.
 - Pieces are turned and reversed, but never mirrored. A mirror image is another piece.
 - An overpass is any two pieces that share a cell, whether they cross or one runs along above the
-  other. Supports for raised track aren't modeled.
+  other.
+- Track is beneath a piece if it's anywhere lower on the same cell. A piece never rests on it, and
+  two pillars never share a cell.
+- Of the reasons to refuse a track, too long a span comes after all those that apply without
+  supports, and too few blocks comes last. The cell that's given for a span is where one of that
+  row's pieces is entered.
+- With supports, the floor cuts the site's heights short, which can make a ramp too large for it.
+- With supports, growth prefers a circuit that crosses itself, but only among those that are equally
+  near the size and the mix.
 - A footprint has to include the cells of both ends, and may have gaps, as a jump does.
 - Quantities, footprint coordinates, rises and the starting pose have to fit in 32 bits, so that
   their sums can't overflow.
