@@ -27,8 +27,10 @@ pub type Kit = kit.Kit
 pub type KitError = kit.KitError
 
 pub type Clearance = site.Clearance
+pub type Count = site.Count
 pub type Site = site.Site
 pub type Span = site.Span
+pub type Supports = site.Supports
 
 pub type Overpass = overpass.Overpass
 pub type Refusal = refusal.Refusal

@@ -64,6 +64,7 @@ pub fn can_build(pieces: [Piece], site: Site, run: [Laid]) -> Bool {
     (low, high) =
       (min(laid.entry.height, laid.exit.height), max(laid.entry.height, laid.exit.height))
     if low < site.height.low or high > site.height.high { return false }
+    if low < 0 and site.supports is not none { return false }
     for cell in laid.cells {
       if cell.x < site.x.low or cell.x > site.x.high { return false }
       if cell.y < site.y.low or cell.y > site.y.high { return false }

@@ -2,6 +2,7 @@
 
 import ./grid { Cell, Heading, Pose, origin }
 import ./piece { Placement }
+import ./rules { is_high_enough }
 import ./site { Site, Span, is_in_range }
 
 // The smallest box around a run that starts at the origin.
@@ -23,7 +24,7 @@ pub spec fn lands_on(site: Site, start: Pose, x: Int, y: Int) -> Bool {
 
 // So do this piece's cells, and both of its ends.
 pub spec fn piece_lands_on(site: Site, start: Pose, placement: Placement) -> Bool {
-  site.height.low <= start.height + min(placement.entry.height, placement.exit.height)
+  is_high_enough(start.height + min(placement.entry.height, placement.exit.height), site)
     and start.height + max(placement.entry.height, placement.exit.height) <= site.height.high
     and every cell in placement.cells { lands_on(site, start, cell.x, cell.y) }
 }
@@ -31,7 +32,7 @@ pub spec fn piece_lands_on(site: Site, start: Pose, placement: Placement) -> Boo
 // So does all of this box.
 pub spec fn Outline.fits(self, site: Site, start: Pose) -> Bool {
   opaque
-  site.height.low <= start.height + @height.low
+  is_high_enough(start.height + @height.low, site)
     and start.height + @height.high <= site.height.high
     and lands_on(site, start, @x.low, @y.low)
     and lands_on(site, start, @x.high, @y.high)
@@ -100,7 +101,7 @@ pub fn Outline.start_on(self, site: Site) -> Pose? {
     if is_in_range(start) and @fits(site, start) { result is not none }
   }
 
-  heights = try starts_within(site.height, @height.low, @height.high)
+  heights = try starts_within(site.levels(), @height.low, @height.high)
   height = (-@height.low).clamp(heights.low, heights.high)
   for heading in Heading.all {
     turns = origin.heading.turns_to(heading)

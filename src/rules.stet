@@ -31,9 +31,14 @@ pub spec fn is_allowed(step: Step, pieces: [Piece]) -> Bool {
   step.piece < pieces.size and not (step.is_reversed and not pieces[step.piece].is_reversible)
 }
 
+// It's neither below the site's bounds, nor below the floor that supports stand on.
+pub spec fn is_high_enough(height: Int, bounds: Site) -> Bool {
+  bounds.height.low <= height and (bounds.supports is none or height >= 0)
+}
+
 // Both of its ends, and all of its cells, are within the site's bounds.
 pub spec fn is_on_site(placement: Placement, bounds: Site) -> Bool {
-  bounds.height.low <= min(placement.entry.height, placement.exit.height)
+  is_high_enough(min(placement.entry.height, placement.exit.height), bounds)
     and max(placement.entry.height, placement.exit.height) <= bounds.height.high
     and every cell in placement.cells {
       bounds.x.low <= cell.x <= bounds.x.high and bounds.y.low <= cell.y <= bounds.y.high

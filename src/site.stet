@@ -13,12 +13,29 @@ pub fn Span.has(self, number: Int) -> Bool { @low <= number <= @high }
 // With no clearance at all, two pieces could be in the same place.
 pub type Clearance = Int where it >= 1
 
+pub type Count = Int where it >= 0
+
+// What holds raised track up. Pillars are built on a floor at height 0.
+pub data Supports {
+  // A pillar takes one of these for each unit of its height.
+  blocks: Count,
+  // The most pieces in a row that may hang from their neighbors, with no pillar of their own.
+  span: Count = 1,
+}
+
 pub data Site {
   // How far one piece has to be above another that it shares a cell with, in the units of a rise.
   clearance: Clearance = 1,
   x: Span = Span {},
   y: Span = Span {},
   height: Span = Span {},
+  // With none, track needs nothing to hold it up.
+  supports: Supports? = none,
+}
+
+// Returns the heights that track may have. With supports, none of them is below the floor.
+internal fn Site.levels(self) -> Span {
+  if @supports is none { @height } else { Span { low: max(@height.low, 0), high: @height.high } }
 }
 
 // Returns the heights of the piece's lower and upper end. It's taken to fill all that's between
@@ -31,8 +48,8 @@ pub fn heights(placement: Placement) -> Span {
 internal fn Site.contains(self, placement: Placement) -> Bool {
   claim result == is_on_site(placement, self)
 
-  @height.has(placement.entry.height)
-    and @height.has(placement.exit.height)
+  @levels().has(placement.entry.height)
+    and @levels().has(placement.exit.height)
     and placement.cells.all(cell => @x.has(cell.x) and @y.has(cell.y))
 }
 
@@ -47,7 +64,7 @@ internal fn Site.has_room_for(self, piece: Piece) -> Bool {
   breadth = extent(piece.footprint.map(cell => cell.y))
   fits_as_drawn = @x.can_hold(length) and @y.can_hold(breadth)
   fits_turned = @x.can_hold(breadth) and @y.can_hold(length)
-  (fits_as_drawn or fits_turned) and @height.can_hold(piece.rise.abs())
+  (fits_as_drawn or fits_turned) and @levels().can_hold(piece.rise.abs())
 }
 
 // Says whether it has two numbers that are this far apart.

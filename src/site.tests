@@ -16,3 +16,10 @@ test "a site has room for a piece that just fits, even if it has to be turned" {
   expect not Site { height: two }.has_room_for(piece)
   expect not Site { x: Span { low: Int.max_value(), high: Int.min_value() } }.has_room_for(piece)
 }
+
+test "with supports, a ramp has no room below the floor" {
+  ramp = Piece { name: "ramp", quantity: 1, rise: 2 }
+  cellar = Site { height: Span { low: -1, high: 1 } }
+  expect cellar.has_room_for(ramp)
+  expect not Site { ..cellar, supports: Supports { blocks: 9 } }.has_room_for(ramp)
+}
