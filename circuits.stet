@@ -9,6 +9,7 @@ import ./src/overpass
 import ./src/piece
 import ./src/refusal
 import ./src/rules { connects, is_allowed, is_ground_level, is_laid_from, is_loop, touches }
+import ./src/scaffold
 import ./src/search
 import ./src/site
 import ./src/target
@@ -33,6 +34,7 @@ pub type Span = site.Span
 pub type Supports = site.Supports
 
 pub type Overpass = overpass.Overpass
+pub type Pillar = scaffold.Pillar
 pub type Refusal = refusal.Refusal
 pub type Track = track.Track
 

@@ -144,6 +144,12 @@ pub fn Occupancy.replace_if_clear(
   cell
 }
 
+// Takes back a replacement that was made.
+pub fn Occupancy.restore(edit self, outgoing: [Placement], incoming: [Placement]) {
+  @remove(incoming)
+  for placement in outgoing { @add(placement) }
+}
+
 fn Occupancy.find_overlap(self, placement: Placement, clearance: Clearance) -> Cell? {
   claim if result is none {
     every other: Placement {

@@ -16,6 +16,9 @@ pub type Refusal =
   | out_of_bounds
   // Two pieces would share this cell without the clearance.
   | overlap(Cell)
+  // More pieces than the span would hang in a row, and one of them is on this cell.
+  | span_too_long(Cell)
+  | too_few_blocks
 
 pub Refusal is Shown {
   fn text(self) -> Text {
@@ -30,6 +33,8 @@ pub Refusal is Shown {
       :out_of_stock(name) => "there aren't enough of {name}"
       :out_of_bounds => "the track would leave the site"
       :overlap(cell) => "track would overlap without clearance at ({cell.x}, {cell.y})"
+      :span_too_long(cell) => "too many pieces would hang in a row at ({cell.x}, {cell.y})"
+      :too_few_blocks => "there aren't enough blocks for the pillars"
     }
   }
 }

@@ -10,6 +10,7 @@ import ./rules {
   clears_all, count_used, has_no_overlap, is_allowed, is_closed, is_ground_level, is_joined,
   is_laid_from, is_legal, is_on_site, share_a_cell, spliced, touches,
 }
+import ./scaffold { Pillar, Scaffold }
 import ./shape { is_as_drawn }
 import ./site { Site, heights, is_in_range }
 
@@ -21,6 +22,8 @@ pub type Track {
   // How many of each of the kit's pieces are still in the box, in the kit's order.
   pub readonly leftover: List<Int>,
   occupancy: Occupancy,
+  // There's one if the site has supports.
+  scaffold: Scaffold?,
 }
   claim is_closed(@placements)
   claim every placement in @placements { is_as_drawn(placement, @kit.pieces) }
@@ -63,7 +66,8 @@ pub fn Track.new(take kit: Kit, steps: [Step], site: Site = Site {}, start: Pose
   leftover = exchange(kit, kit.pieces.map(piece => piece.quantity), [], placements)
   var occupancy = Occupancy()
   if occupancy.add_if_clear(placements, site.clearance) is some(cell) { fail :overlap(cell) }
-  Track { kit, site, placements, leftover, occupancy }
+  scaffold = site.supports.map(supports => Scaffold(supports, placements))
+  Track { kit, site, placements, leftover, occupancy, scaffold }
 }
 
 // Returns the `count` pieces from position `at` on, going on from the last piece to the first.
@@ -130,6 +134,13 @@ pub fn Track.substitute(edit self, at: Int, count: Int, replacement: [Step]) fai
     fail :overlap(cell)
   }
 
+  if edit @scaffold is some(held) {
+    held.replace(outgoing, incoming) catch refusal {
+      @occupancy.restore(outgoing, incoming)
+      fail refusal
+    }
+  }
+
   proof rules.splice_keeps_count(@placements, wrapped, at, end, incoming)
   prove every kept in @placements[wrapped..at] { clears_all(kept, outgoing, @site.clearance) }
   prove every kept in @placements[end..] { clears_all(kept, outgoing, @site.clearance) }
@@ -177,6 +188,32 @@ pub fn Track.overpasses(self) -> List<Overpass> {
 
   overpass.find_all(@placements)
 }
+
+// Returns the pillars in driving order. With no supports, there are none.
+pub fn Track.pillars(self) -> List<Pillar> {
+  held = @scaffold else return []
+  var found = List<Pillar>()
+  for at, placement in @placements {
+    if held.pillar_of(placement, at) is some(pillar) { found.push(pillar) }
+  }
+
+  found
+}
+
+// Returns the positions of the pieces that have no pillar, since there's track beneath all of their
+// cells. With no supports, there are none.
+pub fn Track.hanging(self) -> List<Int> {
+  held = @scaffold else return []
+  var found = List<Int>()
+  for at, placement in @placements {
+    if held.hangs(placement) { found.push(at) }
+  }
+
+  found
+}
+
+// Returns how many blocks aren't in pillars, or none if the site has no supports.
+pub fn Track.blocks_left(self) -> Int? { @scaffold?.blocks_left }
 
 // Returns the steps that lay this track again, from the entry of its first placement.
 pub fn Track.steps(self) -> List<Step> { @placements.map(placement => placement.step) }

@@ -109,7 +109,7 @@ fn is_true_reason(refusal: Refusal, track: Track, laid: [model.Laid], kept: [mod
         whole.filter(one => one.cells.has(spot)).map(one => model.Laid { ..one, cells: [spot] })
       not model.can_build(pieces, Site { clearance: track.site.clearance }, stack)
     }
-    :no_pieces | :bad_step(_) | :no_such_run => false
+    :no_pieces | :bad_step(_) | :no_such_run | :span_too_long(_) | :too_few_blocks => false
   }
 }
 

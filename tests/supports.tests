@@ -1,6 +1,8 @@
 // Uses supports as an importer sees them.
 
-import circuits { Cell, Connector, Count, Kit, Options, Piece, Site, Span, Step, Supports, Track }
+import circuits {
+  Cell, Connector, Count, Kit, Options, Piece, Pillar, Pose, Site, Span, Step, Supports, Track,
+}
 
 // Returns this many copies of the README's box.
 fn boxes(count: Int = 1) -> Kit {
@@ -11,13 +13,14 @@ fn boxes(count: Int = 1) -> Kit {
   ])
 }
 
-// A straight, a bend to the left or the right, and a ramp up or down.
+// A straight, a bend to the left or the right, a ramp up or down, and a long straight.
 table step_of(letter: Char) -> Step {
   'S'  => Step { piece: 0 }
   'L'  => Step { piece: 1 }
   'R'  => Step { piece: 1, is_reversed: true }
   'U'  => Step { piece: 2 }
   'D'  => Step { piece: 2, is_reversed: true }
+  'G'  => Step { piece: 3 }
   else => panic("no piece has that letter")
 }
 
@@ -43,4 +46,93 @@ test "with supports, track below the floor leaves the site, whatever its bounds"
 
 test "with supports, a site that's all below the floor has no starting loop" {
   expect circuits.smallest_loop(boxes(), Site { ..held_up(5), height: Span { high: -1 } }) is none
+}
+
+// A pillar on the x axis, where these loops have their bridges.
+fn pillar(position: Int, x: Int, blocks: Int = 1) -> Pillar {
+  Pillar { position, cell: Cell { x }, blocks }
+}
+
+test "each raised piece has a pillar as tall as its lower end, if there are blocks enough" {
+  (hill, blocks) = (spelled("U U S D D L L S S S S S L L"), each(4, 5, Int.max_value()))
+  track = Track(boxes(), hill, held_up(blocks))
+  expect track.pillars() == [pillar(1, 1), pillar(2, 2, 2), pillar(3, 3)]
+  expect track.hanging().is_empty() and track.blocks_left() == blocks - 4
+  expect Track(boxes(), hill, held_up(3)) fails :too_few_blocks
+}
+
+test "a piece that crosses track hangs, if the span allows" {
+  eight = spelled("U S D L L S L S R S R R")
+  track = Track(boxes(), eight, Site { supports: Supports { blocks: 0 } })
+  expect track.overpasses().size == 1 and track.pillars().is_empty() and track.hanging() == [1]
+  expect Track(boxes(), eight, held_up(0, span: 0)) fails :span_too_long(Cell { x: 1, y: 0 })
+}
+
+test "with no supports, a track reports no pillars, no hanging pieces and no blocks" {
+  track = Track(boxes(), spelled(each("U S D L L S L S R S R R", "U S S D L L S S S S L L")))
+  expect track.pillars().is_empty() and track.hanging().is_empty() and track.blocks_left() is none
+}
+
+test "a swap that runs track under pillars frees them, if the span allows" {
+  bridge = spelled("U S S D L L S S S S L L")
+  var track = Track(boxes(), bridge, held_up(2, span: 2))
+  expect track.pillars() == [pillar(1, 1), pillar(2, 2)] and track.blocks_left() == 0
+  track.substitute(7, 2, spelled("L R R L"))
+  expect track.hanging() == [1, 2] and track.overpasses().size == 2
+  expect track.pillars().is_empty() and track.blocks_left() == 2
+
+  track = Track(boxes(), bridge, held_up(2))
+  expect track.substitute(7, 2, spelled("L R R L")) fails :span_too_long(Cell { x: 1 | 2, y: 0 })
+  expect track.steps() == bridge
+  expect track.pillars() == [pillar(1, 1), pillar(2, 2)] and track.blocks_left() == 0
+}
+
+test "a swap that takes track from under hanging pieces needs blocks for them" {
+  bridge = spelled("U S S D L L S L R R L S L L")
+  var track = Track(boxes(), bridge, held_up(1, span: 2))
+  expect track.blocks_left() == 1
+  expect track.substitute(7, 4, spelled("S S")) fails :too_few_blocks
+  expect track.steps() == bridge and track.hanging() == [1, 2] and track.blocks_left() == 1
+
+  track = Track(boxes(), bridge, held_up(2, span: 2))
+  track.substitute(7, 4, spelled("S S"))
+  expect track.pillars() == [pillar(1, 1), pillar(2, 2)] and track.blocks_left() == 0
+}
+
+test "a row goes on from the last piece to the first" {
+  (bridge, start) =
+    (spelled("S D L L S L R R L S L L U S"), Pose { cell: Cell { x: 2 }, height: 1 })
+  expect Track(boxes(), bridge, held_up(1, span: 2), start).hanging() == [0, 13]
+  expect Track(boxes(), bridge, held_up(1), start) fails :span_too_long(Cell { x: 1 | 2, y: 0 })
+}
+
+test "a pillar is on the first free cell of the footprint as it's listed" {
+  footprint = List.filled_by(3, x => Cell { x })
+  long = Piece { name: "long", quantity: 1, footprint, exit: Connector { cell: Cell { x: 2 } } }
+  (is_reversed, before) = each((false, 1), (true, 3))
+  var bridge = spelled("U G D L L S S S S S L L")
+  bridge[1].is_reversed = is_reversed
+
+  var track = Track(Kit(boxes().pieces + [long]), bridge, held_up(1, span: 0))
+  expect track.pillars() == [pillar(1, before)]
+  track.substitute(7, 2, spelled("L R R L"))
+  expect track.pillars() == [pillar(1, 3)]
+}
+
+test "blocks that a swap frees can be used in the same swap" {
+  var track = Track(boxes(), spelled("U S D S L L S S S S L L"), held_up(1))
+  track.substitute(0, 4, spelled("S U S D"))
+  expect track.pillars() == [pillar(2, 2)] and track.blocks_left() == 0
+}
+
+test "the other reasons for a refusal come first, and then the span" {
+  (tall_eight, site) = (spelled("U U S D D L L S S L S R S S R R"), held_up(0, span: 0))
+  expect Track(boxes(), tall_eight, site) fails :span_too_long(Cell { x: 2, y: 0 })
+  expect Track(boxes(), tall_eight, held_up(0)) fails :too_few_blocks
+  expect Track(boxes(), tall_eight, Site { ..site, clearance: 3 }) fails :overlap(Cell {
+    x: 2,
+    y: 0,
+  })
+
+  expect Track(boxes(0), tall_eight, site) fails :out_of_stock("straight")
 }
