@@ -95,6 +95,50 @@ fn overpasses(run: [Laid]) -> List<(Int, Int, Set<Cell>, Int)> {
   found
 }
 
+// Returns the position, the cell and the blocks of each pillar, and the positions of the pieces that
+// hang. A pillar is built up from the floor, on each cell in turn until it meets no other track.
+pub fn props(run: [Laid]) -> (List<(Int, Cell, Int)>, List<Int>) {
+  var filled = Set<(Cell, Int)>()
+  for laid in run {
+    for level in min(laid.entry.height, laid.exit.height)..=max(laid.entry.height, laid.exit.height) {
+      filled.extend(laid.cells.map(cell => (cell, level)))
+    }
+  }
+
+  var pillars = List<(Int, Cell, Int)>(), hanging = List<Int>()
+  for at, laid in run {
+    blocks = min(laid.entry.height, laid.exit.height)
+    if blocks <= 0 { continue }
+    levels = List.filled_by(blocks, level => level)
+    match laid.cells.first_where(cell => levels.all(level => not filled.has((cell, level)))) {
+      some(cell) => pillars.push((at, cell, blocks))
+      none => hanging.push(at)
+    }
+  }
+
+  (pillars, hanging)
+}
+
+// Returns the cells of the pieces that hang in a row of more than `span`, driving around twice.
+pub fn sagging_cells(run: [Laid], span: Int) -> Set<Cell> {
+  hanging = Set.of(props(run).1)
+  var cells = Set<Cell>(), row = List<Int>()
+  for at in 0..2 * run.size {
+    if hanging.has(at % run.size) { row.push(at % run.size) } else { row.clear() }
+    if row.size > span { cells.extend(row.flat_map(member => run[member].cells)) }
+  }
+
+  cells
+}
+
+pub fn blocks_used(run: [Laid]) -> Int { props(run).0.sum(pillar => pillar.2) }
+
+// Says whether a loop that could be built would also stand.
+pub fn stands(site: Site, run: [Laid]) -> Bool {
+  supports = site.supports else return true
+  sagging_cells(run, supports.span).is_empty() and blocks_used(run) <= supports.blocks
+}
+
 // Expects a track to keep every rule.
 pub fn expect_sound(track: Track) {
   (pieces, placements) = (track.kit.pieces, track.placements)
@@ -108,4 +152,9 @@ pub fn expect_sound(track: Track) {
   for at, piece in pieces {
     expect laid.count(one => one.step.piece == at) + track.leftover[at] == piece.quantity
   }
+
+  expect stands(track.site, laid)
+  expect track.blocks_left() == track.site.supports.map(given => given.blocks - blocks_used(laid))
+  expect (track.pillars().map(p => (p.position, p.cell, p.blocks)), track.hanging())
+    == if track.site.supports is none { ([], []) } else { props(laid) }
 }

@@ -3,7 +3,7 @@ import ./model
 import ./samples {
   booster, cell, circle, down, figure_eight, left, right, sample_kit, straight, up, wide_left,
 }
-import ./site { Span }
+import ./site { Span, Supports }
 
 test "a loop is laid in order, and the rest stays in the box" {
   track = Track(sample_kit(3, 5), circle, start: Pose { cell: cell(7, 7), heading: :north })
@@ -109,7 +109,14 @@ fn is_true_reason(refusal: Refusal, track: Track, laid: [model.Laid], kept: [mod
         whole.filter(one => one.cells.has(spot)).map(one => model.Laid { ..one, cells: [spot] })
       not model.can_build(pieces, Site { clearance: track.site.clearance }, stack)
     }
-    :no_pieces | :bad_step(_) | :no_such_run | :span_too_long(_) | :too_few_blocks => false
+    :span_too_long(spot) => track.site.supports is some(supports)
+      and model.can_build(pieces, track.site, whole)
+      and model.sagging_cells(whole, supports.span).has(spot)
+    :too_few_blocks => track.site.supports is some(supports)
+      and model.can_build(pieces, track.site, whole)
+      and model.sagging_cells(whole, supports.span).is_empty()
+      and model.blocks_used(whole) > supports.blocks
+    :no_pieces | :bad_step(_) | :no_such_run => false
   }
 }
 
@@ -146,4 +153,53 @@ test "a substitution is made exactly when the model can build its result" {
   }
 
   expect overlaps > 0
+}
+
+test "with supports, a swap is made and a loop is laid exactly when the model says that it stands" {
+  supports = each(
+    Supports { blocks: 12, span: 0 },
+    Supports { blocks: 8, span: 1 },
+    Supports { blocks: 20, span: 2 },
+  )
+
+  // The site is so small that track has to go over track.
+  side = Span { low: -2, high: 2 }
+  (kit, site) = (sample_kit(20, 30, 12, 4), Site { x: side, y: side, supports })
+  ends = runs_by_end(kit, [straight, left, right, up, down, wide_left, wide_left.reversed()])
+  var rng = random.new(each(0..2)), track = Track(kit, circle, site)
+  var long_rows = 0, shortages = 0
+  for _ in 0..6_000 {
+    size = track.placements.size
+    (at, count) = (rng.below(size), rng.between(1, min(4, size - 1)))
+    around = model.lay(kit.pieces, track.steps() + track.steps(), track.placements[0].entry)
+    (start, kept) = (around[at].entry, around[at + count..at + size])
+    run = try rng.choice(ends.get(start.offset_to(kept[0].entry)) else panic("its own run fits"))
+    laid = model.lay(kit.pieces, run, start)
+    whole = laid + kept
+    is_legal = model.can_build(kit.pieces, site, whole) and model.stands(site, whole)
+    track.substitute(at, count, run) catch refusal {
+      expect not is_legal and is_true_reason(refusal, track, laid, kept)
+      expect Track(kit, whole.map(one => one.step), site, start) fails _
+      if refusal is :span_too_long(_) { long_rows += 1 }
+      if refusal is :too_few_blocks { shortages += 1 }
+      model.expect_sound(track)
+      continue
+    }
+
+    expect is_legal
+    model.expect_sound(track)
+    model.expect_sound(Track(kit, whole.map(one => one.step), site, start))
+  }
+
+  expect long_rows > 0 and shortages > 0
+}
+
+// Returns every run of up to five of these steps, by where it ends if it starts at the origin.
+fn runs_by_end(kit: Kit, steps: [Step]) -> Map<Pose, List<List<Step>>> {
+  var ends = Map<Pose, List<List<Step>>>()
+  for run in samples.all_runs(steps, 5) {
+    ends.get_or_insert(model.lay(kit.pieces, run, origin)[run.size - 1].exit, []).push(run)
+  }
+
+  ends
 }
