@@ -43,7 +43,8 @@ pub type Percent = target.Percent
 pub type RunLength = growth.RunLength
 
 // Returns a loop with as few pieces as possible, or none if the kit can't make one of up to
-// `longest` pieces on this site. If `start` is given, only loops that begin there count.
+// `longest` pieces on this site. If the site has supports, only loops that stand on them count, and
+// if `start` is given, only those that begin there.
 //
 // Otherwise the loop begins at the origin if one that small can. If not, it's put wherever it fits,
 // with its lowest point as near to height 0 as the site allows.

@@ -95,12 +95,15 @@ fn overpasses(run: [Laid]) -> List<(Int, Int, Set<Cell>, Int)> {
   found
 }
 
-// Returns the position, the cell and the blocks of each pillar, and the positions of the pieces that
-// hang. A pillar is built up from the floor, on each cell in turn until it meets no other track.
+// Returns the position, the cell and the blocks of each pillar, and the positions of the pieces
+// that hang. A pillar is built up from the floor, on each cell in turn until it meets no other
+// track.
 pub fn props(run: [Laid]) -> (List<(Int, Cell, Int)>, List<Int>) {
   var filled = Set<(Cell, Int)>()
   for laid in run {
-    for level in min(laid.entry.height, laid.exit.height)..=max(laid.entry.height, laid.exit.height) {
+    for level in min(laid.entry.height, laid.exit.height)..=max(
+      laid.entry.height, laid.exit.height,
+    ) {
       filled.extend(laid.cells.map(cell => (cell, level)))
     }
   }

@@ -15,6 +15,7 @@ import ./rules {
   are_clear, can_build, connects, count_used, has_no_overlap, is_closed, is_laid_from, is_legal,
   is_loop, is_on_site,
 }
+import ./scaffold { Scaffold }
 import ./shape { is_as_drawn, reach }
 import ./site { Clearance, Site, is_in_range }
 import ./track { Track }
@@ -161,6 +162,21 @@ data Goal {
   must_fit: Site? = none,
 }
 
+// Says whether a loop would stand where it's going to be laid. That's only known once it's whole,
+// since its last pieces may run under its first. No start on the site needs fewer blocks than the
+// one that its outline is given, which is the lowest.
+fn Goal.can_hold_up(self, steps: [Step], outline: Outline) -> Bool {
+  supports = (@must_fit else @site).supports else return true
+  start = if @must_fit is some(other) {
+    outline.start_on(other) else panic("the search only keeps runs that fit")
+  } else {
+    @start
+  }
+
+  _ = Scaffold(supports, @kit.lay(steps, start)) catch _ { return false }
+  true
+}
+
 spec fn Goal.is_met_by(self, run: [Step], catalog: Catalog) -> Bool {
   run.size == @count
     and connects(run, @start, @end, @kit.pieces, @site)
@@ -247,7 +263,7 @@ fn Search.extend(
   decreases remaining
 
   if remaining == 0 {
-    @found.push(@steps)
+    if goal.can_hold_up(@steps, outline) { @found.push(@steps) }
     return
   }
 

@@ -6,7 +6,7 @@ import ./samples {
   Odd, Small, all_runs, booster, cell, circle, down, left, right, sample_kit, straight, up,
   wide_left,
 }
-import ./site { Span }
+import ./site { Span, Supports }
 
 test "two straights can be swapped for a booster, a hump or a dip" {
   run = [straight, each(straight, straight.reversed())]
@@ -107,7 +107,7 @@ fn distinct_steps(kit: Kit) -> List<Step> {
 fn all_routes(kit: Kit, site: Site, from: Pose, to: Pose) -> List<List<Step>> {
   all_runs(distinct_steps(kit), 4).filter(run => {
     laid = model.lay(kit.pieces, run, from)
-    laid.last()?.exit == to and model.can_build(kit.pieces, site, laid)
+    laid.last()?.exit == to and model.can_build(kit.pieces, site, laid) and model.stands(site, laid)
   })
 }
 
@@ -157,7 +157,10 @@ fn all_starts(kit: Kit, site: Site, steps: [Step]) -> List<Pose> {
     }
   }
 
-  starts.filter(start => model.can_build(kit.pieces, site, model.lay(kit.pieces, steps, start)))
+  starts.filter(start => {
+    laid = model.lay(kit.pieces, steps, start)
+    model.can_build(kit.pieces, site, laid) and model.stands(site, laid)
+  })
 }
 
 test "with no start, a loop is as small as any on the site, and as near height 0 as it can be" (
@@ -181,4 +184,58 @@ test "with no start, a loop is as small as any on the site, and as near height 0
     grounds = all_starts(kit, site, track.steps()).map(start => (start.height - drop).abs())
     expect track.ground_level().abs() == grounds.min()
   }
+}
+
+// Has bends that climb, so that many of its loops are raised, and some pass over themselves.
+fn hilly_kit(a: Odd, rise: Small) -> Kit {
+  spiral = Piece { name: "spiral", quantity: 4, exit: Connector { heading: :north }, rise }
+  Kit(sample_kit(2, 3).pieces[..2] + [a.piece("a"), spiral])
+}
+
+type Handful = Int where 0 <= it <= 8
+
+test "with supports, a loop is as small as any that stands, with a start or without" (
+  a: Odd,
+  rise: Small,
+  blocks: Handful,
+  may_hang: Bool,
+  lowest: Small,
+  height: Small,
+) {
+  (kit, side) = (hilly_kit(a, rise), Span { low: -2, high: 1 })
+  supports = Supports { blocks, span: if may_hang { 1 } else { 0 } }
+  site = Site { x: side, y: side, height: Span { low: lowest, high: lowest + 3 }, supports }
+  start = Pose { height: height + 1 }
+  expect smallest_loop(kit, site, start, 4)?.placements.size
+    == all_routes(kit, site, start, start).first()?.size
+
+  loops = all_routes(kit, Site {}, origin, origin)
+  size = loops.first_where(steps => not all_starts(kit, site, steps).is_empty())?.size
+  found = smallest_loop(kit, site, none, 4)
+  expect found?.placements.size == size
+
+  track = found else return
+  model.expect_sound(track)
+  if smallest_loop(kit, site, origin, 4) is some(usual) and usual.placements.size == size {
+    expect track.placements == usual.placements
+  } else {
+    expect track.ground_level() == max(lowest, 0)
+  }
+}
+
+test "a loop may only stand because some of it runs under the rest" {
+  // Each of these turns back on one cell, and has a foot on another. Two that face each other have
+  // their feet in the same place, so the only loop has a straight each way, one above the other.
+  exit = Connector { heading: :west }
+  turn = Piece { name: "down", quantity: 1, exit, rise: -1, is_reversible: false }
+  kit = Kit([
+    Piece { name: "straight", quantity: 2 },
+    Piece { ..turn, footprint: [cell(0, 0), cell(0, 1)] },
+    Piece { ..turn, name: "up", rise: 1, footprint: [cell(0, 0), cell(-1, -1)] },
+  ])
+
+  start = each(none, some(Pose { height: 1 }))
+  track = try smallest_loop(kit, Site { supports: Supports { blocks: 0 } }, start, 4)
+  expect track.placements.size == 4 and track.hanging().size == 1
+  expect smallest_loop(kit, Site { supports: Supports { blocks: 9, span: 0 } }, start, 4) is none
 }

@@ -136,3 +136,20 @@ test "the other reasons for a refusal come first, and then the span" {
 
   expect Track(boxes(0), tall_eight, site) fails :out_of_stock("straight")
 }
+
+test "the starting loop is a smallest one that stands" {
+  (blocks, size) = each((4, 4), (3, 6), (2, 6), (1, 8), (0, 8))
+  track = try circuits.smallest_loop(boxes(), held_up(blocks), Pose { height: 1 })
+  expect track.placements.size == size and track.placements[0].entry == Pose { height: 1 }
+}
+
+test "a starting loop on a ledge is as low as it can be, and needs blocks for all of that height" {
+  height = Span { low: 3, high: 5 }
+  track = try circuits.smallest_loop(boxes(), Site { ..held_up(12), height })
+  expect track.steps() == spelled("L L L L") and track.placements[0].entry.height == 3
+  expect circuits.smallest_loop(boxes(), Site { ..held_up(11), height }) is none
+}
+
+test "the list of interchangeable runs takes no account of the floor" {
+  expect circuits.interchangeable(boxes(), spelled("S S"), 2) == [spelled("U D"), spelled("D U")]
+}
