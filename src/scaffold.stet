@@ -29,10 +29,15 @@ pub fn Scaffold.replace(edit self, outgoing: [Placement], incoming: [Placement])
   had_pillars = overhead.filter(placement => not @hangs(placement))
   at_hand = @blocks_left + blocks_under(@stacks, outgoing) + blocks_under(@stacks, overhead)
 
+  // A swap within a row that adds no piece to it needn't measure it. Where rows are thousands of
+  // pieces long, that's nearly every swap.
+  keeps_its_row = incoming.size <= outgoing.size and outgoing.all(placement => @hangs(placement))
+
   @stacks.remove(outgoing)
   @stacks.add(incoming)
   needed = blocks_under(@stacks, incoming) + blocks_under(@stacks, overhead)
-  too_long = @find_long_row(incoming) else @find_long_row(had_pillars)
+  too_long = find_long_row(@stacks, had_pillars, @span)
+    else if keeps_its_row { none } else { find_long_row(@stacks, incoming, @span) }
   if too_long is none and needed <= at_hand {
     @blocks_left = Int(at_hand - needed)
     return
@@ -46,24 +51,26 @@ pub fn Scaffold.replace(edit self, outgoing: [Placement], incoming: [Placement])
 
 // Returns how many blocks these pieces' pillars take, which can be more than an Int holds.
 fn blocks_under(stacks: Stacks, run: [Placement]) -> i128 {
-  run.sum(
-    placement => i128(if stacks.free_cell(placement) is none { 0 } else { heights(placement).low })
-  )
+  run.sum(placement => i128(if stacks.hangs(placement) { 0 } else { heights(placement).low }))
 }
 
 // Returns a cell of one of these pieces that hangs in a row of more than the span.
-fn Scaffold.find_long_row(self, run: [Placement]) -> Cell? {
-  var row = List<Placement>()
-  for placement in run {
-    if not @hangs(placement) or row.has(placement) { continue }
-    row = @stacks.row_of(placement)
-    if row.size > @span { return placement.entry.cell }
+fn find_long_row(stacks: Stacks, run: [Placement], span: Count) -> Cell? {
+  for at, placement in run {
+    if not stacks.hangs(placement) { continue }
+
+    // Its row has just been measured.
+    if at > 0 and run[at - 1].exit == placement.entry and stacks.hangs(run[at - 1]) { continue }
+
+    before = stacks.hanging_before(placement.entry, span)
+    after = stacks.hanging_after(placement.exit, span - before)
+    if before + after == span { return placement.entry.cell }
   }
 
   none
 }
 
-pub fn Scaffold.hangs(self, placement: Placement) -> Bool { @stacks.free_cell(placement) is none }
+pub fn Scaffold.hangs(self, placement: Placement) -> Bool { @stacks.hangs(placement) }
 
 // Returns the pillar of the piece at this position, unless it's on the floor or hangs.
 pub fn Scaffold.pillar_of(self, placement: Placement, position: Int) -> Pillar? {

@@ -3,7 +3,7 @@
 
 import ./grid { Cell, Pose }
 import ./piece { Placement }
-import ./site { heights }
+import ./site { Count, heights }
 
 // A piece's cells share one copy of it.
 pub type Stacks { by_cell: Map<Cell, List<Frozen<Placement>>> }
@@ -33,52 +33,68 @@ pub fn Stacks.free_cell(self, placement: Placement) -> Cell? {
   placement.cells.first_where(cell => not @has_beneath(placement, cell))
 }
 
+pub fn Stacks.hangs(self, placement: Placement) -> Bool { @free_cell(placement) is none }
+
 fn Stacks.has_beneath(self, placement: Placement, cell: Cell) -> Bool {
   @by_cell.get(cell) is some(stack) and stack.any(other => is_above(placement, other.value))
 }
 
 fn is_above(upper: Placement, lower: Placement) -> Bool { heights(upper).low > heights(lower).high }
 
-// Adds to `found` each piece that's over some of `run`, unless it's there already or in `except`.
+// Adds to `found` each piece that has some of `run` beneath it on a cell where nothing else is,
+// unless it's there already. The pieces in `leaving` don't count.
 pub fn Stacks.find_overhead(
   self,
   run: [Placement],
-  except: [Placement],
+  leaving: [Placement],
   edit found: List<Placement>,
 ) {
   for placement in run {
     for cell in placement.cells {
-      stack = @by_cell.get(cell) else continue
-      for other in stack {
-        if is_above(other.value, placement) and not except.has(other.value) {
-          found.push_unique(other.value)
-        }
+      if @lowest_on(cell, leaving) is some(lowest) and is_above(lowest, placement) {
+        found.push_unique(lowest)
       }
     }
   }
 }
 
-// Returns the whole row of hanging pieces that this one is in, in driving order. A row has to end,
-// since the lowest piece of a loop can't hang.
-pub fn Stacks.row_of(self, placement: Placement) -> List<Placement> {
-  var row: List<Placement> = [placement]
-  while @ending_at(row[0].entry) is some(before) and @free_cell(before) is none {
-    row.insert(0, before)
+fn Stacks.lowest_on(self, cell: Cell, leaving: [Placement]) -> read Placement? {
+  stack = try @by_cell.get(cell)
+  var lowest: read Placement? = none
+  for other in stack {
+    if lowest is some(found) and not is_above(found, other.value) { continue }
+    if not leaving.has(other.value) { lowest = other.value }
   }
 
-  while @starting_at(row[row.size - 1].exit) is some(after) and @free_cell(after) is none {
-    row.push(after)
-  }
-
-  row
+  lowest
 }
 
-fn Stacks.starting_at(self, joint: Pose) -> Placement? {
+// Counts the pieces that hang in a row just before this joint, but no more than `most`.
+pub fn Stacks.hanging_before(self, joint: Pose, most: Count) -> Count {
+  var count = 0, start = joint
+  while count < most and @ending_at(start) is some(placement) and @hangs(placement) {
+    (count, start) = (count + 1, placement.entry)
+  }
+
+  count
+}
+
+// Does the same for those just after it.
+pub fn Stacks.hanging_after(self, joint: Pose, most: Count) -> Count {
+  var count = 0, end = joint
+  while count < most and @starting_at(end) is some(placement) and @hangs(placement) {
+    (count, end) = (count + 1, placement.exit)
+  }
+
+  count
+}
+
+fn Stacks.starting_at(self, joint: Pose) -> read Placement? {
   stack = try @by_cell.get(joint.cell)
   stack.first_where(other => other.entry == joint)?.value
 }
 
-fn Stacks.ending_at(self, joint: Pose) -> Placement? {
+fn Stacks.ending_at(self, joint: Pose) -> read Placement? {
   stack = try @by_cell.get(joint.cell.neighbor(joint.heading.turned(2)))
   stack.first_where(other => other.exit == joint)?.value
 }

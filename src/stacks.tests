@@ -27,17 +27,23 @@ test "a piece has a free cell until there's track beneath it, and again when tha
   expect stacks.by_cell.is_empty()
 }
 
-test "the pieces overhead are found once each" {
+test "a piece overhead is found once, if nothing that stays is beneath it" {
   run = bridged()
   var found = List<Placement>()
-  stacks_of(run).find_overhead(run, run[1..2], edit found)
+  stacks_of(run).find_overhead(run, [], edit found)
+  expect found.is_empty()
+
+  stacks_of(run).find_overhead(run, run[8..9], edit found)
   expect found == [run[2]]
 
-  stacks_of(run).find_overhead(run, [], edit found)
+  stacks_of(run).find_overhead(run, run[8..10], edit found)
   expect found == [run[2], run[1]]
 }
 
-test "a row is the same from each of its pieces" {
+test "a row is counted either way from a joint, up to a limit" {
   run = bridged()
-  expect stacks_of(run).row_of(run[each(1, 2)]) == run[1..3]
+  stacks = stacks_of(run)
+  expect run[..5].map(placement => stacks.hanging_before(placement.entry, 9)) == [0, 0, 1, 2, 0]
+  expect run[..5].map(placement => stacks.hanging_after(placement.entry, 9)) == [0, 2, 1, 0, 0]
+  expect stacks.hanging_before(run[3].entry, 1) == 1 and stacks.hanging_after(run[1].entry, 1) == 1
 }
