@@ -6,6 +6,7 @@ import ./catalog { Catalog }
 import ./grid { Pose }
 import ./piece { Step }
 import ./rules { is_ground_level, touches }
+import ./site { Span }
 import ./target { Percent, Tally, Target }
 import ./track { Track }
 
@@ -140,6 +141,8 @@ type Grower {
   is_bend: List<Bool>,
   // The positions in the kit of the catalog's pieces that haven't been on the track yet.
   never_laid: Set<Int>,
+  // The position of the last swap that brought the track nearer to the target.
+  last_gain: Int = 0,
   rng: random.Rng,
 }
 
@@ -195,13 +198,31 @@ fn Grower.attempt(edit self) {
     touches(@track.placements, @target.ground_level)
   }
 
+  // Track that can't climb over itself is soon packed tight, and only has room at its edge. So with
+  // supports, half of the attempts press on from the last gain, until the target is met.
+  presses_on =
+    @track.site.supports is not none and not @target.is_met_by(@tally) and @rng.chance(0.5)
+
   (size, longest) = (@track.placements.size, @catalog.longest_run())
-  (at, count) = (@rng.below(size), @rng.between(1, min(longest, size)))
+  at = if presses_on {
+    (@last_gain + @rng.between(-longest, longest)).floor_mod(size)
+  } else {
+    @rng.below(size)
+  }
+
+  count = @rng.between(1, min(longest, size))
   new_count = @rng.between(max(count - 2, 1), min(longest, count + @target.size - size))
   gap = @track.placements[at].entry.offset_to(@track.placements[(at + count) % size].entry)
   if not @catalog.can_span(gap, new_count) { return }
 
-  plan = Plan { at, count, gap, new_count }
+  plan = Plan {
+    at,
+    count,
+    gap,
+    new_count,
+    levels: if presses_on { @affordable_levels() } else { Span {} },
+  }
+
   if @try_swap(plan, @track.leftover) is not :failed or @target.is_met_by(@tally) { return }
 
   // One piece that can't be laid spoils a whole run, and a long run is almost sure to draw it.
@@ -211,8 +232,14 @@ fn Grower.attempt(edit self) {
   }
 }
 
-// To swap the `count` pieces from `at` on, which span `gap`, for `new_count` others.
-data Plan { at: Int, count: Int, gap: Pose, new_count: Int }
+// Returns the heights that there are blocks left to build a pillar to, starting with the floor.
+fn Grower.affordable_levels(self) -> Span {
+  Span { low: 0, high: @track.blocks_left() else return Span {} }
+}
+
+// To swap the `count` pieces from `at` on, which span `gap`, for `new_count` others whose lower
+// ends are within `levels`.
+data Plan { at: Int, count: Int, gap: Pose, new_count: Int, levels: Span }
 
 type Outcome = swapped | unwanted | failed
 
@@ -224,7 +251,7 @@ fn Grower.try_swap(edit self, plan: Plan, take stock: List<Int>) -> Outcome {
     touches(@track.placements, @target.ground_level)
   }
 
-  Plan { at, count, gap, new_count } = plan
+  (at, count) = (plan.at, plan.count)
   var tally = @tally
   for index in at..at + count {
     piece = @track.placements[index % @track.placements.size].step.piece
@@ -232,16 +259,19 @@ fn Grower.try_swap(edit self, plan: Plan, take stock: List<Int>) -> Outcome {
     tally.add(@is_bend[piece], -1)
   }
 
-  replacement = @draw_run(gap, new_count, stock) else return :failed
+  replacement = @draw_run(plan, stock) else return :failed
   for step in replacement { tally.add(@is_bend[step.piece], 1) }
 
   gain = @distance() - @target.distance(tally)
   if not @rng.chance((F64(gain) / temperature).exp()) { return :unwanted }
   if @track.touches_only_inside(at, count, @target.ground_level) { return :unwanted }
 
+  height = @track.placements[at].entry.height
+
   // Most are refused, since a run is drawn with no thought for what's in its way.
   @track.substitute(at, count, replacement) catch _ { return :failed }
   @tally = tally
+  if gain > 0 and @affordable_levels().has(height) { @last_gain = at }
   for step in replacement { @never_laid.swap_remove(step.piece) }
   :swapped
 }
@@ -258,19 +288,22 @@ fn Grower.likely_spares(edit self) -> List<Int> {
   List.filled_by(leftover.size, at => if used[at] >= plenty { leftover[at] } else { 0 })
 }
 
-// Draws a run of `count` pieces from `stock` that spans `gap`. Returns none if there's no such run,
-// or if the pieces that would finish this one have run out.
-fn Grower.draw_run(edit self, gap: Pose, count: Int, take stock: List<Int>) -> List<Step>? {
-  var run = List<Step>(), rest = gap
-  for remaining in reverse 1..=count {
+// Draws the plan's replacement from `stock`. Returns none if there's no such run, or if no piece
+// that's left would finish this one.
+fn Grower.draw_run(edit self, plan: Plan, take stock: List<Int>) -> List<Step>? {
+  var run = List<Step>(), rest = plan.gap, height = @track.placements[plan.at].entry.height
+  for remaining in reverse 1..=plan.new_count {
     weights = @catalog.moves.map(move => {
-      can_follow = stock[move.step.piece] > 0 and @catalog.can_begin(move, rest, remaining)
+      can_follow = stock[move.step.piece] > 0
+        and plan.levels.has(height + min(move.offset.height, 0))
+        and @catalog.can_begin(move, rest, remaining)
       if can_follow { @target.appetite(@is_bend[move.step.piece]) } else { 0.0 }
     })
 
     move = @catalog.moves[try @rng.weighted(weights)]
     stock[move.step.piece] -= 1
     rest = move.offset.offset_to(rest)
+    height += move.offset.height
     run.push(move.step)
   }
 

@@ -3,7 +3,7 @@ import ./kit { Kit }
 import ./model
 import ./piece { Connector, Piece }
 import ./samples { Odd, cell, circle, down, left, sample_kit, straight, up }
-import ./site { Site, Span }
+import ./site { Site, Span, Supports }
 
 // Grows a circle, with less patience than usual to keep the tests quick.
 fn grown(kit: Kit, options: Options = Options {}, site: Site = Site {}) -> Track {
@@ -290,4 +290,38 @@ test "pieces that can't be laid don't cost the others the long runs that they ne
   track = grow(start, Options { seed: each(0..3) })
   model.expect_sound(track)
   expect track.placements.size == 43
+}
+
+test "with supports, every substitution keeps the track standing, whatever the pieces" (
+  a: Odd,
+  b: Odd,
+  blocks: Few,
+  span: Few,
+  seed: Int,
+) {
+  kit = Kit(sample_kit(8, 12, 6).pieces + [a.piece("a"), b.piece("b")])
+  start = Track(kit, circle, Site { supports: Supports { blocks, span: span % 3 } })
+  var grower = Grower(start, Target(start, none, none), Options { seed, longest_run: 5 })
+  for _ in 0..300 {
+    before = grower.track.steps()
+    grower.attempt()
+    if grower.track.steps() != before { model.expect_sound(grower.track) }
+  }
+}
+
+test "running short of blocks keeps no ramps in the box, even if it's mostly ramps" {
+  site = Site { supports: Supports { blocks: each(0, 8) } }
+  track = grow(Track(sample_kit(200, 200, 800), circle, site), Options { seed: each(0..2) })
+  model.expect_sound(track)
+  expect track.leftover == [0, 0, 0, 0, 0]
+}
+
+test "a raised loop that took all of the blocks comes down to the floor, and keeps its own level" {
+  height = each(1, 2, 3)
+  site = Site { supports: Supports { blocks: 4 * height } }
+  start = Track(sample_kit(24, 30, 6), circle, site, Pose { height })
+  track = grow(start, Options { seed: each(0..3) })
+  model.expect_sound(track)
+  expect track.leftover == [0, 0, 0, 0, 0]
+  expect track.placements.any(placement => placement.entry.height == height)
 }

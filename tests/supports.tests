@@ -153,3 +153,21 @@ test "a starting loop on a ledge is as low as it can be, and needs blocks for al
 test "the list of interchangeable runs takes no account of the floor" {
   expect circuits.interchangeable(boxes(), spelled("S S"), 2) == [spelled("U D"), spelled("D U")]
 }
+
+test "with 8 blocks, the README's box is emptied, or all that its mix allows" {
+  start = try circuits.smallest_loop(boxes(), held_up(8))
+  (bend_percent, size) = each((none, 60), (some(40), 50))
+  expect circuits.grow(start, Options { seed: each(0..20), bend_percent }).placements.size == size
+}
+
+test "with no blocks and no span, the box is emptied onto the floor" {
+  start = try circuits.smallest_loop(boxes(), held_up(0, span: 0))
+  track = circuits.grow(start, Options { seed: each(0..20) })
+  expect track.placements.size == 60
+  expect track.placements.all(placement => min(placement.entry.height, placement.exit.height) == 0)
+}
+
+test "a hundred blocks are enough for a circuit of over a thousand pieces" {
+  start = try circuits.smallest_loop(boxes(20), held_up(100))
+  expect circuits.grow(start, Options { seed: each(0..3) }).placements.size == 1_200
+}
