@@ -119,6 +119,9 @@ fn search(
     for _ in 0..grower.tally.total() * attempts_per_piece + extra_attempts { grower.attempt() }
     distance = grower.distance()
 
+    // Pressing on any sooner would draw a small circuit out into long sides, which seldom cross.
+    grower.is_cramped = grower.track.site.supports is not none
+
     // A tie goes to the later track, which has had longer to wander and to cross itself.
     if goal.rank(grower.track) <= goal.rank(best) { best = grower.track }
     if milestone - distance >= grower.tally.total() * progress_percent {
@@ -141,6 +144,9 @@ type Grower {
   is_bend: List<Bool>,
   // The positions in the kit of the catalog's pieces that haven't been on the track yet.
   never_laid: Set<Int>,
+  // Track that can't climb over itself is soon packed tight, and only has room at its edge. So then
+  // half of the attempts press on from the last gain, until the target is met.
+  is_cramped: Bool = false,
   // The position of the last swap that brought the track nearer to the target.
   last_gain: Int = 0,
   rng: random.Rng,
@@ -198,11 +204,7 @@ fn Grower.attempt(edit self) {
     touches(@track.placements, @target.ground_level)
   }
 
-  // Track that can't climb over itself is soon packed tight, and only has room at its edge. So with
-  // supports, half of the attempts press on from the last gain, until the target is met.
-  presses_on =
-    @track.site.supports is not none and not @target.is_met_by(@tally) and @rng.chance(0.5)
-
+  presses_on = @is_cramped and not @target.is_met_by(@tally) and @rng.chance(0.5)
   (size, longest) = (@track.placements.size, @catalog.longest_run())
   at = if presses_on {
     (@last_gain + @rng.between(-longest, longest)).floor_mod(size)

@@ -302,7 +302,8 @@ test "with supports, every substitution keeps the track standing, whatever the p
   kit = Kit(sample_kit(8, 12, 6).pieces + [a.piece("a"), b.piece("b")])
   start = Track(kit, circle, Site { supports: Supports { blocks, span: span % 3 } })
   var grower = Grower(start, Target(start, none, none), Options { seed, longest_run: 5 })
-  for _ in 0..300 {
+  for done in 0..300 {
+    grower.is_cramped = done >= 150
     before = grower.track.steps()
     grower.attempt()
     if grower.track.steps() != before { model.expect_sound(grower.track) }
