@@ -72,6 +72,8 @@ fn find_long_row(stacks: Stacks, run: [Placement], span: Count) -> Cell? {
 
 pub fn Scaffold.hangs(self, placement: Placement) -> Bool { @stacks.hangs(placement) }
 
+pub fn Scaffold.has_overpass(self) -> Bool { @stacks.has_overpass() }
+
 // Returns the pillar of the piece at this position, unless it's on the floor or hangs.
 pub fn Scaffold.pillar_of(self, placement: Placement, position: Int) -> Pillar? {
   blocks = heights(placement).low

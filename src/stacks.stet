@@ -13,7 +13,7 @@ pub fn Stacks.new() -> Stacks { Stacks { by_cell: Map() } }
 pub fn Stacks.add(edit self, run: [Placement]) {
   for placement in run {
     frozen = Frozen.of(placement)
-    for cell in placement.cells { @by_cell.get_or_insert(cell, []).push(frozen) }
+    for cell in placement.cells { @by_cell.get_or_insert(cell, []).push_unique(frozen) }
   }
 }
 
@@ -34,6 +34,8 @@ pub fn Stacks.free_cell(self, placement: Placement) -> Cell? {
 }
 
 pub fn Stacks.hangs(self, placement: Placement) -> Bool { @free_cell(placement) is none }
+
+pub fn Stacks.has_overpass(self) -> Bool { @by_cell.any((_, stack) => stack.size > 1) }
 
 fn Stacks.has_beneath(self, placement: Placement, cell: Cell) -> Bool {
   @by_cell.get(cell) is some(stack) and stack.any(other => is_above(placement, other.value))

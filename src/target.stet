@@ -77,9 +77,10 @@ fn most_in_mix(stock: Tally, percent: Percent) -> Tally {
 // Returns how many pieces a track of this size lacks of the firm size.
 pub fn Target.shortfall(self, size: Int) -> Int { max(@firm_size - size, 0) }
 
-// Of two tracks, the one with the lower rank is the better result.
-pub fn Target.rank(self, track: Track) -> (Int, Int) {
-  (@shortfall(track.placements.size), @distance(used(track)))
+// Of two tracks, the one with the lower rank is the better result. Supports make crossings scarce,
+// so with them a crossing breaks a tie.
+pub fn Target.rank(self, track: Track) -> (Int, Int, Bool) {
+  (@shortfall(track.placements.size), @distance(used(track)), track.lacks_bridge())
 }
 
 // Returns how many bends a track has too many or too few of, in hundredths of a piece.

@@ -1,4 +1,5 @@
-import ./samples { circle, left, sample_kit, straight }
+import ./samples { circle, down, figure_eight, left, sample_kit, straight, up }
+import ./site { Site, Supports }
 
 fn size_for(size: Size?, bend_percent: Percent?) -> Int {
   Target(Track(sample_kit(30, 60), circle), size, bend_percent).size
@@ -54,4 +55,21 @@ test "a strict target only wants pieces beyond the mix up to the firm size" {
   target = Target { size: 20, firm_size: 10, bend_percent: 50, ground_level: 0, is_strict: true }
   expect [2, 4, 6, 8].map(straights => target.distance(Tally { straights, bends: 4 }))
     == [2600, 1600, 1400, 1600]
+}
+
+test "a crossing only breaks a tie, and only with supports" {
+  supports = each(none, some(Supports { blocks: 0 }))
+  (kit, site) = (sample_kit(20, 20, 2), Site { supports })
+  eight = Track(kit, figure_eight(up, down), site)
+  half = List.filled(6, straight) + [left, left]
+  as_long = Track(kit, half + half, site)
+  longer = Track(kit, [straight] + half + [straight] + half, site)
+
+  goal = Target(eight, none, none)
+  expect (goal.rank(eight) < goal.rank(as_long)) == (supports is not none)
+  expect goal.rank(longer) < goal.rank(eight)
+
+  // The oval has four bends in its sixteen pieces, and the figure of eight has six.
+  mixed = Target(eight, 16, 25)
+  expect mixed.rank(as_long) < mixed.rank(eight)
 }

@@ -215,6 +215,9 @@ pub fn Track.hanging(self) -> List<Int> {
 // Returns how many blocks aren't in pillars, or none if the site has no supports.
 pub fn Track.blocks_left(self) -> Int? { @scaffold?.blocks_left }
 
+// Says whether the track has supports, and yet passes over itself nowhere.
+internal fn Track.lacks_bridge(self) -> Bool { @scaffold is some(held) and not held.has_overpass() }
+
 // Returns the steps that lay this track again, from the entry of its first placement.
 pub fn Track.steps(self) -> List<Step> { @placements.map(placement => placement.step) }
 

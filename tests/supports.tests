@@ -171,3 +171,10 @@ test "a hundred blocks are enough for a circuit of over a thousand pieces" {
   start = try circuits.smallest_loop(boxes(20), held_up(100))
   expect circuits.grow(start, Options { seed: each(0..3) }).placements.size == 1_200
 }
+
+test "with 8 blocks, most circuits from the README's box still cross themselves" {
+  start = try circuits.smallest_loop(boxes(), held_up(8))
+  bend_percent = each(none, some(40))
+  tracks = List.filled_by(20, seed => circuits.grow(start, Options { seed, bend_percent }))
+  expect tracks.count(track => not track.overpasses().is_empty()) >= 15
+}
