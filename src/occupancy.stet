@@ -146,6 +146,16 @@ pub fn Occupancy.replace_if_clear(
 
 // Takes back a replacement that was made.
 pub fn Occupancy.restore(edit self, outgoing: [Placement], incoming: [Placement]) {
+  claim every slot: Slot {
+    is_kept = (old self).holds(slot) and not any_fills(incoming, slot)
+    @holds(slot) == (is_kept or any_fills(outgoing, slot))
+  }
+
+  claim every restored in outgoing { @covers(restored) }
+  claim every other: Placement {
+    if (old self).covers(other) and clears_all(other, incoming, 1) { @covers(other) }
+  }
+
   @remove(incoming)
   for placement in outgoing { @add(placement) }
 }

@@ -4,6 +4,7 @@ import ./grid { Pose }
 import ./piece { Piece, Placement, Step }
 import ./shape { is_as_drawn }
 import ./site { Site }
+import ./standing { stands }
 
 pub spec fn fits_32_bits(number: Int) -> Bool { -(1 << 31) <= number < (1 << 31) }
 
@@ -162,7 +163,7 @@ pub spec fn can_build(run: [Placement], pieces: [Piece], bounds: Site) -> Bool {
 
 // It keeps every rule for which a loop may be refused.
 pub spec fn is_legal(run: [Placement], pieces: [Piece], bounds: Site) -> Bool {
-  is_closed(run) and can_build(run, pieces, bounds)
+  is_closed(run) and can_build(run, pieces, bounds) and stands(run, bounds)
 }
 
 // It's a legal loop of pieces as they're drawn, and its start fits in 32 bits.

@@ -113,3 +113,26 @@ pub proof fn covers_its_entry(placement: Placement, pieces: [Piece]) {
   require is_as_drawn(placement, pieces), every kind in pieces { is_well_formed(kind) }
   claim placement.cells.has(placement.entry.cell)
 }
+
+// This is the cell from which a train comes to the joint.
+pub spec fn is_behind(cell: Cell, joint: Pose) -> Bool {
+  position(cell, joint.cell, joint.heading) == View { ahead: -1, left: 0 }
+}
+
+// It lies on the cell at which it's entered, and on the one from which it's left.
+pub spec fn has_its_ends(placement: Placement) -> Bool {
+  placement.cells.has(placement.entry.cell)
+    and any cell in placement.cells { is_behind(cell, placement.exit) }
+}
+
+pub proof fn covers_its_ends(placement: Placement, pieces: [Piece]) {
+  require is_as_drawn(placement, pieces), every kind in pieces { is_well_formed(kind) }
+  claim has_its_ends(placement)
+
+  covers_its_entry(placement, pieces)
+  drawing = pieces[placement.step.piece]
+  last = if placement.step.is_reversed { drawing.entry } else { drawing.exit }
+  if drawing.footprint.find(last.cell) is some(at) {
+    prove is_behind(placement.cells[at], placement.exit)
+  }
+}

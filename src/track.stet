@@ -10,9 +10,10 @@ import ./rules {
   clears_all, count_used, has_no_overlap, is_allowed, is_closed, is_ground_level, is_joined,
   is_laid_from, is_legal, is_on_site, share_a_cell, spliced, touches,
 }
-import ./scaffold { Pillar, Scaffold }
+import ./scaffold { Change, Pillar, Scaffold, is_scaffold_of }
 import ./shape { is_as_drawn }
 import ./site { Site, heights, is_in_range }
+import ./standing { blocks_in, blocks_used, hangs, lower_end, stands }
 
 pub type Track {
   pub readonly kit: Kit,
@@ -35,6 +36,8 @@ pub type Track {
   }
 
   claim has_no_overlap(@placements, @site.clearance)
+  claim stands(@placements, @site)
+  claim is_scaffold_of(@scaffold, @placements, @site)
   claim every placement in @placements { @occupancy.covers(placement) }
   claim @occupancy.has_only(@placements)
 
@@ -66,8 +69,8 @@ pub fn Track.new(take kit: Kit, steps: [Step], site: Site = Site {}, start: Pose
   leftover = exchange(kit, kit.pieces.map(piece => piece.quantity), [], placements)
   var occupancy = Occupancy()
   if occupancy.add_if_clear(placements, site.clearance) is some(cell) { fail :overlap(cell) }
-  scaffold = site.supports.map(supports => Scaffold(supports, placements))
-  Track { kit, site, placements, leftover, occupancy, scaffold }
+  held = hold_up(kit, site, placements)
+  Track { kit, site, placements, leftover, occupancy, scaffold: held }
 }
 
 // Returns the `count` pieces from position `at` on, going on from the last piece to the first.
@@ -134,20 +137,35 @@ pub fn Track.substitute(edit self, at: Int, count: Int, replacement: [Step]) fai
     fail :overlap(cell)
   }
 
-  if edit @scaffold is some(held) {
-    held.replace(outgoing, incoming) catch refusal {
-      @occupancy.restore(outgoing, incoming)
-      fail refusal
-    }
-  }
-
   proof rules.splice_keeps_count(@placements, wrapped, at, end, incoming)
   prove every kept in @placements[wrapped..at] { clears_all(kept, outgoing, @site.clearance) }
   prove every kept in @placements[end..] { clears_all(kept, outgoing, @site.clearance) }
   proof rules.splice_keeps_clear(@placements, wrapped, at, end, incoming, @site.clearance)
+  proof scaffold.splice_is_an_exchange(@placements, wrapped, at, end, incoming, @kit.pieces, @site)
+  spec whole = @placements[wrapped..at] + incoming + @placements[end..]
+  prove whole == spliced(@placements, at, count, incoming)
+  swap_supports(
+    edit @scaffold,
+    outgoing,
+    incoming,
+    proof_only(Change { before: @placements, after: whole, site: @site }),
+  ) catch refusal {
+    prove every kept in @placements[wrapped..at] + @placements[end..] {
+      @occupancy.covers(kept) and clears_all(kept, incoming, 1)
+    }
+
+    @occupancy.restore(outgoing, incoming)
+    prove every kept in @placements[wrapped..at] { @occupancy.covers(kept) }
+    prove every kept in @placements[end..] { @occupancy.covers(kept) }
+    prove every kept in @placements[at..end] { @occupancy.covers(kept) }
+    prove every kept in @placements[..wrapped] { @occupancy.covers(kept) }
+    fail refusal
+  }
+
   @placements.replace_range(at, end, incoming)
   @placements.remove_range(0, wrapped)
   @leftover = leftover
+  prove @placements == whole
 }
 
 // Returns the lowest height at which any piece begins or ends.
@@ -191,9 +209,33 @@ pub fn Track.overpasses(self) -> List<Overpass> {
 
 // Returns the pillars in driving order. With no supports, there are none.
 pub fn Track.pillars(self) -> List<Pillar> {
+  claim if @site.supports is none {
+    result.is_empty()
+  } else {
+    result.sum(pillar => pillar.blocks) == blocks_used(@placements)
+      and every at, placement in @placements {
+        lower_end(placement) == 0
+          or hangs(@placements, placement)
+          or any pillar in result { pillar.position == at }
+      }
+  }
+
+  claim every pillar in result { pillar.is_true_of(@placements) }
+  claim every at in 1..result.size { result[at - 1].position < result[at].position }
+
+  proof scaffold.scaffold_holds_up(@scaffold, @placements, @site)
   held = @scaffold else return []
   var found = List<Pillar>()
   for at, placement in @placements {
+    invariant found.sum(pillar => pillar.blocks) == blocks_in(@placements, @placements[..at])
+    invariant every pillar in found { pillar.is_true_of(@placements) and pillar.position < at }
+    invariant every i in 1..found.size { found[i - 1].position < found[i].position }
+    invariant every i, done in @placements[..at] {
+      lower_end(done) == 0
+        or hangs(@placements, done)
+        or any pillar in found { pillar.position == i }
+    }
+
     if held.pillar_of(placement, at) is some(pillar) { found.push(pillar) }
   }
 
@@ -203,9 +245,25 @@ pub fn Track.pillars(self) -> List<Pillar> {
 // Returns the positions of the pieces that have no pillar, since there's track beneath all of their
 // cells. With no supports, there are none.
 pub fn Track.hanging(self) -> List<Int> {
+  claim every at: Int {
+    result.has(at)
+      == (@site.supports is not none
+        and @placements.get(at) is some(placement)
+        and hangs(@placements, placement))
+  }
+
+  claim every at in 1..result.size { result[at - 1] < result[at] }
+
+  proof scaffold.scaffold_holds_up(@scaffold, @placements, @site)
   held = @scaffold else return []
   var found = List<Int>()
   for at, placement in @placements {
+    invariant every i: Int {
+      found.has(i) == (0 <= i < at and hangs(@placements, @placements[i]))
+    }
+
+    invariant every i in 1..found.size { found[i - 1] < found[i] }
+
     if held.hangs(placement) { found.push(at) }
   }
 
@@ -213,7 +271,16 @@ pub fn Track.hanging(self) -> List<Int> {
 }
 
 // Returns how many blocks aren't in pillars, or none if the site has no supports.
-pub fn Track.blocks_left(self) -> Int? { @scaffold?.blocks_left }
+pub fn Track.blocks_left(self) -> Int? {
+  claim if @site.supports is some(supports) {
+    result is some(left) and left >= 0 and blocks_used(@placements) + left == supports.blocks
+  } else {
+    result is none
+  }
+
+  proof scaffold.scaffold_holds_up(@scaffold, @placements, @site)
+  @scaffold?.blocks_left
+}
 
 // Says whether the track has supports, and yet passes over itself nowhere.
 internal fn Track.lacks_bridge(self) -> Bool { @scaffold is some(held) and not held.has_overpass() }
@@ -261,6 +328,45 @@ fn lay_between(kit: Kit, site: Site, run: [Step], from: Pose, to: Pose) -> List<
   if last.exit != to { fail :does_not_close(last.exit) }
   if not laid.all(placement => site.contains(placement)) { fail :out_of_bounds }
   laid
+}
+
+// Returns a scaffold for a run that's on the site and clears itself, if the site has supports.
+internal fn hold_up(kit: Kit, site: Site, run: [Placement]) -> Scaffold? fails Refusal {
+  proved require is_joined(run) and has_no_overlap(run, site.clearance)
+  proved require every placement in run {
+    is_as_drawn(placement, kit.pieces) and is_on_site(placement, site)
+  }
+
+  claim succeeds == stands(run, site)
+  claim if succeeds { is_scaffold_of(result, run, site) }
+
+  supports = try site.supports
+  proof standing.clear_track_is_tidy(run, kit.pieces, site.clearance)
+  Scaffold(supports, run)
+}
+
+// Makes a swap on the scaffold, if there is one.
+fn swap_supports(
+  edit held: Scaffold?,
+  outgoing: [Placement],
+  incoming: [Placement],
+  change: ProofOnly<Change>,
+) fails Refusal {
+  proved require is_scaffold_of(held, change.before, change.site)
+    and change.exchanges(outgoing, incoming)
+  claim succeeds == stands(change.after, change.site)
+  claim if succeeds {
+    is_scaffold_of(held, change.after, change.site)
+  } else {
+    is_scaffold_of(held, change.before, change.site)
+  }
+
+  claim never panics except [grid.Cell.neighbor]
+
+  if edit held is some(present) {
+    proof scaffold.exchange_is_a_swap(present, change, outgoing, incoming)
+    present.replace(outgoing, incoming)
+  }
 }
 
 // Returns what's in the box once one run has been put back, and another taken out.
