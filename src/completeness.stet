@@ -24,6 +24,13 @@ spec fn Goal.admits(self, wanted: [Placement], catalog: Catalog) -> Bool {
     and if @must_fit is some(other) {
       is_in_range(wanted[0].entry) and Outline().fits(other, wanted[0].entry)
     }
+    and if (@must_fit else @site).supports is some(supports) {
+      stands_from(
+        wanted,
+        if @must_fit is none { @start.height } else { wanted[0].entry.height },
+        supports,
+      )
+    }
 }
 
 // No copy of this piece is turned down for where it lies.
@@ -134,6 +141,74 @@ proof fn move_is_kept(
   }
 }
 
+// A whole copy of a loop that stands, stands too.
+proof fn whole_copy_is_held_up(
+  catalog: Catalog,
+  goal: Goal,
+  laid: [Placement],
+  wanted: [Placement],
+) {
+  require goal.is_on_the_way(laid, wanted, catalog), laid.size == goal.count
+  claim goal.is_held_up(laid)
+
+  prove goal.admits(wanted, catalog)
+
+  shift = goal.motion_of(wanted)
+  likeness.copies_are_alike(shift, wanted, laid)
+  likeness.likes_stand_alike(wanted, laid)
+  if goal.must_fit is some(other) {
+    prove every at, image in laid { piece_lands_on(other, wanted[0].entry, image) } by {
+      prove goal.has_room_for(wanted[at], shift) and shift.copies(wanted[at], image)
+    }
+
+    prove lands_from(laid, other, wanted[0].entry)
+  }
+}
+
+// A loop that's laid again where it lands can be tried on supports there, in its own place.
+proof fn moved_loop_is_alike(
+  goal: Goal,
+  steps: [Step],
+  laid: [Placement],
+  moved: [Placement],
+  start: Pose,
+) {
+  require is_laid_from(laid, steps, goal.start, goal.kit.pieces), not steps.is_empty()
+  require is_laid_from(moved, steps, start, goal.kit.pieces)
+  require can_build(laid, goal.kit.pieces, goal.site), goal.is_well_posed()
+  require (goal.must_fit else goal.site).supports is not none
+  require if goal.must_fit is some(other) {
+    lands_from(laid, other, start)
+  } else {
+    start == goal.start
+  }
+
+  claim standing.is_tidy(moved)
+  claim every height: Int {
+    every supports: Supports {
+      stands_from(laid, height, supports) == stands_from(moved, height, supports)
+    }
+  }
+
+  shift = Motion { from: goal.start, to: start }
+  likeness.same_steps_copy(laid, moved, steps, shift, goal.kit.pieces)
+  likeness.copies_are_alike(shift, laid, moved)
+  likeness.likes_stand_alike(laid, moved)
+  prove every at, image in moved { standing.lower_end(image) >= 0 } by {
+    prove shift.copies(laid[at], image)
+  }
+
+  prove every i in 0..moved.size {
+    every j in 0..moved.size {
+      if i != j { are_clear(moved[i], moved[j], goal.site.clearance) }
+    }
+  } by {
+    motion.copies_stay_clear(shift, (laid[i], laid[j]), (moved[i], moved[j]), goal.site.clearance)
+  }
+
+  standing.clear_track_is_tidy(moved, goal.kit.pieces, goal.site.clearance)
+}
+
 // A loop is admitted by the search from its own start, and by the search in the open.
 proof fn loop_is_admitted(catalog: Catalog, goal: Goal, site: Site, wanted: [Placement]) {
   require is_loop(wanted, goal.kit.pieces, site), catalog.has_every_move(goal.kit.pieces, site)
@@ -150,6 +225,7 @@ proof fn loop_is_admitted(catalog: Catalog, goal: Goal, site: Site, wanted: [Pla
   prove every original in wanted { goal.has_room_for(original, goal.motion_of(wanted)) }
 
   shape.covers_its_entry(wanted[0], goal.kit.pieces)
+  if site.supports is some(supports) { likeness.stands_where_it_is(wanted, supports) }
 }
 
 // A loop that was found in the open is admitted by the search from where it lands.
@@ -159,5 +235,6 @@ proof fn landing_is_admitted(catalog: Catalog, goal: Goal, laid: [Placement]) {
   require every original in laid { has_move_for(catalog.moves, original, goal.kit.pieces) }
   require laid.size == goal.count, goal.count <= catalog.longest_run()
   require goal.end == goal.start, goal.must_fit is none
+  require if goal.site.supports is some(supports) { stands_from(laid, goal.start.height, supports) }
   claim goal.admits(laid, catalog)
 }

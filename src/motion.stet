@@ -25,6 +25,9 @@ pub spec fn Motion.copies(self, original: Placement, image: Placement) -> Bool {
     and every moved in image.cells {
       any cell in original.cells { @takes_cell(cell, moved) }
     }
+    and every cell in original.cells {
+      any moved in image.cells { @takes_cell(cell, moved) }
+    }
 }
 
 // Wherever this step is laid, it makes a copy of the placement.
@@ -78,6 +81,7 @@ pub proof fn symmetric_step_copies(
   require forward.step.piece == backward.step.piece, original.step == backward.step
   require forward.entry == backward.entry, forward.exit == backward.exit
   require every cell in forward.cells { backward.cells.has(cell) }
+  require every cell in backward.cells { forward.cells.has(cell) }
   claim can_copy(forward.step, original, pieces)
 
   own_step_copies(original, pieces)

@@ -101,6 +101,13 @@ pub fn Outline.start_on(self, site: Site) -> Pose? {
     if is_in_range(start) and @fits(site, start) { result is not none }
   }
 
+  // Above a floor, that's as low as it can be.
+  claim every start: Pose {
+    if site.supports is not none and is_in_range(start) and @fits(site, start) {
+      result is some(lowest) and lowest.height <= start.height
+    }
+  }
+
   heights = try starts_within(site.levels(), @height.low, @height.high)
   height = (-@height.low).clamp(heights.low, heights.high)
   for heading in Heading.all {

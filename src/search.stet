@@ -6,6 +6,7 @@ part completeness
 import ./catalog { Catalog, Move, can_lay, has_move_for, links_every_run }
 import ./grid { Pose, origin }
 import ./kit { Kit }
+import ./likeness { stands_from }
 import ./motion { Motion }
 import ./occupancy { Occupancy }
 import ./outline { Outline, piece_lands_on }
@@ -17,7 +18,8 @@ import ./rules {
 }
 import ./scaffold { Scaffold }
 import ./shape { is_as_drawn, reach }
-import ./site { Clearance, Site, is_in_range }
+import ./site { Clearance, Site, Supports, is_in_range }
+import ./standing { stands }
 import ./track { Track }
 
 pub fn interchangeable(
@@ -107,7 +109,7 @@ fn loop_anywhere(catalog: Catalog, kit: Kit, site: Site, count: Int) -> Track? {
 
   runs = find_runs(catalog, goal)
   laid = kit.lay(try runs.first(), origin)
-  prove goal.can_move(laid, catalog)
+  prove goal.can_move(laid, catalog) and goal.is_held_up(laid)
   start = try Outline().around(laid).start_on(site)
 
   // Every search tries runs in the same order, so the one from `start` finds that loop again.
@@ -143,6 +145,16 @@ fn loop_from(catalog: Catalog, kit: Kit, site: Site, start: Pose, count: Int) ->
   claim Track.new never failed
 
   runs = find_runs(catalog, loop_goal(kit, site, start, count))
+  prove every laid: List<Placement> {
+    if not laid.is_empty()
+        and laid[0].entry == start
+        and loop_goal(kit, site, start, count).is_held_up(laid) {
+      stands(laid, site)
+    }
+  } by {
+    if site.supports is some(supports) { likeness.stands_where_it_is(laid, supports) }
+  }
+
   Track(kit, try runs.first(), site, start) catch _ { panic("the search only finds legal loops") }
 }
 
@@ -162,26 +174,26 @@ data Goal {
   must_fit: Site? = none,
 }
 
-// Says whether a loop would stand where it's going to be laid. That's only known once it's whole,
-// since its last pieces may run under its first. No start on the site needs fewer blocks than the
-// one that its outline is given, which is the lowest.
-fn Goal.can_hold_up(self, steps: [Step], outline: Outline) -> Bool {
+// The loop that's been laid stands at the goal's start, or somewhere on the site that it has to
+// fit.
+spec fn Goal.is_held_up(self, laid: [Placement]) -> Bool {
+  opaque
   supports = (@must_fit else @site).supports else return true
-  start = if @must_fit is some(other) {
-    outline.start_on(other) else panic("the search only keeps runs that fit")
-  } else {
-    @start
+  other = @must_fit else return stands_from(laid, @start.height, supports)
+  any start: Pose {
+    lands_from(laid, other, start) and stands_from(laid, start.height, supports)
   }
-
-  _ = Scaffold(supports, @kit.lay(steps, start)) catch _ { return false }
-  true
 }
+
+spec fn Goal.is_well_posed(self) -> Bool { @count >= 1 and (@must_fit is none or @start == origin) }
 
 spec fn Goal.is_met_by(self, run: [Step], catalog: Catalog) -> Bool {
   run.size == @count
     and connects(run, @start, @end, @kit.pieces, @site)
     and any laid: List<Placement> {
-      is_laid_from(laid, run, @start, @kit.pieces) and @can_move(laid, catalog)
+      is_laid_from(laid, run, @start, @kit.pieces)
+        and @can_move(laid, catalog)
+        and @is_held_up(laid)
     }
 }
 
@@ -228,7 +240,7 @@ spec fn Search.is_sound(self, goal: Goal, catalog: Catalog) -> Bool {
 }
 
 fn find_runs(catalog: Catalog, goal: Goal) -> List<List<Step>> {
-  proved require goal.count >= 1
+  proved require goal.is_well_posed()
     and every move in catalog.moves { move.is_true_of(goal.kit.pieces) }
   claim every run in result { goal.is_met_by(run, catalog) }
   claim every wanted: List<Placement> {
@@ -248,7 +260,7 @@ fn Search.extend(
   outline: Outline,
   remaining: Size,
 ) {
-  proved require goal.count >= 1
+  proved require goal.is_well_posed()
     and every move in catalog.moves { move.is_true_of(goal.kit.pieces) }
   proved require @is_sound(goal, catalog) and @steps.size + remaining == goal.count
   proved require from == (@laid.last()?.exit else goal.start)
@@ -263,7 +275,13 @@ fn Search.extend(
   decreases remaining
 
   if remaining == 0 {
-    if goal.can_hold_up(@steps, outline) { @found.push(@steps) }
+    prove every wanted: List<Placement> {
+      if goal.is_on_the_way(@laid, wanted, catalog) { goal.is_held_up(@laid) }
+    } by {
+      whole_copy_is_held_up(catalog, goal, @laid, wanted)
+    }
+
+    if @would_stand(goal, outline) { @found.push(@steps) }
     return
   }
 
@@ -317,4 +335,23 @@ fn Search.extend(
     @occupancy.remove(placed)
     if goal.is_one_enough and not @found.is_empty() { return }
   }
+}
+
+// Says whether the loop would stand where it's going to be laid. That's only known once it's whole,
+// since its last pieces may run under its first. With no given start, it goes as low as it can,
+// where it needs the fewest blocks.
+fn Search.would_stand(self, goal: Goal, outline: Outline) -> Bool {
+  proved require is_laid_from(@laid, @steps, goal.start, goal.kit.pieces) and not @steps.is_empty()
+  proved require can_build(@laid, goal.kit.pieces, goal.site) and is_outline_of(outline, @laid)
+  proved require goal.is_well_posed()
+  claim result == goal.is_held_up(@laid)
+
+  site = goal.must_fit else goal.site
+  supports = site.supports else return true
+  start = if goal.must_fit is none { goal.start } else { outline.start_on(site) else return false }
+  placements = goal.kit.lay(@steps, start)
+  proof moved_loop_is_alike(goal, @steps, @laid, placements, start)
+  proof likeness.stands_where_it_is(placements, supports)
+  _ = Scaffold(supports, placements) catch _ { return false }
+  true
 }

@@ -331,7 +331,7 @@ fn lay_between(kit: Kit, site: Site, run: [Step], from: Pose, to: Pose) -> List<
 }
 
 // Returns a scaffold for a run that's on the site and clears itself, if the site has supports.
-internal fn hold_up(kit: Kit, site: Site, run: [Placement]) -> Scaffold? fails Refusal {
+fn hold_up(kit: Kit, site: Site, run: [Placement]) -> Scaffold? fails Refusal {
   proved require is_joined(run) and has_no_overlap(run, site.clearance)
   proved require every placement in run {
     is_as_drawn(placement, kit.pieces) and is_on_site(placement, site)
