@@ -326,3 +326,22 @@ test "a raised loop that took all of the blocks comes down to the floor, and kee
   expect track.leftover == [0, 0, 0, 0, 0]
   expect track.placements.any(placement => placement.entry.height == height)
 }
+
+test "with supports, a mix still costs no piece, and a ramp that needs a cellar changes nothing" (
+  spares: (Few, Few, Few),
+  blocks: Few,
+  bend_percent: Percent,
+  seed: Int,
+) {
+  usable = sample_kit(12 + spares.0, 4 + spares.1, spares.2)
+  site = Site { height: Span { low: -1, high: 1 }, supports: Supports { blocks } }
+  size = usable.pieces.sum(piece => piece.quantity)
+  options = Options { seed, size, bend_percent, longest_run: 5, patience: 1 }
+  mixed = grow(Track(usable, circle, site), options)
+  model.expect_sound(mixed)
+  expect mixed.placements.size
+    >= grow(Track(usable, circle, site), Options { ..options, bend_percent: none }).placements.size
+
+  kit = Kit(usable.pieces + [Misfit.too_high.piece(false, 9)])
+  expect grow(Track(kit, circle, site), options).placements == mixed.placements
+}

@@ -178,3 +178,11 @@ test "with 8 blocks, most circuits from the README's box still cross themselves"
   tracks = List.filled_by(20, seed => circuits.grow(start, Options { seed, bend_percent }))
   expect tracks.count(track => not track.overpasses().is_empty()) >= 15
 }
+
+test "ramps that would take more blocks than there are stay in the box, and nothing else does" {
+  // These three only close a loop if one begins where another ends, on a pillar of two or more.
+  ramps = [2, 3, 5].map(rise => Piece { name: "ramp {rise}", quantity: 1, rise })
+  kit = Kit(boxes().pieces[..2] + ramps)
+  start = try circuits.smallest_loop(kit, held_up(1, span: 0))
+  expect circuits.grow(start, Options { seed: each(0..5) }).leftover == [0, 0, 1, 1, 1]
+}
