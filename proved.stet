@@ -76,7 +76,6 @@ pub proof fn never_floats(circuit: Track, at: Size, span: Int) {
   run = circuit.placements
   ahead = driven(run, at, span + 1)
   drives_along(run, at, span + 1)
-  prove keeps_span(run, span)
   prove not Row { pieces: ahead }.hangs_in(run)
 }
 
@@ -120,6 +119,5 @@ proof fn row_is_driven(run: [Placement], at: Int, row: [Placement]) {
 
   if row.is_empty() { return }
   standing.joints_are_unique(run)
-  prove row[0] == run[at]
   row_is_driven(run, if at + 1 == run.size { 0 } else { at + 1 }, row[1..])
 }

@@ -157,11 +157,7 @@ proof fn whole_copy_is_held_up(
   likeness.copies_are_alike(shift, wanted, laid)
   likeness.likes_stand_alike(wanted, laid)
   if goal.must_fit is some(other) {
-    prove every at, image in laid { piece_lands_on(other, wanted[0].entry, image) } by {
-      prove goal.has_room_for(wanted[at], shift) and shift.copies(wanted[at], image)
-    }
-
-    prove lands_from(laid, other, wanted[0].entry)
+    prove every at, image in laid { piece_lands_on(other, wanted[0].entry, image) }
   }
 }
 
@@ -194,9 +190,6 @@ proof fn moved_loop_is_alike(
   likeness.same_steps_copy(laid, moved, steps, shift, goal.kit.pieces)
   likeness.copies_are_alike(shift, laid, moved)
   likeness.likes_stand_alike(laid, moved)
-  prove every at, image in moved { standing.lower_end(image) >= 0 } by {
-    prove shift.copies(laid[at], image)
-  }
 
   prove every i in 0..moved.size {
     every j in 0..moved.size {
@@ -225,7 +218,6 @@ proof fn loop_is_admitted(catalog: Catalog, goal: Goal, site: Site, wanted: [Pla
   prove every original in wanted { goal.has_room_for(original, goal.motion_of(wanted)) }
 
   shape.covers_its_entry(wanted[0], goal.kit.pieces)
-  if site.supports is some(supports) { likeness.stands_where_it_is(wanted, supports) }
 }
 
 // A loop that was found in the open is admitted by the search from where it lands.

@@ -1,11 +1,11 @@
 // Why a loop that stands would also stand elsewhere, so long as it's no higher. None of this runs.
 
+import ./grid { Pose }
 import ./motion { Motion }
 import ./piece { Piece, Placement, Step }
 import ./rules { is_laid_from }
 import ./site { Supports }
-import ./standing { Row, blocks_for, hangs, has_track_beneath, keeps_span, lower_end, stands_on }
-import ./grid { Pose }
+import ./standing { Row, hangs, has_track_beneath, keeps_span, lower_end, stands_on }
 
 // The two runs have the same joints and the same hanging pieces, and rise and fall together.
 pub spec fn are_alike(a: [Placement], b: [Placement]) -> Bool {
@@ -31,10 +31,6 @@ pub proof fn copies_are_alike(shift: Motion, a: [Placement], b: [Placement]) {
 
   prove every i in 0..a.size { hangs(a, a[i]) == hangs(b, b[i]) } by {
     copy_hangs_too(shift, a, b, i)
-  }
-
-  prove every i in 0..a.size {
-    shift.takes(a[i].entry, b[i].entry) and shift.takes(a[i].exit, b[i].exit)
   }
 
   prove every i in 0..a.size {
@@ -67,8 +63,6 @@ proof fn copy_hangs_too(shift: Motion, a: [Placement], b: [Placement], i: Int) {
       prove shift.copies(a[j], b[j]) and shift.copies(a[i], b[i])
     }
   }
-
-  prove shift.copies(a[i], b[i])
 }
 
 // Moving a run changes nothing about the heights that it would stand from.
@@ -79,8 +73,6 @@ pub proof fn likes_stand_alike(a: [Placement], b: [Placement]) {
       stands_from(a, height, supports) == stands_from(b, height, supports)
     }
   }
-
-  prove every other: List<Placement> { are_alike(other, a) == are_alike(other, b) }
 }
 
 // Lowering a run leaves the same pieces hanging, and makes no pillar taller.
@@ -88,7 +80,6 @@ pub proof fn stands_where_it_is(run: [Placement], supports: Supports) {
   require not run.is_empty()
   claim stands_on(run, supports) == stands_from(run, run[0].entry.height, supports)
 
-  prove are_alike(run, run)
   prove every other: List<Placement> {
     if are_alike(other, run)
         and stands_on(other, supports)
@@ -97,17 +88,7 @@ pub proof fn stands_where_it_is(run: [Placement], supports: Supports) {
     }
   } by {
     likes_keep_span(other, run, supports.span)
-    prove every at in 0..run.size { blocks_for(run, run[at]) <= blocks_for(other, other[at]) }
-    needs_no_more(other, run, run.size)
   }
-}
-
-proof fn needs_no_more(a: [Placement], b: [Placement], count: Int) {
-  require a.size == b.size, 0 <= count <= a.size
-  require every at in 0..a.size { blocks_for(b, b[at]) <= blocks_for(a, a[at]) }
-  claim standing.blocks_in(b, b[..count]) <= standing.blocks_in(a, a[..count])
-
-  if count > 0 { needs_no_more(a, b, count - 1) }
 }
 
 proof fn likes_keep_span(a: [Placement], b: [Placement], span: Int) {
@@ -120,7 +101,6 @@ proof fn likes_keep_span(a: [Placement], b: [Placement], span: Int) {
     places = row.pieces.map(placement => b.find(placement) else 0)
     prove every at, place in places { 0 <= place < b.size and b[place] == row.pieces[at] }
     twin = Row { pieces: places.map(place => a.get(place) else a[0]) }
-    prove every at, place in places { twin.pieces[at] == a[place] }
     prove twin.hangs_in(a)
   }
 }
@@ -140,7 +120,6 @@ pub proof fn same_steps_copy(
   if steps.is_empty() { return }
   last = steps.size - 1
   same_steps_copy(a[..last], b[..last], steps[..last], shift, pieces)
-  if last > 0 { prove shift.copies(a[last - 1], b[last - 1]) }
   motion.own_step_copies(a[last], pieces)
   motion.copy_goes_on(shift, a[last], b[last], pieces)
 }

@@ -113,8 +113,6 @@ proof fn blocks_add_up(
 
   kept = staying(before, outgoing)
   undoing_restores(before, outgoing, incoming)
-  staying_counts(before, outgoing)
-  permutation_sum(kept + outgoing, before, placement => blocks_for(before, placement))
   prove every placement in kept { kept.count_of(placement) == 1 }
   same_but_for_some(kept, overhead, before, after)
   prove every placement in after { blocks_for(after, placement) >= 0 }
@@ -136,10 +134,7 @@ proof fn same_but_for_some(
     == blocks_in(before, kept) - blocks_in(before, changed)
 
   others = staying(kept, changed)
-  staying_counts(kept, changed)
   prove is_permutation(others + changed, kept)
-  permutation_sum(others + changed, kept, placement => blocks_for(before, placement))
-  permutation_sum(others + changed, kept, placement => blocks_for(after, placement))
   sum_same(
     others,
     placement => blocks_for(before, placement),
@@ -218,14 +213,11 @@ proof fn shares_its_row(run: [Placement], previous: Placement, placement: Placem
   require is_within_span(run, previous, span)
   claim is_within_span(run, placement, span)
 
-  standing.joints_are_unique(run)
   prove every row: Row {
     if row.hangs_in(run) and row.pieces.has(placement) { row.pieces.size <= span }
   } by {
     if row.pieces.find(placement) is some(at) {
-      if at > 0 {
-        prove row.pieces[at - 1] == previous
-      } else {
+      if at == 0 {
         longer = Row { pieces: [previous] + row.pieces }
         prove longer.hangs_in(run) and longer.pieces.has(previous)
       }
@@ -349,15 +341,12 @@ proof fn span_is_kept(
   prove every row: Row {
     if row.hangs_in(after) and row.pieces.size > span { false }
   } by {
-    prove every placement in row.pieces { not is_within_span(after, placement, span) }
     prove every placement in row.pieces {
       incoming.has(placement)
         or (before.has(placement) and not outgoing.has(placement) and hangs(before, placement))
     }
 
-    if every added in incoming { is_within_span(after, added, span) } {
-      prove row.hangs_in(before)
-    } else {
+    if any added in incoming { not is_within_span(after, added, span) } {
       swap_keeps_slack(before, outgoing, incoming, span, row.pieces)
     }
   }
@@ -428,8 +417,6 @@ pub proof fn splice_is_an_exchange(
   standing.clear_track_is_tidy(whole, pieces, bounds.clearance)
   splice_counts(run, first, gap_start, gap_end, incoming)
   standing.order_is_ignored(swapped(run, outgoing, incoming), whole)
-  prove is_joined(outgoing)
-  prove can_swap(run, outgoing, incoming)
 }
 
 proof fn splice_counts(
@@ -472,14 +459,6 @@ pub proof fn exchange_is_a_swap(
   claim can_swap(held.pieces(), outgoing, incoming) and is_permutation(after, change.after)
   claim stands_on(after, held.supports) == stands(change.after, change.site)
 
-  staying_counts(held.pieces(), outgoing)
-  staying_counts(change.before, outgoing)
-  prove every placement: Placement {
-    held.pieces().count_of(placement) == change.before.count_of(placement)
-  }
-
-  prove is_permutation(after, swapped(change.before, outgoing, incoming))
-  permutation_transitive(after, swapped(change.before, outgoing, incoming), change.after)
   standing.order_is_ignored(after, swapped(change.before, outgoing, incoming))
   standing.order_is_ignored(after, change.after)
 }

@@ -1,5 +1,5 @@
 // Holds a track up. It keeps count of the blocks in its pillars, and refuses a change that wouldn't
-// stand. It only looks at the pieces around a change, so that takes no longer as the track grows.
+// stand. It only looks at the pieces over a change and in its rows, and never at the whole track.
 
 part locality
 
@@ -46,7 +46,6 @@ pub fn Scaffold.new(supports: Supports, placements: [Placement]) -> Scaffold fai
     result.supports == supports and result.pieces() == placements
   }
 
-  prove swapped([], [], placements) == placements
   var scaffold = Scaffold { supports, blocks_left: supports.blocks, stacks: Stacks() }
   scaffold.replace([], placements)
   scaffold
@@ -71,7 +70,6 @@ pub fn Scaffold.replace(edit self, outgoing: [Placement], incoming: [Placement])
   proof only_overhead_changes(overhead, before, outgoing, incoming)
   proof blocks_add_up(overhead, before, outgoing, incoming)
   had_pillars = overhead.filter(placement => not @hangs(placement))
-  prove every placement in overhead { hangs(before, placement) or had_pillars.has(placement) }
   prove every placement in had_pillars { after.has(placement) }
   at_hand = @blocks_left + blocks_under(@stacks, outgoing) + blocks_under(@stacks, overhead)
 
@@ -104,8 +102,10 @@ pub fn Scaffold.replace(edit self, outgoing: [Placement], incoming: [Placement])
 // Returns how many blocks these pieces' pillars take, which can be more than an Int holds.
 fn blocks_under(stacks: Stacks, run: [Placement]) -> i128 {
   claim result == blocks_in(stacks.pieces, run)
-  claim -(1 << 120) < result < (1 << 120)
   claim never panics
+
+  // So a few of these can be added up without overflow.
+  claim -(1 << 120) < result < (1 << 120)
 
   var total: i128 = 0
   for at, placement in run {
@@ -127,8 +127,6 @@ fn find_long_row(stacks: Stacks, run: [Placement], span: Count) -> Cell? {
   }
 
   for at, placement in run {
-    invariant every done in run[..at] { is_within_span(stacks.pieces, done, span) }
-
     if not stacks.hangs(placement) { continue }
 
     // Its row has just been measured.

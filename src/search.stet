@@ -174,8 +174,7 @@ data Goal {
   must_fit: Site? = none,
 }
 
-// The loop that's been laid stands at the goal's start, or somewhere on the site that it has to
-// fit.
+// This loop stands at the goal's start, or somewhere on the site that it has to fit.
 spec fn Goal.is_held_up(self, laid: [Placement]) -> Bool {
   opaque
   supports = (@must_fit else @site).supports else return true
@@ -185,6 +184,7 @@ spec fn Goal.is_held_up(self, laid: [Placement]) -> Bool {
   }
 }
 
+// An outline is only of a run that's laid from the origin.
 spec fn Goal.is_well_posed(self) -> Bool { @count >= 1 and (@must_fit is none or @start == origin) }
 
 spec fn Goal.is_met_by(self, run: [Step], catalog: Catalog) -> Bool {

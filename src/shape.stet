@@ -128,11 +128,4 @@ pub spec fn has_its_ends(placement: Placement) -> Bool {
 pub proof fn covers_its_ends(placement: Placement, pieces: [Piece]) {
   require is_as_drawn(placement, pieces), every kind in pieces { is_well_formed(kind) }
   claim has_its_ends(placement)
-
-  covers_its_entry(placement, pieces)
-  drawing = pieces[placement.step.piece]
-  last = if placement.step.is_reversed { drawing.entry } else { drawing.exit }
-  if drawing.footprint.find(last.cell) is some(at) {
-    prove is_behind(placement.cells[at], placement.exit)
-  }
 }

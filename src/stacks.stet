@@ -4,7 +4,6 @@
 import ./grid { Cell, Pose }
 import ./piece { Placement }
 import ./rules { passes_over }
-import ./shape { is_behind }
 import ./site { Count, heights }
 import ./standing { Row, hangs, has_track_beneath, is_first_free, is_tidy }
 
@@ -71,10 +70,6 @@ pub fn Stacks.remove(edit self, run: [Placement]) {
     unfile(edit @by_cell, placement)
   }
 
-  prove every other: Placement {
-    staying(@pieces, run).has(other) == (@pieces.has(other) and not run.has(other))
-  }
-
   @pieces = proof_only(staying(@pieces, run))
 }
 
@@ -119,12 +114,6 @@ pub fn Stacks.has_overpass(self) -> Bool { @by_cell.any((_, stack) => stack.size
 
 fn Stacks.has_beneath(self, placement: Placement, cell: Cell) -> Bool {
   claim result == has_track_beneath(@pieces, placement, cell)
-
-  prove if @by_cell.get(cell) is some(stack) {
-    every other in stack { is_filed(@by_cell, cell, other.value) }
-  }
-
-  prove every other in @pieces { is_filed(@by_cell, cell, other) == other.cells.has(cell) }
 
   @by_cell.get(cell) is some(stack) and stack.any(other => is_above(placement, other.value))
 }
@@ -184,15 +173,7 @@ pub fn Stacks.find_overhead(
     }
   }
 
-  for at, placement in run {
-    invariant are_some_staying(found, @pieces, leaving)
-    invariant every upper in old found { found.has(upper) }
-    invariant every upper in @pieces {
-      every lower in run[..at] {
-        not is_just_over(@pieces, leaving, upper, lower) or found.has(upper)
-      }
-    }
-
+  for placement in run {
     spec before = found
     for done, cell in placement.cells {
       invariant are_some_staying(found, @pieces, leaving)
@@ -219,9 +200,7 @@ fn Stacks.lowest_on(self, cell: Cell, leaving: [Placement]) -> read Placement? {
     if is_lowest(@pieces, leaving, placement, cell) { result is some(found) and found == placement }
   }
 
-  prove every other in @pieces { is_filed(@by_cell, cell, other) == other.cells.has(cell) }
   stack = try @by_cell.get(cell)
-  prove every other in stack { is_filed(@by_cell, cell, other.value) }
   var lowest: read Placement? = none
   for at, other in stack {
     invariant if lowest is some(found) {
@@ -307,13 +286,7 @@ fn Stacks.starting_at(self, joint: Pose) -> read Placement? {
     if placement.entry == joint { result is some(found) and found == placement }
   }
 
-  proof standing.joints_are_unique(@pieces)
-  prove every other in @pieces {
-    other.entry != joint or is_filed(@by_cell, joint.cell, other)
-  }
-
   stack = try @by_cell.get(joint.cell)
-  prove every other in stack { is_filed(@by_cell, joint.cell, other.value) }
   stack.first_where(other => other.entry == joint)?.value
 }
 
@@ -325,10 +298,6 @@ fn Stacks.ending_at(self, joint: Pose) -> read Placement? {
   }
 
   behind = joint.cell.neighbor(joint.heading.turned(2))
-  proof standing.joints_are_unique(@pieces)
-  prove every cell: Cell { is_behind(cell, joint) == (cell == behind) }
-  prove every other in @pieces { other.exit != joint or is_filed(@by_cell, behind, other) }
   stack = try @by_cell.get(behind)
-  prove every other in stack { is_filed(@by_cell, behind, other.value) }
   stack.first_where(other => other.exit == joint)?.value
 }

@@ -90,12 +90,6 @@ pub proof fn clear_track_is_tidy(run: [Placement], pieces: [Piece], clearance: I
   prove every placement in run { has_its_ends(placement) } by {
     shape.covers_its_ends(placement, pieces)
   }
-
-  prove every at, placement in run { run.count_of(placement) == 1 } by {
-    prove not are_clear(placement, placement, clearance)
-    prove not run[..at].has(placement) and not run[at + 1..].has(placement)
-    prove run == run[..at] + [placement] + run[at + 1..]
-  }
 }
 
 // So track never forks.
@@ -123,16 +117,4 @@ pub proof fn order_is_ignored(a: [Placement], b: [Placement]) {
   prove every placement: Placement {
     a.has(placement) == b.has(placement) and a.count_of(placement) == b.count_of(placement)
   }
-
-  prove every placement: Placement {
-    every cell: Cell {
-      has_track_beneath(a, placement, cell) == has_track_beneath(b, placement, cell)
-    }
-  }
-
-  prove every placement: Placement { hangs(a, placement) == hangs(b, placement) }
-  prove every row: Row { row.hangs_in(a) == row.hangs_in(b) }
-
-  permutation_sum(a, b, placement => blocks_for(a, placement))
-  sum_same(b, placement => blocks_for(a, placement), placement => blocks_for(b, placement))
 }

@@ -262,8 +262,6 @@ pub fn Track.hanging(self) -> List<Int> {
       found.has(i) == (0 <= i < at and hangs(@placements, @placements[i]))
     }
 
-    invariant every i in 1..found.size { found[i - 1] < found[i] }
-
     if held.hangs(placement) { found.push(at) }
   }
 
