@@ -262,6 +262,10 @@ fn Grower.try_swap(edit self, plan: Plan, take stock: List<Int>) -> Outcome {
   }
 
   replacement = @draw_run(plan, stock) else return :failed
+
+  // The only run that fits is often the one that's there. Without supports it's swapped even so,
+  // since that can shift the list of placements, and each seed has to keep its circuit.
+  if @track.site.supports is not none and @is_in_place(plan, replacement) { return :unwanted }
   for step in replacement { tally.add(@is_bend[step.piece], 1) }
 
   gain = @distance() - @target.distance(tally)
@@ -276,6 +280,16 @@ fn Grower.try_swap(edit self, plan: Plan, take stock: List<Int>) -> Outcome {
   if gain > 0 and @affordable_levels().has(height) { @last_gain = at }
   for step in replacement { @never_laid.swap_remove(step.piece) }
   :swapped
+}
+
+// Says whether the replacement is the very run that it would replace.
+fn Grower.is_in_place(self, plan: Plan, replacement: [Step]) -> Bool {
+  if replacement.size != plan.count { return false }
+  for offset, step in replacement {
+    if @track.placements[(plan.at + offset) % @track.placements.size].step != step { return false }
+  }
+
+  true
 }
 
 // Returns the leftovers of just the kinds that the track has plenty of, since more of those can
