@@ -55,7 +55,7 @@ you say `is_reversible: false`.
 
 A `Site` gives the `clearance`, which is how far the lower end of a piece has to be above the upper
 end of any piece under it. It can also bound `x`, `y` and `height`. By default nothing is bounded, so
-track may dip below where it starts.
+track may dip below where it starts, and nothing has to hold it up.
 
 With no `start`, `smallest_loop` looks everywhere on the site, facing every way. If a smallest loop
 can begin at cell (0, 0) at height 0, heading east, you get that one. Otherwise it chooses a place,
@@ -92,14 +92,52 @@ it searches again without the mix, and takes two or three times as long. If you 
 misses your mix, it goes on to put back the pieces that spoil it, and takes about twice as long.
 Pieces that can't be laid can make it take several times as long.
 
+## Supports
+Give the site `supports`, and every track on it can be built with the blocks that you own.
+
+```stet
+playroom = Site { supports: Supports { blocks: 8, span: 1 } }
+start = circuits.smallest_loop(kit, playroom) else panic("four bends lie on the floor")
+track = circuits.grow(start, Options { seed: 1, bend_percent: 40 })
+
+for pillar in track.pillars() {
+  Console.print("{pillar.blocks} high on {pillar.cell}, under piece {pillar.position}")
+}
+
+for position in track.hanging() { Console.print("piece {position} hangs") }
+if track.blocks_left() is some(left) { Console.print("{left} blocks left") }
+```
+That's with the kit above, and `Supports` added to the import.
+
+- The floor is at height 0, and track below it is refused as `out_of_bounds`.
+- A piece whose lower end is above the floor is raised. It has one pillar, on the first cell of its
+  footprint that has no track beneath it, in the order that you listed them. The pillar takes one
+  block for each unit of height up to that lower end.
+- A raised piece with track beneath all of its cells hangs from its neighbors. No more than `span`
+  may hang in a row, which is 1 unless you give it. So with a span of 0, only a piece of several
+  cells can cross track.
+- A loop or a swap that keeps the other rules may be refused as `span_too_long`, with a cell of that
+  row, or else as `too_few_blocks`. A swap is judged by the whole track that it would leave, so it
+  may move, free or need the pillar of a piece overhead.
+- `smallest_loop` finds a smallest loop that stands. `interchangeable` takes no account of supports.
+- With no supports, `pillars()` and `hanging()` are empty, and `blocks_left()` is none.
+
+`grow` lays on the floor what it has no blocks to raise. Of the circuits that are equally near your
+size and mix, it prefers one that crosses itself. With 8 blocks, the box above was emptied on each
+of 500 seeds, and crossed itself on 496. Growth usually takes up to twice as long as without
+supports.
+
 ## Limits
 - The mix is only favored. It can be well off on a crowded site, or when it's extreme.
 - Growth swaps one short run at a time, so a loop with long sides and no spare bends may not grow.
+- On supports, a box that's mostly ramps takes about three times as long to grow. A site that's too
+  small for the box unless track is piled up has taken up to about five times as long.
+- On supports, circuits cross themselves less often if the box has few bends, or is mostly ramps.
 - A box of very many kinds is slow to grow, and `interchangeable` is for short runs.
 
 `smallest_loop` and `interchangeable` try every run, so their time rises steeply with `longest` and
 with the kinds of piece. Finding that there's no loop took 12 s for 40 kinds of straight and three
-bends.
+bends. With supports, finding that no loop stands means trying every loop that fits.
 
 ## What's proved
 These hold for every `Track`, so they hold after every substitution, whether it's yours or `grow`'s.
@@ -116,23 +154,37 @@ These hold for every `Track`, so they hold after every substitution, whether it'
 - `overpasses()` lists every two pieces that share a cell, once and in order, and nothing else. Each
   has the right upper piece, shared cells and headroom.
 
+These hold too, if the site has supports.
+- No track is below the floor. Every raised piece has a pillar or hangs, and no more than the span
+  hang in a row, even around the end of the list. So a train never drives over more than the span of
+  pieces without coming to one that's on the floor or on a pillar.
+- `pillars()` lists, in driving order, one pillar for each raised piece that doesn't hang, and no
+  others. Each is on its piece's first free cell, reaches its lower end, and passes through no
+  track.
+- `hanging()` lists, in order, just the pieces that have track beneath all of their cells.
+- The blocks in `pillars()` and `blocks_left()` add up to yours, and those left are never negative.
+
+With no supports, it's proved that a track reports no pillars, hanging pieces or blocks.
+
 These hold for each call.
 - `Kit(pieces)` accepts a list exactly when its names differ, no quantity is negative, its numbers
   fit in 32 bits and each footprint includes its ends. `kit.step` finds the piece that you name, and
   `is_bend` is true of just the pieces that turn or step aside.
 - `Track(…)` and `substitute` succeed exactly when the track that they'd make keeps the rules above,
-  provided that you give some pieces, and a start that fits in 32 bits or a run that the track has.
+  including those of any supports, provided that you give some pieces, and a start that fits in 32
+  bits or a run that the track has.
   Neither can panic, except in the four functions that add up coordinates and heights, where an
   overflow of 64 bits is checked at run time.
 - A substitution puts in the pieces that it was given and moves no others. One that's refused leaves
-  the placements and the leftovers as they were, and has no effect on which are accepted later.
+  the placements and the leftovers as they were, and so the pillars and the blocks, and has no
+  effect on which are accepted later.
 - Each run from `interchangeable` has your run's endpoints, is no longer than `longest`, can be
   built from the kit, and keeps the clearance from itself.
 - A loop from `smallest_loop` has your kit and site, begins at your start if you give one, and is no
   longer than `longest`.
 - `smallest_loop` finds a loop whenever one of up to `longest` pieces fits your box and your site,
-  and no loop has fewer pieces. That's among the loops that begin at your start, or with no start,
-  among all of them. Either way the start has to fit in 32 bits.
+  and stands on any supports, and no such loop has fewer pieces. That's among the loops that begin
+  at your start, or with no start, among all of them. Either way the start has to fit in 32 bits.
 - `step.reversed()` is the same piece the other way around, and `track.run(at, count)` is the
   `count` placements from `at` on, going on from the last to the first.
 - A piece that the searches judge too large for the site can't be laid anywhere on it.
@@ -142,8 +194,8 @@ These hold for whatever `grow` returns, with any options.
 - If you give a size, it has no more pieces than that, or than the starting loop if that's larger.
 - One of its pieces begins or ends at exactly the starting loop's ground level.
 
-The claims' terms are defined in src/rules.stet, src/shape.stet and at the top of src/overpass.stet.
-They call none of the code that they judge.
+The claims' terms are defined in src/rules.stet, src/shape.stet and src/standing.stet, and at the
+top of src/overpass.stet and src/scaffold.stet. They call none of the code that they judge.
 
 ## What's only tested
 For `interchangeable` and `grow`, the proofs say that what they return is right, and not that they
@@ -158,6 +210,9 @@ find anything.
   that a piece that's too large for the site changes no circuit.
 - With no size, generated cases test that a mix of 25 to 75% bends is kept to within two pieces, in
   a small box of one-cell pieces of which some can't be laid.
+- With supports, examples test that growth empties the box even with no blocks, and that most
+  circuits still cross themselves. Another tests that without supports, two seeds give the circuits
+  that they did before supports were added.
 
 Which reason a `Refusal` or a `KitError` gives is only tested too.
 

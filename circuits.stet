@@ -95,7 +95,7 @@ pub fn interchangeable(
 
 // Substitutes runs into `start`, in a random search for the size and the mix that `options` asks
 // for, which may miss either. A size that's given comes before the mix. The result has at least as
-// many pieces as `start`, and touches the lowest height that `start` does.
+// many pieces as `start`, touches the lowest height that `start` does, and stands on its supports.
 pub fn grow(take start: Track, options: Options = Options {}) -> Track {
   claim result.kit.pieces == old start.kit.pieces and result.site == old start.site
   claim result.placements.size >= old start.placements.size

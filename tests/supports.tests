@@ -186,3 +186,10 @@ test "ramps that would take more blocks than there are stay in the box, and noth
   start = try circuits.smallest_loop(kit, held_up(1, span: 0))
   expect circuits.grow(start, Options { seed: each(0..5) }).leftover == [0, 0, 1, 1, 1]
 }
+
+test "the README's example has a bridge, and uses all that its mix allows" {
+  start = try circuits.smallest_loop(boxes(), Site { supports: Supports { blocks: 8, span: 1 } })
+  track = circuits.grow(start, Options { seed: 1, bend_percent: 40 })
+  expect track.leftover == [0, 10, 0] and not track.hanging().is_empty()
+  expect track.blocks_left() == 8 - track.pillars().sum(pillar => pillar.blocks)
+}
