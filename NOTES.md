@@ -1,5 +1,10 @@
 # Notes
 
+## Open question
+- Should a circuit with a one-way piece on it turn round? Turning lays every piece the other way
+  around, which rule 8 forbids for a piece with `is_reversible: false`. Rule 8 is kept, so such a
+  circuit is refused as `bad_step`, even if that piece is a plain straight.
+
 ## Rules that always hold
 1. The track always comes back to where it began: each piece starts at the very position, heading
    and height at which the one before it ends, and the first follows the last.
@@ -22,6 +27,9 @@
     pillar or hangs within the span, and no pillar passes through track.
 13. The blocks in pillars and those left add up to the number that I gave, and no more are used than
     I have.
+14. Turning a circuit round moves no piece and no pillar, and leaves the same pieces and blocks in
+    the box. It's only refused if it would break rule 8.
+15. Turning the result round again gives exactly the track that I began with.
 
 ## Other rules
 - There are four headings, and pieces are laid at quarter turns. Two 45-degree bends have to be
@@ -42,7 +50,11 @@
   near the size and the mix.
 - A footprint has to include the cells of both ends, and may have gaps, as a jump does.
 - Quantities, footprint coordinates, rises and the starting pose have to fit in 32 bits, so that
-  their sums can't overflow.
+  their sums can't overflow. That's for a start that I give. A circuit still turns round if its new
+  start is beyond 32 bits.
+- A circuit that can't be turned round names the first one-way piece in the new order, as the step
+  that would lay it exit first.
+- An overpass's cells come in no set order, and turning a circuit round may change it.
 - A starting loop that has no given start and can't begin at the origin faces the first of east,
   north, west and south that fits. It's as near the origin as it can be while 16 cells clear of the
   site's edges, or in the middle of a site that's too narrow for that, so that it has room to grow.
