@@ -44,6 +44,12 @@ pub data Pose { cell: Cell = Cell {}, heading: Heading = :east, height: Int = 0 
 
 pub const origin = Pose {}
 
+// Returns the same joint for a train that comes the other way, and so enters the cell behind it.
+internal fn Pose.reversed(self) -> Pose {
+  heading = @heading.turned(2)
+  Pose { cell: @cell.neighbor(heading), heading, height: @height }
+}
+
 // Returns where a run that leads from the origin to `offset` ends, if it starts here instead.
 internal fn Pose.advanced(self, offset: Pose) -> Pose {
   claim reach(self, result) == reach(origin, offset)

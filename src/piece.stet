@@ -41,6 +41,16 @@ pub type Placement {
 
 pub Placement is Equal
 
+// Returns the same piece in the same place, laid the other way around.
+internal fn Placement.reversed(self) -> Placement {
+  Placement {
+    step: @step.reversed(),
+    entry: @exit.reversed(),
+    exit: @entry.reversed(),
+    cells: @cells,
+  }
+}
+
 // A straight leaves along the line that it came in on. All else is a bend, including an S-bend.
 pub fn Piece.is_bend(self) -> Bool {
   claim result

@@ -168,6 +168,22 @@ pub fn Track.substitute(edit self, at: Int, count: Int, replacement: [Step]) fai
   prove @placements == whole
 }
 
+// Returns the same circuit, driven the other way. Each piece stays where it is, and is laid the
+// other way around. The first is still first, and the rest follow in the opposite order. It fails
+// with `bad_step` if the track has a one-way piece.
+pub fn Track.turned_round(self) -> Track fails Refusal {
+  size = @placements.size
+  placements =
+    List.filled_by(size, at => @placements[if at == 0 { 0 } else { size - at }].reversed())
+  if placements.first_where(placement => not @kit.allows(placement.step)) is some(one_way) {
+    fail :bad_step(one_way.step)
+  }
+
+  // The pieces fill the same room as before, but a scaffold also knows which way each one faces.
+  held = hold_up(@kit, @site, placements)
+  Track { ..self, placements, scaffold: held }
+}
+
 // Returns the lowest height at which any piece begins or ends.
 internal fn Track.ground_level(self) -> Int {
   claim is_ground_level(@placements, result)
