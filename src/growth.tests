@@ -310,6 +310,31 @@ test "with supports, every substitution keeps the track standing, whatever the p
   }
 }
 
+test "a track can be turned round between any two substitutions, whatever the pieces" (
+  a: Odd,
+  b: Odd,
+  limits: (Few, Few)?,
+  seed: Int,
+) {
+  kit = Kit(sample_kit(8, 12, 6).pieces + [a.piece("a"), b.piece("b")])
+  supports = limits.map(((blocks, span)) => Supports { blocks, span: span % 3 })
+  start = Track(kit, circle, Site { supports })
+  var grower = Grower(start, Target(start, none, none), Options { seed, longest_run: 5 })
+  for _ in 0..15 {
+    for _ in 0..20 { grower.attempt() }
+    track = grower.track
+    model.expect_sound(track)
+    if track.steps().any(step => not kit.pieces[step.piece].is_reversible) {
+      expect track.turned_round() fails :bad_step(_)
+      continue
+    }
+
+    grower.track = track.turned_round()
+    model.expect_turned_round(track, grower.track)
+    expect grower.track.turned_round().placements == track.placements
+  }
+}
+
 test "running short of blocks keeps no ramps in the box, even if it's mostly ramps" {
   site = Site { supports: Supports { blocks: each(0, 8) } }
   track = grow(Track(sample_kit(200, 200, 800), circle, site), Options { seed: each(0..2) })

@@ -15,6 +15,10 @@ table direction(heading: Heading) -> Cell {
   :south => Cell { y: -1 }
 }
 
+fn heading_of(way: Cell) -> Heading {
+  Heading.all.first_where(heading => direction(heading) == way) else panic("no heading")
+}
+
 fn plus(a: Cell, b: Cell) -> Cell { Cell { x: a.x + b.x, y: a.y + b.y } }
 fn negated(a: Cell) -> Cell { Cell { x: -a.x, y: -a.y } }
 fn spun(a: Cell) -> Cell { Cell { x: -a.y, y: a.x } }
@@ -34,8 +38,7 @@ fn lay_one(piece: Piece, step: Step, entry: Pose) -> Laid {
   shift = plus(entry.cell, negated(first))
   exit = Pose {
     cell: plus(plus(last, way_out), shift),
-    heading: Heading.all.first_where(heading => direction(heading) == way_out)
-      else panic("no heading"),
+    heading: heading_of(way_out),
     height: entry.height + if step.is_reversed { -piece.rise } else { piece.rise },
   }
 
@@ -160,4 +163,22 @@ pub fn expect_sound(track: Track) {
   expect track.blocks_left() == track.site.supports.map(given => given.blocks - blocks_used(laid))
   expect (track.pillars().map(p => (p.position, p.cell, p.blocks)), track.hanging())
     == if track.site.supports is none { ([], []) } else { props(laid) }
+}
+
+// Expects `turned` to be `track` driven the other way. It lays the first piece and then the others
+// from the last one back, each the other way around, from the end at which the first was left.
+pub fn expect_turned_round(track: Track, turned: Track) {
+  before = lay(track.kit.pieces, track.steps(), track.placements[0].entry)
+  order = before[..1] + before[1..].reversed()
+  steps = order.map(one => Step { ..one.step, is_reversed: not one.step.is_reversed })
+  (exit, back) = (before[0].exit, negated(direction(before[0].exit.heading)))
+  start = Pose { cell: plus(exit.cell, back), heading: heading_of(back), height: exit.height }
+
+  expect_sound(turned)
+  expect turned.steps() == steps and turned.placements[0].entry == start
+  expect turned.placements.map(p => (p.cells, p.entry.height, p.exit.height))
+    == order.map(one => (one.cells, one.exit.height, one.entry.height))
+  expect Set.of(turned.pillars().map(p => (p.cell, p.blocks)))
+    == Set.of(track.pillars().map(p => (p.cell, p.blocks)))
+  expect turned.leftover == track.leftover and turned.blocks_left() == track.blocks_left()
 }

@@ -1,5 +1,7 @@
 import random
+import ./grid { Cell }
 import ./model
+import ./piece { Connector, Piece }
 import ./samples {
   booster, cell, circle, down, figure_eight, left, right, sample_kit, straight, up, wide_left,
 }
@@ -202,4 +204,16 @@ fn runs_by_end(kit: Kit, steps: [Step]) -> Map<Pose, List<List<Step>>> {
   }
 
   ends
+}
+
+test "a loop of one piece or two turns round" {
+  // It leaves from the cell behind its entry, so it's a whole loop by itself.
+  footprint: List<Cell> = [cell(0, 0), cell(-1, 0)]
+  ring = Piece { name: "ring", quantity: 1, footprint, exit: Connector { cell: cell(-1, 0) } }
+  exit = Connector { cell: cell(0, 1), heading: :west }
+  hairpin = Piece { name: "hairpin", quantity: 2, footprint: [cell(0, 0), exit.cell], exit }
+  piece = each(ring, hairpin)
+  steps = List.filled(piece.quantity, Step { piece: 0 })
+  track = Track(Kit([piece]), steps, Site { supports: Supports { blocks: 4 } }, Pose { height: 2 })
+  model.expect_turned_round(track, track.turned_round())
 }
