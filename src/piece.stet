@@ -2,6 +2,7 @@
 
 import ./grid { Cell, Heading, Pose }
 import ./shape { has_cells_of, has_exit_of, position }
+import ./turning { is_reverse_of }
 
 // One end of a piece: the cell of its footprint at that end, and the way the track travels there.
 pub data Connector { cell: Cell = Cell {}, heading: Heading = :east }
@@ -43,6 +44,8 @@ pub Placement is Equal
 
 // Returns the same piece in the same place, laid the other way around.
 internal fn Placement.reversed(self) -> Placement {
+  claim is_reverse_of(result, self)
+
   Placement {
     step: @step.reversed(),
     entry: @exit.reversed(),

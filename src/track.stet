@@ -14,6 +14,7 @@ import ./scaffold { Change, Pillar, Scaffold, is_scaffold_of }
 import ./shape { is_as_drawn }
 import ./site { Site, heights, is_in_range }
 import ./standing { blocks_in, blocks_used, hangs, lower_end, stands }
+import ./turning { is_turned_round }
 
 pub type Track {
   pub readonly kit: Kit,
@@ -172,12 +173,29 @@ pub fn Track.substitute(edit self, at: Int, count: Int, replacement: [Step]) fai
 // other way around. The first is still first, and the rest follow in the opposite order. It fails
 // with `bad_step` if the track has a one-way piece.
 pub fn Track.turned_round(self) -> Track fails Refusal {
+  claim succeeds
+    == every placement in @placements { @kit.pieces[placement.step.piece].is_reversible }
+  claim if succeeds { is_turned_round(result.placements, @placements) }
+  claim if succeeds {
+    result.kit.pieces == @kit.pieces and result.site == @site and result.leftover == @leftover
+  }
+
+  // Only a coordinate beyond 64 bits can keep it from answering.
+  claim never panics except [grid.Cell.neighbor]
+
   size = @placements.size
   placements =
     List.filled_by(size, at => @placements[if at == 0 { 0 } else { size - at }].reversed())
+  prove is_turned_round(placements, @placements)
+  proof turning.turning_is_mutual(placements, @placements)
   if placements.first_where(placement => not @kit.allows(placement.step)) is some(one_way) {
     fail :bad_step(one_way.step)
   }
+
+  proof turning.turning_keeps_shape(placements, @placements, @kit.pieces)
+  proof turning.turning_keeps_count(placements, @placements)
+  proof turning.turning_keeps_clear(placements, @placements, @site.clearance)
+  proof turning.turning_keeps_standing(placements, @placements, @site)
 
   // The pieces fill the same room as before, but a scaffold also knows which way each one faces.
   held = hold_up(@kit, @site, placements)
