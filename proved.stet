@@ -1,12 +1,14 @@
 // The harm that the rules are there to prevent. These claims are about where a train really goes,
 // from joint to joint, so they don't rely on the terms in which the rules are stated.
 
+import ./src/overpass { Overpass }
 import ./src/piece { Placement }
 import ./src/rules { is_closed, is_joined }
 import ./src/scaffold { Pillar }
 import ./src/shape { covers_its_entry }
 import ./src/standing { Row, hangs, is_tidy, keeps_span }
 import ./src/track { Track }
+import ./src/turning { is_turned_round, new_position }
 
 // A train never comes to the same cell at two joints, unless they're the clearance apart in height.
 pub proof fn never_runs_into_itself(circuit: Track, first: Size, second: Size) {
@@ -120,4 +122,93 @@ proof fn row_is_driven(run: [Placement], at: Int, row: [Placement]) {
   if row.is_empty() { return }
   standing.joints_are_unique(run)
   row_is_driven(run, if at + 1 == run.size { 0 } else { at + 1 }, row[1..])
+}
+
+// Turning a circuit round moves no pillar, takes no block and lets no piece drop. This and the next
+// are true of either track, since each is the other turned round.
+pub proof fn turning_moves_no_pillar(circuit: Track, turned: Track, pillar: Pillar, at: Int) {
+  require is_turned_round(turned.placements, circuit.placements), turned.site == circuit.site
+
+  spec size = circuit.placements.size
+  claim if circuit.pillars().has(pillar) {
+    any twin in turned.pillars() {
+      twin.position == new_position(pillar.position, size)
+        and twin.cell == pillar.cell
+        and twin.blocks == pillar.blocks
+    }
+  }
+
+  claim if circuit.hanging().has(at) { turned.hanging().has(new_position(at, size)) }
+  claim turned.blocks_left() == circuit.blocks_left()
+
+  turning.turning_keeps_blocks(turned.placements, circuit.placements)
+  if 0 <= at < size {
+    turning.same_track_beneath(turned.placements, circuit.placements, at)
+  }
+
+  if 0 <= pillar.position < size {
+    turning.same_track_beneath(turned.placements, circuit.placements, pillar.position)
+  }
+}
+
+// Nor does it lose an overpass.
+pub proof fn turning_moves_no_overpass(circuit: Track, turned: Track, crossing: Overpass) {
+  require is_turned_round(turned.placements, circuit.placements)
+
+  spec size = circuit.placements.size
+  claim if circuit.overpasses().has(crossing) {
+    any twin in turned.overpasses() {
+      twin.upper == new_position(crossing.upper, size)
+        and twin.lower == new_position(crossing.lower, size)
+        and twin.headroom == crossing.headroom
+        and is_permutation(twin.cells, crossing.cells)
+    }
+  }
+
+  if not crossing.is_true_of(circuit.placements) { return }
+  (upper, lower) = (new_position(crossing.upper, size), new_position(crossing.lower, size))
+  (above, below) = (turned.placements[upper], turned.placements[lower])
+  prove turning.is_reverse_of(above, circuit.placements[crossing.upper])
+  prove turning.is_reverse_of(below, circuit.placements[crossing.lower])
+  prove crossing.cells.count_of(crossing.cells[0]) > 0
+  prove rules.share_a_cell(above, below) and rules.passes_over(above, below, 1)
+  prove every twin: Overpass {
+    if twin.is_true_of(turned.placements) and twin.upper == upper and twin.lower == lower {
+      twin.headroom == crossing.headroom and is_permutation(twin.cells, crossing.cells)
+    }
+  }
+}
+
+// A circuit that turns round always turns back, to the track that it was.
+pub fn turning_twice_changes_nothing(circuit: Track) -> Bool {
+  claim result
+
+  turned = circuit.turned_round() catch _ { return true }
+  back = turned.turned_round() catch _ { return false }
+  proof turning.turning_is_mutual(turned.placements, circuit.placements)
+  back.kit.pieces == circuit.kit.pieces
+    and back.site == circuit.site
+    and back.placements == circuit.placements
+    and back.leftover == circuit.leftover
+}
+
+// So it gives the same reports too, since they don't depend on how a track came to be.
+pub proof fn placements_settle_reports(a: Track, b: Track) {
+  require a.placements == b.placements, a.site == b.site
+  claim a.overpasses() == b.overpasses()
+  claim a.blocks_left() == b.blocks_left()
+  claim a.hanging() == b.hanging() by {
+    same_members_sorted(a.hanging(), b.hanging(), (i, j) => i < j)
+  }
+
+  claim a.pillars() == b.pillars() by {
+    prove every p in a.pillars() { b.pillars().has(p) } by { has_each_true_pillar(b, p) }
+    prove every p in b.pillars() { a.pillars().has(p) } by { has_each_true_pillar(a, p) }
+    same_members_sorted(a.pillars(), b.pillars(), (p, q) => p.position < q.position)
+  }
+}
+
+proof fn has_each_true_pillar(circuit: Track, pillar: Pillar) {
+  require circuit.site.supports is not none, pillar.is_true_of(circuit.placements)
+  claim circuit.pillars().has(pillar)
 }
