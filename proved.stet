@@ -168,8 +168,6 @@ pub proof fn turning_moves_no_overpass(circuit: Track, turned: Track, crossing: 
   if not crossing.is_true_of(circuit.placements) { return }
   (upper, lower) = (new_position(crossing.upper, size), new_position(crossing.lower, size))
   (above, below) = (turned.placements[upper], turned.placements[lower])
-  prove turning.is_reverse_of(above, circuit.placements[crossing.upper])
-  prove turning.is_reverse_of(below, circuit.placements[crossing.lower])
   prove crossing.cells.count_of(crossing.cells[0]) > 0
   prove rules.share_a_cell(above, below) and rules.passes_over(above, below, 1)
   prove every twin: Overpass {
@@ -202,6 +200,7 @@ pub proof fn placements_settle_reports(a: Track, b: Track) {
   }
 
   claim a.pillars() == b.pillars() by {
+    // Each list has all of the other's pillars, and both are in driving order.
     prove every p in a.pillars() { b.pillars().has(p) } by { has_each_true_pillar(b, p) }
     prove every p in b.pillars() { a.pillars().has(p) } by { has_each_true_pillar(a, p) }
     same_members_sorted(a.pillars(), b.pillars(), (p, q) => p.position < q.position)

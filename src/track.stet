@@ -186,7 +186,6 @@ pub fn Track.turned_round(self) -> Track fails Refusal {
   size = @placements.size
   placements =
     List.filled_by(size, at => @placements[if at == 0 { 0 } else { size - at }].reversed())
-  prove is_turned_round(placements, @placements)
   proof turning.turning_is_mutual(placements, @placements)
   if placements.first_where(placement => not @kit.allows(placement.step)) is some(one_way) {
     fail :bad_step(one_way.step)

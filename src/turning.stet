@@ -94,9 +94,6 @@ pub proof fn same_track_beneath(turned: [Placement], run: [Placement], at: Int) 
   }
 
   turning_is_mutual(turned, run)
-  prove every cell: Cell {
-    has_track_beneath(turned, image, cell) == has_track_beneath(run, run[at], cell)
-  }
 }
 
 pub proof fn turning_keeps_blocks(turned: [Placement], run: [Placement]) {
