@@ -70,6 +70,7 @@ give a `start`, the loop begins and ends there, so the cell behind it has to be 
 | `grow(track, options)` | Returns the grown track, with its `placements`, `overpasses()` and `leftover`. |
 | `interchangeable(kit, run, longest)` | Lists the other runs that have the same endpoints. |
 | `track.substitute(at, count, steps)` | Makes one swap by hand, or fails with a `Refusal`. |
+| `track.turned_round()` | Returns the same circuit driven the other way, or fails if it has a one-way piece. |
 
 | Option | Default | What it sets |
 |-|-|-|
@@ -127,12 +128,30 @@ size and mix, it prefers one that crosses itself. With 8 blocks, the box above w
 of 500 seeds, and crossed itself on 496. Growth usually takes up to twice as long as without
 supports.
 
+## Racing the other way round
+```stet
+second_race = track.turned_round()
+```
+- Every piece stays on its cells, at its heights, and is laid the other way around, even if it's a
+  plain straight. So a left bend goes right, and a ramp up goes down.
+- The piece at position 0 is still first, and is entered at the end where it used to be left. Of n
+  pieces, each other one goes from position i to n − i.
+- The overpasses, the pillars and the hanging pieces are the same ones, at their new positions.
+- The result has the same box and site, and you can swap its runs and grow it like any other.
+  `track` is left as it was.
+- A circuit that has a piece with `is_reversible: false` on it is refused as `bad_step`. Such pieces
+  that are still in the box make no difference.
+
+It takes no longer than laying the loop by hand, which was under 5 ms for 12,000 pieces.
+
 ## Limits
 - The mix is only favored. It can be well off on a crowded site, or when it's extreme.
 - Growth swaps one short run at a time, so a loop with long sides and no spare bends may not grow.
 - On supports, a box that's mostly ramps takes about three times as long to grow. A site that's too
   small for the box unless track is piled up has taken up to about five times as long.
 - On supports, circuits cross themselves less often if the box has few bends, or is mostly ramps.
+- On supports, circuits seldom cross where it takes several ramps to climb the clearance. With a
+  clearance of 2 and 8 blocks, the box above crossed itself on 9 of 100 seeds.
 - A box of very many kinds is slow to grow, and `interchangeable` is for short runs.
 
 `smallest_loop` and `interchangeable` try every run, so their time rises steeply with `longest` and
@@ -189,13 +208,26 @@ These hold for each call.
   `count` placements from `at` on, going on from the last to the first.
 - A piece that the searches judge too large for the site can't be laid anywhere on it.
 
+These hold for `turned_round`, whose result keeps all of the rules for a `Track`.
+- It succeeds exactly when no piece on the track is one-way. It can't panic, except in working out
+  the cell next to a joint, where an overflow of 64 bits is checked at run time.
+- Each piece has the same cells in the same order, and the same two ends at the same heights, with
+  its entry and its exit exchanged and its step reversed. The first is still first, and the one at
+  position i is at n − i.
+- The kit, the site, the leftovers and the blocks left are the same.
+- It has the same pillars, on the same cells and of the same heights, the same hanging pieces, and
+  the same overpasses, with the same cells and headroom, all at their pieces' new positions.
+- The result always turns round again, to the kit, site, placements and leftovers that you began
+  with, and so to the same overpasses, pillars, hanging pieces and blocks left.
+
 These hold for whatever `grow` returns, with any options.
 - It has the starting loop's kit and site, and at least as many pieces.
 - If you give a size, it has no more pieces than that, or than the starting loop if that's larger.
 - One of its pieces begins or ends at exactly the starting loop's ground level.
 
 The claims' terms are defined in src/rules.stet, src/shape.stet and src/standing.stet, and at the
-top of src/overpass.stet and src/scaffold.stet. They call none of the code that they judge.
+top of src/overpass.stet, src/scaffold.stet and src/turning.stet. They call none of the code that
+they judge.
 
 ## What's only tested
 For `interchangeable` and `grow`, the proofs say that what they return is right, and not that they
@@ -213,6 +245,8 @@ find anything.
 - With supports, examples test that growth empties the box even with no blocks, and that most
   circuits still cross themselves. Another tests that without supports, two seeds give the circuits
   that they did before supports were added.
+- Examples test that a track that's turned round grows into the same circuit, for a seed, as the
+  same loop laid by hand.
 
 Which reason a `Refusal` or a `KitError` gives is only tested too.
 
