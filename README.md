@@ -160,23 +160,23 @@ bends. With supports, finding that no loop stands means trying every loop that f
 
 ## What's proved
 These hold for every `Track`, so they hold after every substitution, whether it's yours or `grow`'s.
-- Each placement has the cells and the exit of its piece's drawing, moved and turned to its entry,
-  and never mirrored.
+- Each piece has the shape that you drew. It's moved and turned to fit, but never mirrored.
 - Each piece starts at the position, heading and height at which the one before it ends, and the
   first starts where the last ends.
 - For each kind of piece, those used and those left over add up to your quantity, and no more are
   used than you have.
-- Two pieces share a cell only if one is above the other by the clearance.
+- Two pieces share a cell only if one is above the other by the clearance. Only the cells that you
+  list count, so other track may run through a jump's gap at any height, and that's no overpass.
 - All of the track is on the site, and no one-way piece is reversed.
-- So a train that leaves a piece finds track under it, and never comes to the same cell at two
-  joints without the clearance between them.
+- So a train that leaves a piece always finds another, and if it enters two pieces on the same cell,
+  they're at least the clearance apart.
 - `overpasses()` lists every two pieces that share a cell, once and in order, and nothing else. Each
   has the right upper piece, shared cells and headroom.
 
 These hold too, if the site has supports.
 - No track is below the floor. Every raised piece has a pillar or hangs, and no more than the span
   hang in a row, even around the end of the list. So a train never drives over more than the span of
-  pieces without coming to one that's on the floor or on a pillar.
+  pieces without coming to one that's on a pillar, or has its lower end on the floor.
 - `pillars()` lists, in driving order, one pillar for each raised piece that doesn't hang, and no
   others. Each is on its piece's first free cell, reaches its lower end, and passes through no
   track.
@@ -189,28 +189,29 @@ These hold for each call.
 - `Kit(pieces)` accepts a list exactly when its names differ, no quantity is negative, its numbers
   fit in 32 bits and each footprint includes its ends. `kit.step` finds the piece that you name, and
   `is_bend` is true of just the pieces that turn or step aside.
-- `Track(…)` and `substitute` succeed exactly when the track that they'd make keeps the rules above,
-  including those of any supports, provided that you give some pieces, and a start that fits in 32
-  bits or a run that the track has.
-  Neither can panic, except in the four functions that add up coordinates and heights, where an
-  overflow of 64 bits is checked at run time.
-- A substitution puts in the pieces that it was given and moves no others. One that's refused leaves
-  the placements and the leftovers as they were, and so the pillars and the blocks, and has no
-  effect on which are accepted later.
+- `Track(…)` lays your steps from your start. It succeeds exactly when that loop keeps the rules
+  above, has at least one piece, and has a start that fits in 32 bits.
+- `substitute` succeeds exactly when the track has that run, you give at least one piece for it, and
+  the result keeps the rules above.
+- A substitution puts in the pieces that you gave. The others stay on their cells, though their
+  positions in the list may change, and a run that goes past the end changes which piece is first.
+- A refused substitution changes no piece, leftover, pillar or block, and has no effect on which are
+  accepted later.
 - Each run from `interchangeable` has your run's endpoints, is no longer than `longest`, can be
-  built from the kit, and keeps the clearance from itself.
+  built from the full box, and keeps the clearance from itself. `substitute` may still refuse it,
+  since that also looks at the rest of your track, your site and what's left in the box.
 - A loop from `smallest_loop` has your kit and site, begins at your start if you give one, and is no
   longer than `longest`.
 - `smallest_loop` finds a loop whenever one of up to `longest` pieces fits your box and your site,
   and stands on any supports, and no such loop has fewer pieces. That's among the loops that begin
   at your start, or with no start, among all of them. Either way the start has to fit in 32 bits.
 - `step.reversed()` is the same piece the other way around, and `track.run(at, count)` is the
-  `count` placements from `at` on, going on from the last to the first.
-- A piece that the searches judge too large for the site can't be laid anywhere on it.
+  `count` placements from `at` on, going on from the last to the first. `run` panics unless `at` is
+  a position on the track, and `count` is from 0 to the number of pieces.
+- If `grow` or `smallest_loop` leaves a piece out as too large for the site, it really fits nowhere.
 
 These hold for `turned_round`, whose result keeps all of the rules for a `Track`.
-- It succeeds exactly when no piece on the track is one-way. It can't panic, except in working out
-  the cell next to a joint, where an overflow of 64 bits is checked at run time.
+- It succeeds exactly when no piece on the track is one-way.
 - Each piece has the same cells in the same order, and the same two ends at the same heights, with
   its entry and its exit exchanged and its step reversed. The first is still first, and the one at
   position i is at n − i.
@@ -224,6 +225,10 @@ These hold for whatever `grow` returns, with any options.
 - It has the starting loop's kit and site, and at least as many pieces.
 - If you give a size, it has no more pieces than that, or than the starting loop if that's larger.
 - One of its pieces begins or ends at exactly the starting loop's ground level.
+
+`Track(…)`, `substitute` and `turned_round` can't panic, unless a coordinate or a height overflows
+64 bits. That isn't proved of the other calls, whose rules hold whenever they return. Nothing is
+proved about how long a call takes, or that it ends.
 
 The claims' terms are defined in src/rules.stet, src/shape.stet and src/standing.stet, and at the
 top of src/overpass.stet, src/scaffold.stet and src/turning.stet. They call none of the code that
@@ -249,6 +254,3 @@ find anything.
   same loop laid by hand.
 
 Which reason a `Refusal` or a `KitError` gives is only tested too.
-
-Nothing is proved about how long a call takes, or that it ends. Apart from what's said of panics
-above, the proofs cover the calls that return, and overflow and indexes are checked at run time.
