@@ -1,10 +1,5 @@
 # Notes
 
-## Open question
-- Should a circuit with a one-way piece on it turn round? Turning lays every piece the other way
-  around, which rule 8 forbids for a piece with `is_reversible: false`. Rule 8 is kept, so such a
-  circuit is refused as `bad_step`, even if that piece is a plain straight.
-
 ## Rules that always hold
 1. The track always comes back to where it began: each piece starts at the very position, heading
    and height at which the one before it ends, and the first follows the last.

@@ -139,16 +139,20 @@ second_race = track.turned_round()
 - The overpasses, the pillars and the hanging pieces are the same ones, at their new positions.
 - The result has the same box and site, and you can swap its runs and grow it like any other.
   `track` is left as it was.
-- A circuit that has a piece with `is_reversible: false` on it is refused as `bad_step`. Such pieces
-  that are still in the box make no difference.
+- A circuit that has a piece with `is_reversible: false` on it is refused as `bad_step`, even if
+  that's a plain straight. Such pieces that are still in the box make no difference.
 
 It takes no longer than laying the loop by hand, which was under 5 ms for 12,000 pieces.
 
 ## Limits
 - The mix is only favored. It can be well off on a crowded site, or when it's extreme.
 - Growth swaps one short run at a time, so a loop with long sides and no spare bends may not grow.
-- On supports, a box that's mostly ramps takes about three times as long to grow. A site that's too
-  small for the box unless track is piled up has taken up to about five times as long.
+- Thousands of straights with few bends may be left mostly unused. 3,000 straights and 4 bends gave
+  as few as 350 pieces.
+- On supports, a starting loop that's high up and takes nearly all of the blocks may not grow. One
+  at height 4 didn't with 16 or 17 blocks, and did with 20.
+- On supports, a box that's mostly ramps takes about three times as long to grow. On a crowded site,
+  supports have made growth take up to eight times as long.
 - On supports, circuits cross themselves less often if the box has few bends, or is mostly ramps.
 - On supports, circuits seldom cross where it takes several ramps to climb the clearance. With a
   clearance of 2 and 8 blocks, the box above crossed itself on 9 of 100 seeds.
