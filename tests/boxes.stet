@@ -1,0 +1,46 @@
+// The pieces and boxes that several tests and scripts share.
+
+import circuits { Cell, Connector, Kit, Options, Piece, Site }
+
+pub fn straight(quantity: Int, length: Int = 1, rise: Int = 0) -> Piece {
+  Piece {
+    name: "straight of {length} that rises {rise}",
+    quantity,
+    footprint: List.filled_by(length, x => Cell { x }),
+    exit: Connector { cell: Cell { x: length - 1 } },
+    rise,
+  }
+}
+
+// Its two arms are this many cells long, and share their corner.
+pub fn bend(quantity: Int, arm: Int = 1) -> Piece {
+  corner = arm - 1
+  Piece {
+    name: "bend of {arm}",
+    quantity,
+    footprint: List.filled_by(2 * arm - 1, n => Cell { x: min(n, corner), y: max(n - corner, 0) }),
+    exit: Connector { cell: Cell { x: corner, y: corner }, heading: :north },
+  }
+}
+
+// Two straights for each length and each rise.
+pub fn straights(lengths: [Int], rises: [Int]) -> List<Piece> {
+  lengths.flat_map(length => rises.map(rise => straight(2, length, rise)))
+}
+
+// 80 straights and 100 wide bends.
+pub fn box_of_41_kinds() -> List<Piece> {
+  straights(List.filled_by(10, n => 4 * (n + 1)), [0, 1, 2, 4]) + [bend(100, arm: 4)]
+}
+
+// 160 straights and 100 small bends.
+pub fn box_of_81_kinds() -> List<Piece> {
+  straights(List.filled_by(20, n => n + 5), [0, 1, 2, 3]) + [bend(100)]
+}
+
+// Grows the smallest loop, and returns how many pieces the circuit has and how many are bends.
+pub fn grown(pieces: [Piece], options: Options, site: Site = Site {}) -> (Int, Int) {
+  start = circuits.smallest_loop(Kit(pieces), site) else panic("four bends make a circle")
+  track = circuits.grow(start, options)
+  (track.placements.size, track.steps().count(step => pieces[step.piece].is_bend()))
+}
