@@ -2,7 +2,7 @@
 // kinds are slow to grow in a test, so slow/more_seeds.stet has the rest of their seeds.
 
 import circuits { Options, Site, Supports }
-import ./boxes { box_of_41_kinds, box_of_81_kinds, grown }
+import ./boxes { bend, box_of_41_kinds, box_of_81_kinds, grown, straights }
 
 test "a box of 41 kinds is nearly emptied" {
   expect grown(box_of_41_kinds(), Options { seed: each(0..2) }).0 >= 175
@@ -23,4 +23,32 @@ test "a box of 81 kinds gives nearly all that 40% bends allows" {
   set_time_limit(120s)
   (size, bends) = grown(box_of_81_kinds(), Options { seed: each(0..2), bend_percent: 40 })
   expect size >= 240 and 39 * size <= 100 * bends <= 41 * size
+}
+
+type Few = Int where 0 <= it <= 4
+
+// What a user may ask for, on a site with no edges.
+type Request = whole_box | half_of_it | as_many_bends_as_straights
+
+test "on an open site, more kinds of straight or ramp keep no bends in the box" (
+  arm: Few,
+  shortest: Few,
+  spacing: Few,
+  more_lengths: Few,
+  request: Request,
+  seed: Int,
+) {
+  set_time_limit(120s)
+  lengths = List.filled_by(12 + more_lengths, n => 4 + shortest + n * (4 + spacing))
+  pieces = straights(lengths, [0, 1, 3, 7]) + [bend(36, arm: 1 + arm)]
+  options = Options { seed, patience: 4 }
+
+  // These bends can all be laid with no other piece, four or eight at a time.
+  match request {
+    :whole_box => expect grown(pieces, options).1 >= 32
+    :half_of_it => expect grown(pieces, Options { ..options, size: 4 * lengths.size + 18 }).1 > 4
+    :as_many_bends_as_straights => {
+      expect grown(pieces, Options { ..options, bend_percent: 50 }).1 >= 32
+    }
+  }
 }
