@@ -25,6 +25,7 @@
 14. Turning a circuit round moves no piece and no pillar, and leaves the same pieces and blocks in
     the box. It's only refused if it would break rule 8.
 15. Turning the result round again gives exactly the track that I began with.
+16. On an open site, owning more kinds of straight or ramp doesn't keep my bends in the box.
 
 ## Other rules
 - There are four headings, and pieces are laid at quarter turns. Two 45-degree bends have to be
@@ -61,5 +62,8 @@
   Where a circuit is off the mix by a piece or more, growth looks for the one with the most pieces
   within the mix, less those beyond it. So a piece beyond the mix is only worth laying if it lets
   at least one within the mix be laid too.
+- If a search leaves bends in the box, growth starts over and lays the bends first. It returns the
+  better circuit. A `size` that's reached with no new bend counts too, and then half of it is bends
+  if the box has them and that size can still be reached.
 - A `size` comes before the mix, which only chooses among circuits that are equally near that size.
   It's an upper limit, and the search may fall short of it where it finds no way on.

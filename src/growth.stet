@@ -51,31 +51,128 @@ pub fn grow(take start: Track, options: Options) -> Track {
   }
 
   goal = Target(start, options.size, options.bend_percent)
-  grown = approach(start, goal, options)
-
-  // That search takes any piece that it can lay, which fills a site best. But where it can't lay
-  // enough of one kind, it makes up the number with the other, which only a given size excuses.
-  if options.size is none and goal.mismatch(target.used(grown)) >= 100 {
-    return approach(grown, Target { ..goal, is_strict: true }, options)
+  if options.size is none and options.bend_percent is not none {
+    return keep_to_mix(start, goal, options)
   }
 
+  grown = fill(start, goal, options)
   if goal.bend_percent is none or goal.shortfall(grown.placements.size) == 0 { return grown }
 
   // A search that favors a mix seldom draws the other kind of piece, and can box itself in, so one
   // that ignores the mix may get further.
-  unmixed = approach(start, Target { ..goal, bend_percent: none }, options)
+  unmixed = fill(start, Target { ..goal, bend_percent: none }, options)
   if unmixed.placements.size <= grown.placements.size { return grown }
   approach(unmixed, goal, options)
+}
+
+// What each search promises of the track that it returns.
+spec fn is_grown_from(grown: Track, start: Track, goal: Target) -> Bool {
+  grown.kit.pieces == start.kit.pieces
+    and grown.site == start.site
+    and grown.placements.size >= min(goal.firm_size, start.placements.size)
+    and grown.placements.size <= max(goal.size, start.placements.size)
+    and touches(grown.placements, goal.ground_level)
+}
+
+// Grows as large a track as the box can supply in the goal's mix.
+fn keep_to_mix(start: Track, goal: Target, options: Options) -> Track {
+  proved require touches(start.placements, goal.ground_level)
+  claim is_grown_from(result, start, goal)
+
+  var grown = approach(start, goal, options), aim = goal
+
+  // That search takes any piece that it can lay, which fills a site best. But where it can't lay
+  // enough of one kind, it makes up the number with the other, which only a given size excuses.
+  if goal.mismatch(target.used(grown)) >= 100 {
+    aim.is_strict = true
+    grown = approach(grown, aim, options)
+  }
+
+  regrown = regrow_bends_first(start, target.used(grown), goal, options) else return grown
+  aim.better_of(grown, regrown)
+}
+
+// Grows a track, and starts over if that leaves bends in the box.
+fn fill(start: Track, goal: Target, options: Options) -> Track {
+  proved require touches(start.placements, goal.ground_level)
+  claim is_grown_from(result, start, goal)
+
+  grown = approach(start, goal, options)
+  regrown = regrow_bends_first(start, target.used(grown), goal, options) else return grown
+
+  // A tie goes to the track that had its bends laid first.
+  goal.better_of(regrown, grown)
+}
+
+// Straights go in far more easily than bends, and leave long sides that no short run can bend. So
+// if a search has `laid` too few bends, this lays them first, and then the rest of the box. Returns
+// none if there's no need, or if that lays no more of them.
+fn regrow_bends_first(start: Track, laid: Tally, goal: Target, options: Options) -> Track? {
+  proved require touches(start.placements, goal.ground_level)
+  claim if result is some(regrown) { is_grown_from(regrown, start, goal) }
+
+  stock = target.usable(start)
+  wanted = goal.bends_wanted(laid, stock)
+  if beyond_handful(start, 1).is_empty() or not lacks_bends(laid, wanted) { return none }
+  if goal.is_met_by(laid) and laid.bends > target.used(start).bends { return none }
+
+  // These searches are on top of a whole one, and a site that's too small has them all in vain.
+  hasty = Options { ..options, patience: options.patience.ceil_div(2) }
+  bends_first = goal.with_bends_first(wanted, start.placements.size)
+  var winding = copy start
+  for kinds in handfuls {
+    invariant is_grown_from(winding, start, bends_first)
+
+    set_aside = beyond_handful(start, kinds)
+    winding = search(winding, bends_first, hasty, set_aside).0
+    if set_aside.is_empty() or not lacks_bends(target.used(winding), wanted) { break }
+  }
+
+  bends = target.used(winding).bends
+  if bends <= laid.bends { return none }
+
+  // The whole kit's runs are short again, so a bend that came out might never go back in.
+  rest = Target { ..goal.limited_to(Tally { ..stock, bends }, start), fewest_bends: bends }
+  search(winding, rest, hasty).0
+}
+
+// Bends mostly go in by pairs, and a few out of thousands aren't worth another search.
+fn lacks_bends(laid: Tally, wanted: Int) -> Bool {
+  missing = wanted - laid.bends
+  missing >= 2 and 100 * missing >= wanted * progress_percent
+}
+
+// Bends can need runs that are longer than a varied kit's catalog has, so they're laid with only
+// this many kinds of level straight, and as many of ramp. Each handful goes on from the one before,
+// with shorter runs but more lengths to choose from.
+const handfuls = [1, 3, 9]
+
+// Returns the positions in the kit of the straights that such a handful leaves out. It has those
+// that are on the track, and then the smallest of those that can be laid in opposite pairs.
+fn beyond_handful(track: Track, kinds: Size) -> Set<Int> {
+  pieces = track.kit.pieces[..]
+  var unused = target.usable_kinds(track).filter(at => {
+    not pieces[at].is_bend() and track.leftover[at] == pieces[at].quantity
+  })
+
+  unused.sort_by(at => {
+    piece = pieces[at]
+    (not piece.is_reversible, piece.quantity < 2, piece.footprint.size, piece.rise.abs())
+  })
+
+  var beyond = Set<Int>()
+  for _, group in unused.group_by(at => pieces[at].rise == 0) {
+    beyond.extend(group[min(kinds, group.size)..])
+  }
+
+  beyond
 }
 
 // Returns the best track that it can grow from `start`, with or without the kinds of piece that it
 // never manages to lay.
 fn approach(take start: Track, goal: Target, options: Options) -> Track {
   proved require touches(start.placements, goal.ground_level)
-  claim result.kit.pieces == old start.kit.pieces and result.site == old start.site
-  claim result.placements.size >= min(goal.firm_size, old start.placements.size)
-  claim result.placements.size <= max(goal.size, old start.placements.size)
-  claim touches(result.placements, goal.ground_level)
+  claim is_grown_from(result, old start, goal)
 
   (grown, never_laid) = search(start, goal, options)
   if never_laid.is_empty() or goal.is_met_by(target.used(grown)) { return grown }
@@ -100,20 +197,14 @@ fn search(
   set_aside: Set<Int> = Set(),
 ) -> (Track, Set<Int>) {
   proved require touches(start.placements, goal.ground_level)
-  claim result.0.kit.pieces == old start.kit.pieces and result.0.site == old start.site
-  claim result.0.placements.size >= min(goal.firm_size, old start.placements.size)
-  claim result.0.placements.size <= max(goal.size, old start.placements.size)
-  claim touches(result.0.placements, goal.ground_level)
+  claim is_grown_from(result.0, old start, goal)
 
   var best = copy start, grower = Grower(start, goal, options, set_aside), idle_rounds = 0
   var milestone = grower.distance()
   while idle_rounds < options.patience {
-    invariant best.kit.pieces == old start.kit.pieces and best.site == old start.site
+    invariant is_grown_from(best, old start, goal)
     invariant grower.track.kit.pieces == best.kit.pieces and grower.track.site == best.site
-    invariant best.placements.size >= min(goal.firm_size, old start.placements.size)
-    invariant best.placements.size <= max(goal.size, old start.placements.size)
     invariant grower.track.placements.size <= max(goal.size, old start.placements.size)
-    invariant touches(best.placements, goal.ground_level)
     invariant grower.target == goal and touches(grower.track.placements, goal.ground_level)
 
     for _ in 0..grower.tally.total() * attempts_per_piece + extra_attempts { grower.attempt() }
@@ -267,6 +358,7 @@ fn Grower.try_swap(edit self, plan: Plan, take stock: List<Int>) -> Outcome {
   // since that can shift the list of placements, and each seed has to keep its circuit.
   if @track.site.supports is not none and @is_in_place(plan, replacement) { return :unwanted }
   for step in replacement { tally.add(@is_bend[step.piece], 1) }
+  if tally.bends < @target.fewest_bends { return :unwanted }
 
   gain = @distance() - @target.distance(tally)
   if not @rng.chance((F64(gain) / temperature).exp()) { return :unwanted }

@@ -103,6 +103,24 @@ test "by default, runs have ten pieces in a plain kit, down to four in a varied 
   expect discover(Track(plain, circle), 12).longest_run() == 12
 }
 
+test "a handful has the smallest straights and ramps that can be laid in pairs" {
+  (long, exit) = ([cell(0, 0), cell(1, 0)], Connector { cell: cell(1, 0) })
+  others: List<Piece> = [
+    Piece { name: "single", quantity: 1 },
+    Piece { name: "steep", quantity: 2, rise: 2 },
+    Piece { name: "long", quantity: 2, footprint: long, exit },
+  ]
+
+  // The booster, at position 4, is a one-way straight.
+  start = Track(Kit(sample_kit(2, 4, 2, 2).pieces + others), circle)
+  expect beyond_handful(start, 1) == Set.of([4, 5, 6, 7])
+  expect beyond_handful(start, 2) == Set.of([4, 5])
+  expect beyond_handful(start, 4).is_empty()
+
+  half: List<Step> = [Step { piece: 4 }, left, left]
+  expect beyond_handful(Track(start.kit, half + half), 1) == Set.of([5, 6, 7])
+}
+
 test "a loop that begins up high, and only dips to the ground, grows and stays on it" {
   site = Site { height: each(Span {}, Span { low: -1 }, Span { low: -1, high: 0 }) }
   dip = [straight, straight, left, left, down, up, left, left]

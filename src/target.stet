@@ -23,6 +23,14 @@ pub fn usable(track: Track) -> Tally {
   tally_by(track, at => if track.site.has_room_for(pieces[at]) { pieces[at].quantity } else { 0 })
 }
 
+// Returns the positions in the kit of the kinds that `usable` counts some of.
+pub fn usable_kinds(track: Track) -> List<Int> {
+  pieces = track.kit.pieces
+  List.filled_by(pieces.size, at => at).filter(at => {
+    pieces[at].quantity > 0 and track.site.has_room_for(pieces[at])
+  })
+}
+
 fn tally_by(track: Track, count_of: fn(Int) -> Int) -> Tally {
   var tally = Tally { straights: 0, bends: 0 }
   for at, piece in track.kit.pieces { tally.add(piece.is_bend(), count_of(at)) }
@@ -40,6 +48,10 @@ pub data Target {
   ground_level: Int,
   // Whether a piece that the mix has no room for is better left in the box.
   is_strict: Bool = false,
+  // With this, the aim is just to lay so many bends, and straights are only a means to that.
+  bends_first: Int? = none,
+  // No swap may leave the track with fewer bends than this.
+  fewest_bends: Int = 0,
 }
 
 // Works out how far to grow `start`. That's never below its own size, nor beyond the inventory.
@@ -48,10 +60,7 @@ pub fn Target.new(start: Track, size: Size?, bend_percent: Percent?) -> Target {
   wanted = if size is some(pieces) {
     min(pieces, stock.total())
   } else if bend_percent is some(percent) {
-    // The starting loop's pieces are allowed even where the mix has no room for them, or a request
-    // for no bends would pay for the four that a loop needs with four of its straights.
-    mixed = most_in_mix(stock, percent)
-    max(mixed.straights, laid.straights) + max(mixed.bends, laid.bends)
+    size_in_mix(stock, laid, percent)
   } else {
     stock.total()
   }
@@ -59,6 +68,20 @@ pub fn Target.new(start: Track, size: Size?, bend_percent: Percent?) -> Target {
   most = max(wanted, start.placements.size)
   firm_size = if size is none { start.placements.size } else { most }
   Target { size: most, firm_size, bend_percent, ground_level: start.ground_level() }
+}
+
+// Returns the same target for a box that can only supply `stock`. A firm size stays as it is.
+pub fn Target.limited_to(self, stock: Tally, start: Track) -> Target {
+  percent = @bend_percent else return self
+  size = max(size_in_mix(stock, used(start), percent), @firm_size)
+  Target { ..self, size: min(size, @size) }
+}
+
+// The starting loop's pieces are allowed even where the mix has no room for them, or a request for
+// no bends would pay for the four that a loop needs with four of its straights.
+fn size_in_mix(stock: Tally, in_loop: Tally, percent: Percent) -> Int {
+  mixed = most_in_mix(stock, percent)
+  max(mixed.straights, in_loop.straights) + max(mixed.bends, in_loop.bends)
 }
 
 // Returns the most that can be drawn from `stock` in this mix, which uses up one of the two kinds.
@@ -74,6 +97,19 @@ fn most_in_mix(stock: Tally, percent: Percent) -> Tally {
   }
 }
 
+// Returns how many of the bends in `stock` a track should have, when a search has `laid` these. If
+// any mix will do, that's half of the size, or all of it that straights didn't fill.
+pub fn Target.bends_wanted(self, laid: Tally, stock: Tally) -> Int {
+  percent = @bend_percent else return min(stock.bends, max(@size / 2, @size - laid.straights))
+  min(stock.bends, (@size * percent + 50) / 100)
+}
+
+// Returns the target for laying this many bends in a loop of `loop_size` pieces, before the rest.
+// Its mix only sets how readily each kind is picked.
+pub fn Target.with_bends_first(self, bends: Int, loop_size: Int) -> Target {
+  Target { ..self, firm_size: loop_size, bend_percent: 75, bends_first: bends }
+}
+
 // Returns how many pieces a track of this size lacks of the firm size.
 pub fn Target.shortfall(self, size: Int) -> Int { max(@firm_size - size, 0) }
 
@@ -81,6 +117,11 @@ pub fn Target.shortfall(self, size: Int) -> Int { max(@firm_size - size, 0) }
 // so with them a crossing breaks a tie.
 pub fn Target.rank(self, track: Track) -> (Int, Int, Bool) {
   (@shortfall(track.placements.size), @distance(used(track)), track.lacks_bridge())
+}
+
+// Returns the track with the lower rank, or the first if they tie.
+pub fn Target.better_of(self, take first: Track, take second: Track) -> Track {
+  if @rank(first) <= @rank(second) { first } else { second }
 }
 
 // Returns how many bends a track has too many or too few of, in hundredths of a piece.
@@ -93,6 +134,11 @@ pub fn Target.mismatch(self, tally: Tally) -> Int {
 // missing, plus a charge for being off the mix. The shortfall is charged at the same rate, or the
 // search would drift below the firm size and stay there.
 pub fn Target.distance(self, tally: Tally) -> Int {
+  if @bends_first is some(bends) {
+    // A straight costs little enough to be laid now and then, since some bends need a few.
+    return 100 * ((bends - tally.bends).abs() + @shortfall(tally.total())) + 25 * tally.straights
+  }
+
   missing = 100 * (@size - tally.total())
   percent = @bend_percent else return missing
   if @is_strict {

@@ -57,6 +57,27 @@ test "a strict target only wants pieces beyond the mix up to the firm size" {
     == [2600, 1600, 1400, 1600]
 }
 
+test "with no size, a smaller stock makes for a smaller target" {
+  (start, stock) = (Track(sample_kit(30, 60), circle), Tally { straights: 30, bends: 8 })
+  expect Target(start, none, 25).limited_to(stock, start).size == 24 + 8
+  expect Target(start, 40, 25).limited_to(stock, start).size == 40
+}
+
+test "with bends first, bends beyond those wanted count against a track, and so do straights" {
+  target = Target(Track(sample_kit(30, 60), circle), 40, 25).with_bends_first(10, 4)
+  expect [8, 10, 12].map(bends => target.distance(Tally { straights: 0, bends })) == [200, 0, 200]
+  expect target.distance(Tally { straights: 2, bends: 10 }) == 50
+}
+
+test "the bends that are wanted are those of the mix, or else what straights didn't fill" {
+  start = Track(sample_kit(30, 60), circle)
+  (laid, stock) = (Tally { straights: 30, bends: 4 }, usable(start))
+  expect Target(start, none, 25).bends_wanted(laid, stock) == 10
+  expect Target(start, none, none).bends_wanted(laid, stock) == 60
+  expect Target(start, 70, none).bends_wanted(laid, stock) == 40
+  expect Target(start, 34, none).bends_wanted(laid, stock) == 17
+}
+
 test "a crossing only breaks a tie, and only with supports" {
   supports = each(none, some(Supports { blocks: 0 }))
   (kit, site) = (sample_kit(20, 20, 2), Site { supports })

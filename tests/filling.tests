@@ -25,10 +25,20 @@ test "a box of 81 kinds gives nearly all that 40% bends allows" {
   expect size >= 240 and 39 * size <= 100 * bends <= 41 * size
 }
 
+test "a size that straights alone could fill still gets bends from a box of 41 kinds" {
+  (size, bends) = grown(box_of_41_kinds(), Options { seed: each(0..2), size: 60 })
+  expect size == 60 and bends >= 24
+}
+
+test "bends that were laid first aren't taken out again before the straights catch up" {
+  pieces = straights(List.filled_by(12, n => 6 + 7 * n), [0, 1, 3, 7]) + [bend(36, arm: 5)]
+  expect grown(pieces, Options { seed: 2, bend_percent: 50, patience: 4 }) == (72, 36)
+}
+
 type Few = Int where 0 <= it <= 4
 
 // What a user may ask for, on a site with no edges.
-type Request = whole_box | half_of_it | as_many_bends_as_straights
+type Request = whole_box | size_that_needs_bends | as_many_bends_as_straights
 
 test "on an open site, more kinds of straight or ramp keep no bends in the box" (
   arm: Few,
@@ -46,7 +56,9 @@ test "on an open site, more kinds of straight or ramp keep no bends in the box" 
   // These bends can all be laid with no other piece, four or eight at a time.
   match request {
     :whole_box => expect grown(pieces, options).1 >= 32
-    :half_of_it => expect grown(pieces, Options { ..options, size: 4 * lengths.size + 18 }).1 > 4
+    :size_that_needs_bends => {
+      expect grown(pieces, Options { ..options, size: 8 * lengths.size + 32 }).1 >= 32
+    }
     :as_many_bends_as_straights => {
       expect grown(pieces, Options { ..options, bend_percent: 50 }).1 >= 32
     }
