@@ -1,7 +1,7 @@
 // Tests which pieces stay in the box for the sake of the mix, when no size is given.
 
-import circuits { Options }
-import ./boxes { box_of_81_kinds, grown }
+import circuits { Options, Piece }
+import ./boxes { bend, box_of_81_kinds, grown, straight, straights }
 
 // slow/more_seeds.stet has the other seeds.
 test "a box of 81 kinds keeps its mix, even if its runs are too short to add a bend" {
@@ -9,4 +9,41 @@ test "a box of 81 kinds keeps its mix, even if its runs are too short to add a b
   options = Options { seed: each(1, 2), bend_percent: 40, longest_run: 4 }
   (size, bends) = grown(box_of_81_kinds(), options)
   expect (100 * bends - 40 * size).abs() <= 200
+}
+
+type Few = Int where 0 <= it <= 4
+type Middling = Int where 25 <= it <= 75
+
+// Why one kind of piece runs out, though the box has plenty.
+type Shortage = runs_are_short | bends_only_climb | straights_only_climb
+
+test "on an open site, pieces that would only spoil the mix stay in the box" (
+  arm: Few,
+  spacing: Few,
+  more_lengths: Few,
+  shortage: Shortage,
+  bend_percent: Middling,
+  seed: Int,
+) {
+  lengths = List.filled_by(1 + 2 * more_lengths, n => 5 + n * (1 + spacing))
+  var pieces = straights(lengths, [0, 1]), options = Options { seed, bend_percent, patience: 2 }
+  match shortage {
+    :runs_are_short => {
+      pieces.push(bend(60, arm: 1 + arm))
+      options.longest_run = 4
+    }
+    :bends_only_climb => pieces.extend([bend(4, arm: 1 + arm), climbing(bend(60))])
+    :straights_only_climb => pieces.extend([bend(60, arm: 1 + arm), climbing(straight(60))])
+  }
+
+  (size, bends) = grown(pieces, options)
+  surplus = 100 * bends - bend_percent * size
+
+  // Four bends are the fewest that a loop has, whatever the mix.
+  expect surplus >= -200 and (surplus <= 200 or bends == 4)
+}
+
+// No circuit can come down again from one of these.
+fn climbing(piece: Piece) -> Piece {
+  Piece { ..piece, name: "climb", rise: 1_000, is_reversible: false }
 }
