@@ -65,18 +65,22 @@ pub fn grow(take start: Track, options: Options) -> Track {
   approach(unmixed, goal, options)
 }
 
+// What each search needs of the track that it starts from.
+spec fn can_grow(start: Track, goal: Target) -> Bool {
+  start.placements.size <= goal.size and touches(start.placements, goal.ground_level)
+}
+
 // What each search promises of the track that it returns.
 spec fn is_grown_from(grown: Track, start: Track, goal: Target) -> Bool {
   grown.kit.pieces == start.kit.pieces
     and grown.site == start.site
     and grown.placements.size >= min(goal.firm_size, start.placements.size)
-    and grown.placements.size <= max(goal.size, start.placements.size)
-    and touches(grown.placements, goal.ground_level)
+    and can_grow(grown, goal)
 }
 
 // Grows as large a track as the box can supply in the goal's mix.
 fn keep_to_mix(start: Track, goal: Target, options: Options) -> Track {
-  proved require touches(start.placements, goal.ground_level)
+  proved require can_grow(start, goal)
   claim is_grown_from(result, start, goal)
 
   var grown = approach(start, goal, options), aim = goal
@@ -94,7 +98,7 @@ fn keep_to_mix(start: Track, goal: Target, options: Options) -> Track {
 
 // Grows a track, and starts over if that leaves bends in the box.
 fn fill(start: Track, goal: Target, options: Options) -> Track {
-  proved require touches(start.placements, goal.ground_level)
+  proved require can_grow(start, goal)
   claim is_grown_from(result, start, goal)
 
   grown = approach(start, goal, options)
@@ -108,7 +112,7 @@ fn fill(start: Track, goal: Target, options: Options) -> Track {
 // if a search has `laid` too few bends, this lays them first, and then the rest of the box. Returns
 // none if there's no need, or if that lays no more of them.
 fn regrow_bends_first(start: Track, laid: Tally, goal: Target, options: Options) -> Track? {
-  proved require touches(start.placements, goal.ground_level)
+  proved require can_grow(start, goal)
   claim if result is some(regrown) { is_grown_from(regrown, start, goal) }
 
   stock = target.usable(start)
@@ -132,7 +136,7 @@ fn regrow_bends_first(start: Track, laid: Tally, goal: Target, options: Options)
   if bends <= laid.bends { return none }
 
   // The whole kit's runs are short again, so a bend that came out might never go back in.
-  rest = Target { ..goal.limited_to(Tally { ..stock, bends }, start), fewest_bends: bends }
+  rest = Target { ..goal.limited_to(Tally { ..stock, bends }, winding), fewest_bends: bends }
   search(winding, rest, hasty).0
 }
 
@@ -171,7 +175,7 @@ fn beyond_handful(track: Track, kinds: Size) -> Set<Int> {
 // Returns the best track that it can grow from `start`, with or without the kinds of piece that it
 // never manages to lay.
 fn approach(take start: Track, goal: Target, options: Options) -> Track {
-  proved require touches(start.placements, goal.ground_level)
+  proved require can_grow(start, goal)
   claim is_grown_from(result, old start, goal)
 
   (grown, never_laid) = search(start, goal, options)
@@ -196,7 +200,7 @@ fn search(
   options: Options,
   set_aside: Set<Int> = Set(),
 ) -> (Track, Set<Int>) {
-  proved require touches(start.placements, goal.ground_level)
+  proved require can_grow(start, goal)
   claim is_grown_from(result.0, old start, goal)
 
   var best = copy start, grower = Grower(start, goal, options, set_aside), idle_rounds = 0
@@ -204,8 +208,7 @@ fn search(
   while idle_rounds < options.patience {
     invariant is_grown_from(best, old start, goal)
     invariant grower.track.kit.pieces == best.kit.pieces and grower.track.site == best.site
-    invariant grower.track.placements.size <= max(goal.size, old start.placements.size)
-    invariant grower.target == goal and touches(grower.track.placements, goal.ground_level)
+    invariant grower.target == goal and can_grow(grower.track, goal)
 
     for _ in 0..grower.tally.total() * attempts_per_piece + extra_attempts { grower.attempt() }
     distance = grower.distance()

@@ -70,10 +70,11 @@ pub fn Target.new(start: Track, size: Size?, bend_percent: Percent?) -> Target {
   Target { size: most, firm_size, bend_percent, ground_level: start.ground_level() }
 }
 
-// Returns the same target for a box that can only supply `stock`. A firm size stays as it is.
+// Returns the same target for growing `start` from a box that can only supply `stock`. A firm size
+// stays as it is.
 pub fn Target.limited_to(self, stock: Tally, start: Track) -> Target {
   percent = @bend_percent else return self
-  size = max(size_in_mix(stock, used(start), percent), @firm_size)
+  size = max(size_in_mix(stock, used(start), percent), max(@firm_size, start.placements.size))
   Target { ..self, size: min(size, @size) }
 }
 

@@ -35,6 +35,12 @@ test "bends that were laid first aren't taken out again before the straights cat
   expect grown(pieces, Options { seed: 2, bend_percent: 50, patience: 4 }) == (72, 36)
 }
 
+test "bends that took more straights to lay than their mix allows still grow on" {
+  pieces = straights(List.filled_by(9, n => 5 + 3 * n), [0, 1]) + [bend(60, arm: 4)]
+  options = Options { seed: 59, bend_percent: 75, longest_run: 4, patience: 2 }
+  expect grown(pieces, options).1 > 4
+}
+
 type Few = Int where 0 <= it <= 4
 
 // What a user may ask for, on a site with no edges.
