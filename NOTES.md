@@ -26,6 +26,7 @@
     the box. It's only refused if it would break rule 8.
 15. Turning the result round again gives exactly the track that I began with.
 16. On an open site, owning more kinds of straight or ramp doesn't keep my bends in the box.
+17. With no size, on an open site, pieces that would only spoil my mix stay in the box.
 
 ## Other rules
 - There are four headings, and pieces are laid at quarter turns. Two 45-degree bends have to be
@@ -62,6 +63,9 @@
   Where a circuit is off the mix by a piece or more, growth looks for the one with the most pieces
   within the mix, less those beyond it. So a piece beyond the mix is only worth laying if it lets
   at least one within the mix be laid too.
+- With no `size`, a site with no edges and a mix of 20 to 80%, growth starts over up to three times
+  to be rid of a surplus, and returns the new circuit even if it's far smaller. A surplus is over
+  two pieces beyond the mix, which put it off by at least a piece and at least one in a hundred.
 - If a search leaves bends in the box, growth starts over and lays the bends first. It returns the
   better circuit. A `size` that's reached with no new bend counts too, and then half of it is bends
   if the box has them and that size can still be reached.

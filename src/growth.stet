@@ -83,18 +83,39 @@ fn keep_to_mix(start: Track, goal: Target, options: Options) -> Track {
   proved require can_grow(start, goal)
   claim is_grown_from(result, start, goal)
 
-  var grown = approach(start, goal, options), aim = goal
+  var grown = approach(start, goal, options)
 
   // That search takes any piece that it can lay, which fills a site best. But where it can't lay
   // enough of one kind, it makes up the number with the other, which only a given size excuses.
-  if goal.mismatch(target.used(grown)) >= 100 {
-    aim.is_strict = true
-    grown = approach(grown, aim, options)
+  strict = Target { ..goal, is_strict: true }
+  if goal.mismatch(target.used(grown)) >= 100 { grown = approach(grown, strict, options) }
+
+  regrown = regrow_bends_first(start, target.used(grown), goal, options)
+  var latest = regrown else grown
+  grown = strict.better_of(grown, latest)
+
+  // Short runs can't always take out what they put in, so growth may have to start over. On a
+  // crowded site or in an extreme mix, a surplus is often what lets the other pieces in. So there
+  // it only tries once, if the surplus came from laying bends first or outweighs all that grew.
+  must_keep_mix = not start.site.has_edges() and not goal.has_extreme_mix()
+  may_gain = regrown is not none or strict.rank(start) < strict.rank(grown)
+  restarts = if must_keep_mix { most_restarts } else if may_gain { 1 } else { 0 }
+  for _ in 0..restarts {
+    invariant is_grown_from(latest, start, goal)
+
+    laid = target.used(latest)
+    if not strict.has_surplus(laid, start) { break }
+
+    // By now it's known how many of the scarcer kind can be laid, and so what size to stop at.
+    latest = fill(start, strict.limited_to(laid, start), options)
   }
 
-  regrown = regrow_bends_first(start, target.used(grown), goal, options) else return grown
-  aim.better_of(grown, regrown)
+  if must_keep_mix and strict.has_surplus(target.used(grown), start) { return latest }
+  strict.better_of(grown, latest)
 }
+
+// One is nearly always enough, but a new search can lay fewer of the scarcer kind than the last.
+const most_restarts = 3
 
 // Grows a track, and starts over if that leaves bends in the box.
 fn fill(start: Track, goal: Target, options: Options) -> Track {

@@ -38,6 +38,9 @@ internal fn Site.levels(self) -> Span {
   if @supports is none { @height } else { Span { low: max(@height.low, 0), high: @height.high } }
 }
 
+// Says whether it's bounded in any direction but up and down.
+internal fn Site.has_edges(self) -> Bool { @x != Span {} or @y != Span {} }
+
 // Returns the heights of the piece's lower and upper end. It's taken to fill all that's between
 // them on each of its cells, since nothing says where along the piece it climbs.
 pub fn heights(placement: Placement) -> Span {

@@ -131,6 +131,17 @@ pub fn Target.mismatch(self, tally: Tally) -> Int {
   (100 * tally.bends - percent * tally.total()).abs()
 }
 
+// Says whether the mix has over four pieces of one kind for each of the other.
+pub fn Target.has_extreme_mix(self) -> Bool {
+  @bend_percent is some(percent) and percent is not 20..=80
+}
+
+// Says whether a track that grew from `start` is off the mix by a piece and by one piece in a
+// hundred, and has more than a pair that the mix has no room for.
+pub fn Target.has_surplus(self, tally: Tally, start: Track) -> Bool {
+  @mismatch(tally) >= max(100, tally.total()) and tally.total() > @limited_to(tally, start).size + 2
+}
+
 // Returns how far a track is from the target, in hundredths of a piece. That's the pieces that are
 // missing, plus a charge for being off the mix. The shortfall is charged at the same rate, or the
 // search would drift below the firm size and stay there.

@@ -11,6 +11,17 @@ test "a box of 81 kinds keeps its mix, even if its runs are too short to add a b
   expect (100 * bends - 40 * size).abs() <= 200
 }
 
+test "a smaller circuit that keeps the mix is preferred to one whose spare bends are stuck" {
+  pieces = straights([5, 8, 11, 14, 17], [0, 1]) + [bend(60, arm: 4)]
+  (size, bends) = grown(pieces, Options { seed: 129, bend_percent: 28, longest_run: 4 })
+  expect (100 * bends - 28 * size).abs() <= 200
+}
+
+test "at an extreme mix, a large circuit isn't given up for a few spare bends" {
+  pieces = [straight(100), straight(100, length: 2), straight(20, length: 2, rise: 1), bend(300)]
+  expect grown(pieces, Options { seed: each(0..2), bend_percent: 2 }).0 == 224
+}
+
 type Few = Int where 0 <= it <= 4
 type Middling = Int where 25 <= it <= 75
 
