@@ -79,3 +79,16 @@ test "on an open site, more kinds of straight or ramp keep no bends in the box" 
     }
   }
 }
+
+test "on a table, taking any mix doesn't give a far smaller circuit than asking for bends" (
+  arm: Few,
+  spare_width: Few,
+  more_straights: Few,
+  seed: Int,
+) {
+  (reach, options) = (3 + arm % 3, Options { seed, patience: 10 })
+  pieces = [straight(24 + 2 * more_straights), bend(30, arm: reach)]
+  site = table_of(12 * reach, 4 * reach + spare_width)
+  with_bends = grown(pieces, Options { ..options, bend_percent: 55 }, site).0
+  expect 4 * grown(pieces, options, site).0 >= 3 * with_bends
+}
