@@ -68,6 +68,7 @@
   two pieces beyond the mix, which put it off by at least a piece and at least one in a hundred.
 - If a search leaves bends in the box, growth starts over and lays the bends first. It returns the
   better circuit. A `size` that's reached with no new bend counts too, and then half of it is bends
-  if the box has them and that size can still be reached.
+  if the box has them and that size can still be reached. A box of up to three kinds, all of one
+  cell, is never regrown in that way.
 - A `size` comes before the mix, which only chooses among circuits that are equally near that size.
   It's an upper limit, and the search may fall short of it where it finds no way on.

@@ -129,16 +129,16 @@ fn fill(start: Track, goal: Target, options: Options) -> Track {
   goal.better_of(regrown, grown)
 }
 
-// Straights go in far more easily than bends, and leave long sides that no short run can bend. So
-// if a search has `laid` too few bends, this lays them first, and then the rest of the box. Returns
-// none if there's no need, or if that lays no more of them.
+// Straights go in far more easily than bends, and leave long sides that no short run can bend, or
+// no room for a wide one. So if a search has `laid` too few bends, this lays them first, and then
+// the rest of the box. Returns none if there's no need, or if that lays no more of them.
 fn regrow_bends_first(start: Track, laid: Tally, goal: Target, options: Options) -> Track? {
   proved require can_grow(start, goal)
   claim if result is some(regrown) { is_grown_from(regrown, start, goal) }
 
   stock = target.usable(start)
   wanted = goal.bends_wanted(laid, stock)
-  if beyond_handful(start, 1).is_empty() or not lacks_bends(laid, wanted) { return none }
+  if is_plain(start) or not lacks_bends(laid, wanted) { return none }
   if goal.is_met_by(laid) and laid.bends > target.used(start).bends { return none }
 
   // These searches are on top of a whole one, and a site that's too small has them all in vain.
@@ -156,9 +156,18 @@ fn regrow_bends_first(start: Track, laid: Tally, goal: Target, options: Options)
   bends = target.used(winding).bends
   if bends <= laid.bends { return none }
 
-  // The whole kit's runs are short again, so a bend that came out might never go back in.
-  rest = Target { ..goal.limited_to(Tally { ..stock, bends }, winding), fewest_bends: bends }
+  // If the whole kit's runs are shorter than a handful's, a bend that came out might never go back
+  // in. Otherwise it's best to let it, as that can free a track that's wedged between two edges.
+  var rest = goal.limited_to(Tally { ..stock, bends }, winding)
+  if not beyond_handful(start, handfuls[0]).is_empty() { rest.fewest_bends = bends }
   search(winding, rest, hasty).0
+}
+
+// Says whether the box has just a few kinds of piece, all of one cell, as the README's has. Then
+// runs are long and a bend fits wherever a straight does, so the order hardly matters.
+fn is_plain(track: Track) -> Bool {
+  kinds = target.usable_kinds(track)
+  kinds.size <= 3 and kinds.all(at => track.kit.pieces[at].footprint.size == 1)
 }
 
 // Bends mostly go in by pairs, and a few out of thousands aren't worth another search.

@@ -92,3 +92,8 @@ test "on a table, taking any mix doesn't give a far smaller circuit than asking 
   with_bends = grown(pieces, Options { ..options, bend_percent: 55 }, site).0
   expect 4 * grown(pieces, options, site).0 >= 3 * with_bends
 }
+
+test "a track of bends that's wedged across the table still takes its straights" {
+  options = Options { seed: 1, patience: 10 }
+  expect grown([straight(24), bend(30, arm: 3)], options, table_of(36, 13)).0 >= 40
+}
