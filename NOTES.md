@@ -34,6 +34,7 @@
 - A piece fills every height between its two ends, on all of its cells.
 - A piece is a straight if it leaves along the line that it came in on, whether or not it climbs.
   Anything else is a bend, including an S-bend. The mix counts pieces, and not their lengths.
+- The README's box keeps each seed's circuit from one version to the next. Other boxes needn't.
 - Pieces are turned and reversed, but never mirrored. A mirror image is another piece.
 - An overpass is any two pieces that share a cell, whether they cross or one runs along above the
   other.
