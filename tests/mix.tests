@@ -58,3 +58,8 @@ test "on an open site, pieces that would only spoil the mix stay in the box" (
 fn climbing(piece: Piece) -> Piece {
   Piece { ..piece, name: "climb", rise: 1_000, is_reversible: false }
 }
+
+test "forty bends are all laid at 99% bends, as at 100%, and stay a circle at 40%" {
+  (bend_percent, size) = each((99, 40), (100, 40), (40, 4))
+  expect grown([bend(40)], Options { seed: each(0..20), bend_percent }).0 == size
+}
