@@ -14,6 +14,21 @@ test "with no size, a track grows until the box can't keep up the mix" {
   expect size_for(none, 0) == 30 + 4
 }
 
+type Few = Int where 0 <= it <= 9
+
+test "a box that's mostly bends is aimed at all that leave it within a piece of the mix" (
+  straights: Few,
+  percent: Percent,
+) {
+  // At 100% the straights stay in the box, and any mix has room for the loop's four bends.
+  laid = if percent == 100 { 0 } else { straights }
+  var bends = 4
+  while bends < 1_000 and 100 * (bends + 1) - percent * (laid + bends + 1) < 100 { bends += 1 }
+
+  size = Target(Track(sample_kit(straights, 1_000), circle), none, percent).size
+  expect size == laid + bends
+}
+
 test "a size outranks the mix, within what the box and the starting loop allow" {
   percent: Percent? = each(none, some(0), some(100))
   expect size_for(70, percent) == 70

@@ -63,3 +63,9 @@ test "forty bends are all laid at 99% bends, as at 100%, and stay a circle at 40
   (bend_percent, size) = each((99, 40), (100, 40), (40, 4))
   expect grown([bend(40)], Options { seed: each(0..20), bend_percent }).0 == size
 }
+
+test "straights that can't be laid don't cost the bends that are within a piece of the mix" {
+  (bend_percent, size) = each((99, 96), (96, 24))
+  pieces = [bend(200), climbing(straight(each(0, 1, 150)))]
+  expect grown(pieces, Options { bend_percent }).0 == size
+}
