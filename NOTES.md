@@ -64,6 +64,8 @@
   Where a circuit is off the mix by a piece or more, growth looks for the one with the most pieces
   within the mix, less those beyond it. So a piece beyond the mix is only worth laying if it lets
   at least one within the mix be laid too.
+- Bends count as within the mix until they put it off by a whole piece, if the box has more than
+  two for each straight or no straight can be laid. Other boxes round their bends down.
 - With no `size`, a site with no edges and a mix of 20 to 80%, growth starts over up to three times
   to be rid of a surplus, and returns the new circuit even if it's far smaller. A surplus is over
   two pieces beyond the mix, which put it off by at least a piece and at least one in a hundred.

@@ -87,7 +87,7 @@ fn keep_to_mix(start: Track, goal: Target, options: Options) -> Track {
 
   // That search takes any piece that it can lay, which fills a site best. But where it can't lay
   // enough of one kind, it makes up the number with the other, which only a given size excuses.
-  strict = Target { ..goal, is_strict: true }
+  strict = goal.made_strict(target.used(grown))
   if goal.mismatch(target.used(grown)) >= 100 { grown = approach(grown, strict, options) }
 
   regrown = regrow_bends_first(start, target.used(grown), goal, options)

@@ -48,6 +48,9 @@ pub data Target {
   ground_level: Int,
   // Whether a piece that the mix has no room for is better left in the box.
   is_strict: Bool = false,
+  // Whether bends count as within the mix until they're a whole piece beyond it. That matters where
+  // straights are scarce, since each then stands for many bends, and none would allow no bends.
+  rounds_bends_up: Bool = false,
   // With this, the aim is just to lay so many bends, and straights are only a means to that.
   bends_first: Int? = none,
   // No swap may leave the track with fewer bends than this.
@@ -57,44 +60,58 @@ pub data Target {
 // Works out how far to grow `start`. That's never below its own size, nor beyond the inventory.
 pub fn Target.new(start: Track, size: Size?, bend_percent: Percent?) -> Target {
   (laid, stock) = (used(start), usable(start))
+  rounds_bends_up = stock.bends > 2 * stock.straights
   wanted = if size is some(pieces) {
     min(pieces, stock.total())
   } else if bend_percent is some(percent) {
-    size_in_mix(stock, laid, percent)
+    size_in_mix(stock, laid, percent, rounds_bends_up)
   } else {
     stock.total()
   }
 
   most = max(wanted, start.placements.size)
   firm_size = if size is none { start.placements.size } else { most }
-  Target { size: most, firm_size, bend_percent, ground_level: start.ground_level() }
+  Target {
+    size: most,
+    firm_size,
+    bend_percent,
+    ground_level: start.ground_level(),
+    rounds_bends_up,
+  }
+}
+
+// Returns the same target, but strict, for after a search that has `laid` these.
+pub fn Target.made_strict(self, laid: Tally) -> Target {
+  Target { ..self, is_strict: true, rounds_bends_up: @rounds_bends_up or laid.straights == 0 }
 }
 
 // Returns the same target for growing `start` from a box that can only supply `stock`. A firm size
 // stays as it is.
 pub fn Target.limited_to(self, stock: Tally, start: Track) -> Target {
   percent = @bend_percent else return self
-  size = max(size_in_mix(stock, used(start), percent), max(@firm_size, start.placements.size))
+  mixed = size_in_mix(stock, used(start), percent, @rounds_bends_up)
+  size = max(mixed, max(@firm_size, start.placements.size))
   Target { ..self, size: min(size, @size) }
 }
 
 // The starting loop's pieces are allowed even where the mix has no room for them, or a request for
 // no bends would pay for the four that a loop needs with four of its straights.
-fn size_in_mix(stock: Tally, in_loop: Tally, percent: Percent) -> Int {
-  mixed = most_in_mix(stock, percent)
+fn size_in_mix(stock: Tally, in_loop: Tally, percent: Percent, rounds_bends_up: Bool) -> Int {
+  mixed = most_in_mix(stock, percent, rounds_bends_up)
   max(mixed.straights, in_loop.straights) + max(mixed.bends, in_loop.bends)
 }
 
 // Returns the most that can be drawn from `stock` in this mix, which uses up one of the two kinds.
-fn most_in_mix(stock: Tally, percent: Percent) -> Tally {
+fn most_in_mix(stock: Tally, percent: Percent, rounds_bends_up: Bool) -> Tally {
   rest = 100 - percent
+  room_for_bends = stock.straights * percent + if rounds_bends_up { 99 } else { 0 }
   Tally {
     straights: if percent == 0 {
       stock.straights
     } else {
       min(stock.straights, stock.bends * rest / percent)
     },
-    bends: if rest == 0 { stock.bends } else { min(stock.bends, stock.straights * percent / rest) },
+    bends: if rest == 0 { stock.bends } else { min(stock.bends, room_for_bends / rest) },
   }
 }
 
@@ -139,7 +156,9 @@ pub fn Target.has_extreme_mix(self) -> Bool {
 // Says whether a track that grew from `start` is off the mix by a piece and by one piece in a
 // hundred, and has more than a pair that the mix has no room for.
 pub fn Target.has_surplus(self, tally: Tally, start: Track) -> Bool {
-  @mismatch(tally) >= max(100, tally.total()) and tally.total() > @limited_to(tally, start).size + 2
+  percent = @bend_percent else return false
+  room = size_in_mix(tally, used(start), percent, rounds_bends_up: false)
+  @mismatch(tally) >= max(100, tally.total()) and tally.total() > room + 2
 }
 
 // Returns how far a track is from the target, in hundredths of a piece. That's the pieces that are
@@ -155,7 +174,7 @@ pub fn Target.distance(self, tally: Tally) -> Int {
   percent = @bend_percent else return missing
   if @is_strict {
     // A piece beyond the mix costs as much as one within it gains.
-    surplus = tally.total() - most_in_mix(tally, percent).total()
+    surplus = tally.total() - most_in_mix(tally, percent, @rounds_bends_up).total()
     return missing + 200 * (surplus + @shortfall(tally.total()))
   }
 

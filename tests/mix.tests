@@ -69,3 +69,9 @@ test "straights that can't be laid don't cost the bends that are within a piece 
   pieces = [bend(200), climbing(straight(each(0, 1, 150)))]
   expect grown(pieces, Options { bend_percent }).0 == size
 }
+
+test "bends that are rounded up don't hide a surplus" {
+  pieces = straights(List.filled_by(7, n => 5 + n), [0, 1]) + [bend(60, arm: 3)]
+  (size, bends) = grown(pieces, Options { seed: 99, bend_percent: 26, longest_run: 4, patience: 2 })
+  expect (100 * bends - 26 * size).abs() <= 200
+}
