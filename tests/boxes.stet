@@ -44,3 +44,18 @@ pub fn grown(pieces: [Piece], options: Options, site: Site = Site {}) -> (Int, I
   track = circuits.grow(start, options)
   (track.placements.size, track.steps().count(step => pieces[step.piece].is_bend()))
 }
+
+// The README's box, with each piece a square tile that has this odd number of cells on a side.
+pub fn box_of_tiles(side: Int) -> List<Piece> {
+  half = side / 2
+  footprint = List.filled_by(side * side, n => Cell { x: n / side, y: n % side - half })
+  (ahead, left) = (
+    Connector { cell: Cell { x: side - 1 } },
+    Connector { cell: Cell { x: half, y: half }, heading: :north },
+  )
+  [
+    Piece { name: "straight", quantity: 24, footprint, exit: ahead },
+    Piece { name: "bend", quantity: 30, footprint, exit: left },
+    Piece { name: "ramp", quantity: 6, footprint, exit: ahead, rise: 1 },
+  ]
+}
