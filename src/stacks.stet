@@ -1,5 +1,8 @@
 // An index of the pieces that are on each cell. It finds what's beneath a piece, above it and
 // joined to it, in a time that doesn't grow with the track.
+//
+// Pieces are told apart by their entries, which no two share. Comparing whole placements would go
+// through a footprint once for each of its cells.
 
 import ./grid { Cell, Pose }
 import ./piece { Placement }
@@ -57,8 +60,10 @@ fn file(edit by_cell: ByCell, placement: Placement) {
 }
 
 pub fn Stacks.remove(edit self, run: [Placement]) {
+  proved require is_tidy(@pieces) and every placement in run { @pieces.has(placement) }
   claim @pieces == staying(old @pieces, run)
 
+  proof standing.joints_are_unique(@pieces)
   for at, placement in run {
     invariant every cell: Cell {
       every other: Placement {
@@ -74,6 +79,12 @@ pub fn Stacks.remove(edit self, run: [Placement]) {
 }
 
 fn unfile(edit by_cell: ByCell, placement: Placement) {
+  proved require every spot: Cell {
+    every other: Placement {
+      if is_filed(by_cell, spot, other) and other.entry == placement.entry { other == placement }
+    }
+  }
+
   claim every spot: Cell {
     every other: Placement {
       is_gone = other == placement and placement.cells.has(spot)
@@ -91,7 +102,7 @@ fn unfile(edit by_cell: ByCell, placement: Placement) {
 
     // It's gone already if the footprint lists this cell twice.
     edit stack = by_cell.get(cell) else continue
-    stack.retain(other => other.value != placement)
+    stack.retain(other => other.entry != placement.entry)
     if stack.is_empty() { by_cell.swap_remove(cell) }
   }
 }
@@ -166,6 +177,7 @@ pub fn Stacks.find_overhead(
   edit found: List<Placement>,
 ) {
   proved require is_tidy(@pieces) and are_some_staying(found, @pieces, leaving)
+  proved require every gone in leaving { @pieces.has(gone) }
   claim are_some_staying(found, @pieces, leaving) and every upper in old found { found.has(upper) }
   claim every upper in @pieces {
     every lower in run {
@@ -187,14 +199,14 @@ pub fn Stacks.find_overhead(
       }
 
       if @lowest_on(cell, leaving) is some(lowest) and is_above(lowest, placement) {
-        found.push_unique(lowest)
+        if not @is_among(lowest, found) { found.push(lowest) }
       }
     }
   }
 }
 
 fn Stacks.lowest_on(self, cell: Cell, leaving: [Placement]) -> read Placement? {
-  proved require is_tidy(@pieces)
+  proved require is_tidy(@pieces) and every gone in leaving { @pieces.has(gone) }
   claim if result is some(found) { @pieces.has(found) and not leaving.has(found) }
   claim every placement in @pieces {
     if is_lowest(@pieces, leaving, placement, cell) { result is some(found) and found == placement }
@@ -213,10 +225,19 @@ fn Stacks.lowest_on(self, cell: Cell, leaving: [Placement]) -> read Placement? {
     }
 
     if lowest is some(found) and not is_above(found, other.value) { continue }
-    if not leaving.has(other.value) { lowest = other.value }
+    if not @is_among(other.value, leaving) { lowest = other.value }
   }
 
   lowest
+}
+
+fn Stacks.is_among(self, placement: Placement, run: [Placement]) -> Bool {
+  proved require is_tidy(@pieces) and @pieces.has(placement)
+  proved require every other in run { @pieces.has(other) }
+  claim result == run.has(placement)
+
+  proof standing.joints_are_unique(@pieces)
+  run.any(other => other.entry == placement.entry)
 }
 
 // Counts the pieces that hang in a row just before this joint, but no more than `most`.

@@ -23,7 +23,7 @@ test "a piece has a free cell until there's track beneath it, and again when tha
   expect stacks.free_cell(run[1]) == cell(1, 0)
   expect stacks.free_cell(run[2]) is none
 
-  stacks.remove(run)
+  stacks.remove(run[..9] + run[10..])
   expect stacks.by_cell.is_empty()
 }
 
