@@ -63,7 +63,6 @@ pub fn Stacks.remove(edit self, run: [Placement]) {
   proved require is_tidy(@pieces) and every placement in run { @pieces.has(placement) }
   claim @pieces == staying(old @pieces, run)
 
-  proof standing.joints_are_unique(@pieces)
   for at, placement in run {
     invariant every cell: Cell {
       every other: Placement {
@@ -236,7 +235,6 @@ fn Stacks.is_among(self, placement: Placement, run: [Placement]) -> Bool {
   proved require every other in run { @pieces.has(other) }
   claim result == run.has(placement)
 
-  proof standing.joints_are_unique(@pieces)
   run.any(other => other.entry == placement.entry)
 }
 
