@@ -77,7 +77,7 @@ give a `start`, the loop begins and ends there, so the cell behind it has to be 
 | `seed` | 0 | Which circuit you get. |
 | `bend_percent` | Any mix | How many pieces in a hundred should be bends. |
 | `size` | All that the box can supply in that mix | The most pieces to grow to. If you give one, it comes before the mix. |
-| `longest_run` | 10, or down to 4 for a varied kit | The most pieces in a swap. Time and memory rise steeply with it. |
+| `longest_run` | 10, or down to 4 while a varied kit is all in use | The most pieces in a swap. Time and memory rise steeply with it. |
 | `patience` | 20 | How many rounds without progress end a search. |
 
 A grown circuit never has fewer pieces than the starting loop, and keeps its ground level, which is
@@ -92,6 +92,12 @@ Growth is a random search, so it can leave pieces that a cleverer layout would u
 it searches again without the mix, and takes two or three times as long. If you give no size and it
 misses your mix, it goes on to put back the pieces that spoil it, and takes about twice as long.
 Pieces that can't be laid can make it take several times as long.
+
+Straights go in more easily than bends, and can leave no room for wide ones, or none of the long
+runs that add them. So if a search leaves bends in the box, growth starts over: it lays the bends
+first, with only a few kinds of straight, and then the rest. With no size, it also starts over if it
+can't put back the pieces that spoil your mix. Either takes two or three times as long as one
+search, as a site that's too small for its box often does.
 
 ## Supports
 Give the site `supports`, and every track on it can be built with the blocks that you own.
@@ -126,7 +132,7 @@ That's with the kit above, and `Supports` added to the import.
 `grow` lays on the floor what it has no blocks to raise. Of the circuits that are equally near your
 size and mix, it prefers one that crosses itself. With 8 blocks, the box above was emptied on each
 of 500 seeds, and crossed itself on 496. Growth usually takes up to twice as long as without
-supports.
+supports, whatever the size of the pieces.
 
 ## Racing the other way round
 ```stet
@@ -145,7 +151,9 @@ second_race = track.turned_round()
 It takes no longer than laying the loop by hand, which was under 5 ms for 12,000 pieces.
 
 ## Limits
-- The mix is only favored. It can be well off on a crowded site, or when it's extreme.
+- The mix is only favored. It can be well off on a crowded site, or when it's under 20% or over 80%.
+- The last few bends may stay in the box if only a few of very many kinds of straight can help to
+  lay them. A box that has just one of each kind of straight may hardly grow.
 - Growth swaps one short run at a time, so a loop with long sides and no spare bends may not grow.
 - Thousands of straights with few bends may be left mostly unused. 3,000 straights and 4 bends gave
   as few as 350 pieces.
@@ -251,6 +259,15 @@ find anything.
   that a piece that's too large for the site changes no circuit.
 - With no size, generated cases test that a mix of 25 to 75% bends is kept to within two pieces, in
   a small box of one-cell pieces of which some can't be laid.
+- On an open site, generated cases test that 36 bends are laid, to within four, beside 48 to 64 kinds
+  of straight and ramp, and that a mix of 25 to 75% is kept to within two pieces when either kind
+  runs out early. Others test that on a table, any mix gives at least three quarters of the pieces
+  that asking for 55% bends does.
+- Generated cases test that a box of mostly bends is aimed at all that are within a piece of the
+  mix, and examples that they're laid.
+- Examples test that the box at the top of this page keeps each seed's circuit.
+- The scripts in test/ time large pieces with and without supports. slow/more_seeds.stet grows the
+  boxes of many kinds with 20 seeds, and is run by hand.
 - With supports, examples test that growth empties the box even with no blocks, and that most
   circuits still cross themselves. Another tests that without supports, two seeds give the circuits
   that they did before supports were added.
