@@ -1,5 +1,12 @@
 # Notes
 
+## Open questions
+- Should every box lay the bends that leave it less than a piece off the mix? That would change the
+  circuits of the README's box, which at 45% has room for two more. Those have to stay as they are,
+  so only a box that's short of straights lays them.
+- Is rule 16 met if the last two or four bends stay in the box? Growth is a search, and that still
+  happens to a few boxes of very many kinds. It's taken to be, and README.md lists it as a limit.
+
 ## Rules that always hold
 1. The track always comes back to where it began: each piece starts at the very position, heading
    and height at which the one before it ends, and the first follows the last.
