@@ -1,6 +1,22 @@
-// The pieces and boxes that several tests and scripts share.
+// The pieces, boxes and sites that several tests and scripts share.
 
-import circuits { Cell, Connector, Kit, Options, Piece, Site }
+import circuits { Cell, Connector, Count, Kit, Options, Piece, Site, Span, Supports }
+
+// Straights and bends of one cell, and then the others.
+pub fn plain_box(straights: Int, bends: Int, others: [Piece] = []) -> Kit {
+  plain: List<Piece> = [
+    Piece { name: "straight", quantity: straights },
+    Piece { name: "bend", quantity: bends, exit: Connector { heading: :north } },
+  ]
+
+  Kit(plain + others)
+}
+
+pub fn readme_box(copies: Int = 1) -> Kit {
+  plain_box(24 * copies, 30 * copies, [Piece { name: "ramp", quantity: 6 * copies, rise: 1 }])
+}
+
+pub fn readme_box_with(extras: [Piece]) -> Kit { Kit(readme_box().pieces + extras) }
 
 pub fn straight(quantity: Int, length: Int = 1, rise: Int = 0) -> Piece {
   Piece {
@@ -49,13 +65,21 @@ pub fn grown(pieces: [Piece], options: Options, site: Site = Site {}) -> (Int, I
 pub fn box_of_tiles(side: Int) -> List<Piece> {
   half = side / 2
   footprint = List.filled_by(side * side, n => Cell { x: n / side, y: n % side - half })
-  (ahead, left) = (
-    Connector { cell: Cell { x: side - 1 } },
-    Connector { cell: Cell { x: half, y: half }, heading: :north },
-  )
-  [
-    Piece { name: "straight", quantity: 24, footprint, exit: ahead },
-    Piece { name: "bend", quantity: 30, footprint, exit: left },
-    Piece { name: "ramp", quantity: 6, footprint, exit: ahead, rise: 1 },
-  ]
+  ahead = Connector { cell: Cell { x: side - 1 } }
+  left = Connector { cell: Cell { x: half, y: half }, heading: :north }
+  readme_box().pieces.map(piece => {
+    Piece { ..piece, footprint, exit: if piece.is_bend() { left } else { ahead } }
+  })
+}
+
+// The site in the README's example.
+pub const floor = Site { height: Span { low: 0 } }
+
+pub fn held_up(blocks: Count, span: Count = 1) -> Site {
+  Site { supports: Supports { blocks, span } }
+}
+
+// A site of so many cells each way, with its corner at the origin.
+pub fn table_of(length: Int, width: Int) -> Site {
+  Site { x: Span { low: 0, high: length - 1 }, y: Span { low: 0, high: width - 1 } }
 }

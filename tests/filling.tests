@@ -1,8 +1,8 @@
 // Tests that growth doesn't leave bends in the box that it could have laid. The boxes of many
 // kinds are slow to grow in a test, so slow/more_seeds.stet has the rest of their seeds.
 
-import circuits { Options, Site, Span, Supports }
-import ./boxes { bend, box_of_41_kinds, box_of_81_kinds, grown, straight, straights }
+import circuits { Options, Site, Supports }
+import ./boxes { bend, box_of_41_kinds, box_of_81_kinds, grown, straight, straights, table_of }
 
 test "a box of 41 kinds is nearly emptied" {
   expect grown(box_of_41_kinds(), Options { seed: each(0..2) }).0 >= 175
@@ -39,10 +39,6 @@ test "bends that took more straights to lay than their mix allows still grow on"
   pieces = straights(List.filled_by(9, n => 5 + 3 * n), [0, 1]) + [bend(60, arm: 4)]
   options = Options { seed: 59, bend_percent: 75, longest_run: 4, patience: 2 }
   expect grown(pieces, options).1 > 4
-}
-
-fn table_of(length: Int, width: Int) -> Site {
-  Site { x: Span { low: 0, high: length - 1 }, y: Span { low: 0, high: width - 1 } }
 }
 
 test "wide bends on a narrow table give more than a plain oval" {

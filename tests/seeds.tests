@@ -1,12 +1,22 @@
-// The README's box has to give each seed the circuit that it always has. These fingerprints were
-// taken before growth could start over.
+// The README's box has to give each seed the circuit that it always has.
 
-import circuits { Kit, Options, Site, Span, Supports }
-import ./boxes { bend, straight }
+import circuits { Options, Site, Span }
+import ./boxes { floor, held_up, readme_box, table_of }
+import ./spelling { spelled }
 
+test "with no supports, a seed gives the circuit that it gave before there were any" {
+  start = try circuits.smallest_loop(readme_box())
+  expect circuits.grow(start).steps()
+    == spelled("SSSRSURLLSSRRLRSRLDLLSSDDLRSUSLSSSRSLLSRLSSSSSRLLRRSLSLRLSLU")
+
+  on_the_floor = try circuits.smallest_loop(readme_box(), floor)
+  expect circuits.grow(on_the_floor, Options { seed: 1, bend_percent: 40 }).steps()
+    == spelled("LUSSSLSLDURLRLSSSLURSSSRSSSLSSSLDDLSLRRSLSSRLSSSSR")
+}
+
+// The fingerprints below were taken before growth could start over.
 fn fingerprint(site: Site, options: Options) -> Int {
-  kit = Kit([straight(24), bend(30), straight(6, rise: 1)])
-  start = circuits.smallest_loop(kit, site) else panic("four bends make a circle")
+  start = circuits.smallest_loop(readme_box(), site) else panic("four bends make a circle")
   var print = 0
   for placement in circuits.grow(start, options).placements {
     (step, cell) = (placement.step, placement.entry.cell)
@@ -16,8 +26,6 @@ fn fingerprint(site: Site, options: Options) -> Int {
 
   print
 }
-
-const floor = Site { height: Span { low: 0 } }
 
 const at_40_percent = [
   862939896, 362615584, 770557676, 900584196, 543100164, 707156440, 643478110, 294022041, 277898536,
@@ -33,12 +41,10 @@ test "at 40% bends on its floor, each seed keeps its circuit" {
 fn up_to(high: Int) -> Span { Span { low: 0, high } }
 
 test "so it does in other mixes, on crowded sites and on supports" {
-  (nook, mat) =
-    (Site { x: up_to(4), y: up_to(1), height: up_to(2) }, Site { x: up_to(5), y: up_to(9) })
-  held_up = Site { supports: Supports { blocks: 8 } }
+  (nook, mat) = (Site { ..table_of(5, 2), height: up_to(2) }, table_of(6, 10))
   expect fingerprint(floor, Options { bend_percent: 95 }) == 6146852
   expect fingerprint(Site { height: up_to(0) }, Options { bend_percent: 52 }) == 923131018
   expect fingerprint(nook, Options { seed: 1042 }) == 501615729
   expect fingerprint(mat, Options { seed: 204, bend_percent: 0 }) == 992098800
-  expect fingerprint(held_up, Options { size: 50, bend_percent: 100 }) == 692432062
+  expect fingerprint(held_up(8), Options { size: 50, bend_percent: 100 }) == 692432062
 }

@@ -1,56 +1,43 @@
 // Uses the package as an importer sees it.
 
 import circuits { Cell, Connector, Kit, Options, Piece, Pose, Site, Span, Track }
+import ./boxes { floor, plain_box, readme_box }
 
-const floor = Site { height: Span { low: 0 } }
 const flat = Site { height: Span { low: 0, high: 0 } }
-
-// Returns this many copies of the README's box.
-fn boxes(count: Int) -> Kit {
-  Kit([
-    Piece { name: "straight", quantity: 24 * count },
-    Piece { name: "bend", quantity: 30 * count, exit: Connector { heading: :north } },
-    Piece { name: "ramp", quantity: 6 * count, rise: 1 },
-  ])
-}
 
 // An oval of 24 pieces, which leaves two bends in its box.
 fn oval() -> Track {
-  kit = Kit([
-    Piece { name: "straight", quantity: 20 },
-    Piece { name: "bend", quantity: 6, exit: Connector { heading: :north } },
-  ])
-
+  kit = plain_box(20, 6)
   half = List.filled(10, kit.step("straight")) + List.filled(2, kit.step("bend"))
   Track(kit, half + half)
 }
 
 test "the README's example stands on the floor, and uses all that its mix allows" {
-  start = try circuits.smallest_loop(boxes(1), floor)
+  start = try circuits.smallest_loop(readme_box(), floor)
   track = circuits.grow(start, Options { seed: each(0..20), bend_percent: 40 })
   expect track.placements.map(placement => placement.entry.height).min() == 0
   expect track.leftover == [0, 10, 0]
 }
 
 test "most circuits from the README's box cross themselves" {
-  start = try circuits.smallest_loop(boxes(1), floor)
+  start = try circuits.smallest_loop(readme_box(), floor)
   tracks = List.filled_by(20, seed => circuits.grow(start, Options { seed, patience: 2 }))
   expect tracks.count(track => not track.overpasses().is_empty()) > 10
 }
 
 test "a loop that starts above height 0, with no floor, keeps its own ground level" {
-  start = try circuits.smallest_loop(boxes(1), start: Pose { height: 5 })
+  start = try circuits.smallest_loop(readme_box(), start: Pose { height: 5 })
   track = circuits.grow(start, Options { seed: each(0..10), bend_percent: 40 })
   expect track.placements.any(placement => placement.entry.height == 5)
 }
 
 test "a circuit of over a thousand pieces uses them all" {
-  start = try circuits.smallest_loop(boxes(20))
+  start = try circuits.smallest_loop(readme_box(20))
   expect circuits.grow(start, Options { patience: 2 }).leftover == [0, 0, 0]
 }
 
 test "a loop of one's own can be grown by hand, and a refusal can be shown" {
-  kit = boxes(1)
+  kit = readme_box()
   (straight, bend) = (kit.step("straight"), kit.step("bend"))
   var track = Track(kit, [bend; 4])
   runs = circuits.interchangeable(kit, [bend, bend], 4)
@@ -83,7 +70,7 @@ test "a size that needs the whole box empties it, whatever the mix" {
 
 test "a size is reached first, and then the nearest mix that the box has for it" {
   (bend_percent, bends) = each((0, 20), (100, 30))
-  start = try circuits.smallest_loop(boxes(1), floor)
+  start = try circuits.smallest_loop(readme_box(), floor)
   track = circuits.grow(start, Options { seed: each(0..10), size: 50, bend_percent })
   expect track.placements.size == 50
   expect track.steps().count(step => step.piece == 1) == bends
@@ -96,7 +83,7 @@ test "a substitution by hand may shorten a track" {
 }
 
 test "substitutions by hand may lift a track off the ground" {
-  kit = boxes(1)
+  kit = readme_box()
   (on, bend, up) = (kit.step("straight"), kit.step("bend"), kit.step("ramp"))
   var track = Track(kit, [up, bend, bend, on, on, bend, bend, up.reversed()], floor)
   track.substitute(7, 2, [on, on])
@@ -106,11 +93,8 @@ test "substitutions by hand may lift a track off the ground" {
 // Three tight bends and a wide one, whose only loop takes `2 * width` straights.
 fn lopsided(width: Int) -> Kit {
   exit = Connector { cell: Cell { x: width, y: width }, heading: :north }
-  Kit([
-    Piece { name: "straight", quantity: 2 * width },
-    Piece { name: "bend", quantity: 3, exit: Connector { heading: :north } },
-    Piece { name: "wide bend", quantity: 1, footprint: [Cell {}, exit.cell], exit },
-  ])
+  wide = Piece { name: "wide bend", quantity: 1, footprint: [Cell {}, exit.cell], exit }
+  plain_box(2 * width, 3, [wide])
 }
 
 test "a starting loop has up to eight pieces, unless more are asked for" {
@@ -135,7 +119,7 @@ test "ramps that a flat site can't take don't keep the other pieces in the box" 
 test "with no size, straights that can't be laid aren't made up for with bends" {
   // No loop can have a ramp that only climbs, nor any ramp on a flat site.
   climb = Piece { name: "ramp", quantity: 6, rise: 1, is_reversible: false }
-  (kit, site) = each((Kit(boxes(1).pieces[..2] + [climb]), floor), (boxes(1), flat))
+  (kit, site) = each((plain_box(24, 30, [climb]), floor), (readme_box(), flat))
   start = try circuits.smallest_loop(kit, site)
   track = circuits.grow(start, Options { seed: each(0..5), bend_percent: 40 })
   expect track.leftover == [0, 14, 6]
@@ -143,7 +127,7 @@ test "with no size, straights that can't be laid aren't made up for with bends" 
 
 test "with no size, bends that can't be laid aren't made up for with straights" {
   shelf = Site { ..flat, y: Span { low: 0, high: 1 } }
-  start = try circuits.smallest_loop(boxes(1), shelf)
+  start = try circuits.smallest_loop(readme_box(), shelf)
   track = circuits.grow(start, Options { seed: each(0..5), bend_percent: 25 })
   expect track.leftover == [12, 26, 6]
 }
@@ -167,26 +151,26 @@ fn heights(track: Track) -> List<Int> { track.placements.map(placement => placem
 const tabletop = Site { x: span(0, 19), y: span(0, 9), height: span(0, 2) }
 
 test "a table whose corner is the origin has a starting loop, which grows" {
-  start = circuits.smallest_loop(boxes(1), tabletop) else panic("four bends fit")
+  start = circuits.smallest_loop(readme_box(), tabletop) else panic("four bends fit")
   expect start.leftover == [24, 26, 6] and heights(start) == [0; 4]
   expect circuits.grow(start, Options { seed: each(0..10), bend_percent: 40 }).placements.size == 50
 }
 
 test "a start that's given is kept, even if no loop passes through it" {
-  expect circuits.smallest_loop(boxes(1), tabletop, Pose {}) is none
+  expect circuits.smallest_loop(readme_box(), tabletop, Pose {}) is none
 
   start = Pose { cell: Cell { x: 1 } }
-  track = try circuits.smallest_loop(boxes(1), tabletop, start)
+  track = try circuits.smallest_loop(readme_box(), tabletop, start)
   expect track.placements.size == 4 and track.placements[0].entry == start
 }
 
 test "a starting loop is found far from the origin, if there's room for it" {
   ledge = Site { x: span(100, 101), y: span(-8, -7), height: span(3, 5) }
-  track = circuits.smallest_loop(boxes(1), ledge) else panic("four bends fit")
+  track = circuits.smallest_loop(readme_box(), ledge) else panic("four bends fit")
   expect track.leftover == [24, 26, 6] and heights(track) == [3; 4]
 
   plank = Site { x: span(0, 19), y: span(0, 0), height: span(0, 5) }
-  expect circuits.smallest_loop(boxes(1), plank) is none
+  expect circuits.smallest_loop(readme_box(), plank) is none
 }
 
 test "a starting loop is turned to fit the site" {
@@ -199,31 +183,22 @@ test "a starting loop is turned to fit the site" {
 }
 
 test "a starting loop begins at the origin if it can" {
-  track = try circuits.smallest_loop(boxes(1), floor)
+  track = try circuits.smallest_loop(readme_box(), floor)
   expect track.steps() == [track.kit.step("bend"); 4] and track.placements[0].entry == Pose {}
 }
 
 test "a starting loop is put clear of the edges, where even bends alone can grow it" {
   site = each(tabletop, Site { x: Span { low: 0 }, y: Span { low: 0 } })
-  start = try circuits.smallest_loop(box_with(0, 28, []), site)
+  start = try circuits.smallest_loop(plain_box(0, 28), site)
   expect circuits.grow(start).placements.size == 28
 }
 
 test "a smaller loop elsewhere comes before a larger one through the origin" {
   exit = Connector { cell: Cell { y: 2 }, heading: :west }
   hairpin = Piece { name: "hairpin", quantity: 2, footprint: [Cell {}, exit.cell], exit }
-  (kit, shelf) = (box_with(0, 4, [hairpin]), Site { y: span(0, 1) })
+  (kit, shelf) = (plain_box(0, 4, [hairpin]), Site { y: span(0, 1) })
   expect circuits.smallest_loop(kit, shelf, Pose {})?.placements.size == 4
   expect circuits.smallest_loop(kit, shelf)?.placements.size == 2
-}
-
-fn box_with(straights: Int, bends: Int, others: [Piece]) -> Kit {
-  plain: List<Piece> = [
-    Piece { name: "straight", quantity: straights },
-    Piece { name: "bend", quantity: bends, exit: Connector { heading: :north } },
-  ]
-
-  Kit(plain + others)
 }
 
 fn ramps_of(rises: [Int], quantity: Int) -> List<Piece> {
@@ -241,29 +216,29 @@ fn stations() -> List<Piece> {
 }
 
 test "three odd ramps stay in the box, and nothing else does" {
-  start = try circuits.smallest_loop(box_with(200, 20, ramps_of([1, 2, 4], 1)), floor)
+  start = try circuits.smallest_loop(plain_box(200, 20, ramps_of([1, 2, 4], 1)), floor)
   options = Options { seed: each(0..10), size: each(none, some(220)) }
   expect circuits.grow(start, options).leftover == [0, 0, 1, 1, 1]
 }
 
 test "a ramp with no partner stays in the box, and nothing else does" {
-  start = try circuits.smallest_loop(box_with(200, 20, ramps_of([1], each(1, 3))), floor)
+  start = try circuits.smallest_loop(plain_box(200, 20, ramps_of([1], each(1, 3))), floor)
   expect circuits.grow(start, Options { seed: each(0..10) }).leftover == [0, 0, 1]
 }
 
 test "stations that are as wide as the shelf stay in the box, and nothing else does" {
   shelf = Site { ..flat, y: Span { low: 0, high: 1 } }
-  start = try circuits.smallest_loop(box_with(40, 4, stations()), shelf)
+  start = try circuits.smallest_loop(plain_box(40, 4, stations()), shelf)
   expect circuits.grow(start, Options { seed: each(0..10) }).leftover == [0, 0, 1, 1, 1]
 }
 
 test "stations and ramps that can be laid are used" {
   (others, size) = each((stations(), 51), (ramps_of([1, 2, 4], 2), 54))
-  start = try circuits.smallest_loop(box_with(40, 8, others), floor)
+  start = try circuits.smallest_loop(plain_box(40, 8, others), floor)
   expect circuits.grow(start, Options { seed: each(0..10) }).placements.size == size
 }
 
 test "odd ramps don't keep a box of bends from growing" {
-  start = try circuits.smallest_loop(box_with(0, 28, ramps_of([1, 2, 4], 1)), floor)
+  start = try circuits.smallest_loop(plain_box(0, 28, ramps_of([1, 2, 4], 1)), floor)
   expect circuits.grow(start, Options { seed: each(0..10) }).placements.size == 28
 }
