@@ -1,3 +1,4 @@
+import ../tests/ranges { Middling, UpTo12 }
 import ./grid { Heading }
 import ./kit { Kit }
 import ./model
@@ -131,12 +132,10 @@ test "a loop that begins up high, and only dips to the ground, grows and stays o
   expect track.placements.any(placement => placement.entry.height == -1)
 }
 
-type Few = Int where 0 <= it <= 12
-
 test "when a size is asked for, a mix never costs a piece" (
-  spares: (Few, Few, Few),
-  unwanted: Few,
-  room: Few,
+  spares: (UpTo12, UpTo12, UpTo12),
+  unwanted: UpTo12,
+  room: UpTo12,
   bend_percent: Percent,
   seed: Int,
 ) {
@@ -187,7 +186,7 @@ fn Misfit.piece(self, is_bend: Bool, quantity: Int) -> Piece {
 }
 
 test "a piece that's too large for the site makes no difference to the circuit" (
-  spares: (Few, Few, Few),
+  spares: (UpTo12, UpTo12, UpTo12),
   misfit: Misfit,
   is_bend: Bool,
   bend_percent: Percent?,
@@ -203,10 +202,8 @@ test "a piece that's too large for the site makes no difference to the circuit" 
 // Why a circuit can't have as many pieces of one kind as the box has.
 type Obstacle = too_large(Misfit) | only_climbs | narrow_shelf
 
-type Middling = Int where 25 <= it <= 75
-
 test "with no size, the mix is kept, whichever pieces can't be laid" (
-  spares: (Few, Few, Few),
+  spares: (UpTo12, UpTo12, UpTo12),
   obstacle: Obstacle,
   is_bend: Bool,
   bend_percent: Middling,
@@ -262,8 +259,8 @@ fn Spare.piece(self, n: Int, is_bend: Bool) -> (Piece, Int) {
 }
 
 test "pieces that can't be laid keep no others in the box" (
-  pairs: Few,
-  kinds: Few,
+  pairs: UpTo12,
+  kinds: UpTo12,
   spare: Spare,
   is_bend: Bool,
   has_size: Bool,
@@ -313,8 +310,8 @@ test "pieces that can't be laid don't cost the others the long runs that they ne
 test "with supports, every substitution keeps the track standing, whatever the pieces" (
   a: Odd,
   b: Odd,
-  blocks: Few,
-  span: Few,
+  blocks: UpTo12,
+  span: UpTo12,
   seed: Int,
 ) {
   kit = Kit(sample_kit(8, 12, 6).pieces + [a.piece("a"), b.piece("b")])
@@ -331,7 +328,7 @@ test "with supports, every substitution keeps the track standing, whatever the p
 test "a track can be turned round between any two substitutions, whatever the pieces" (
   a: Odd,
   b: Odd,
-  limits: (Few, Few)?,
+  limits: (UpTo12, UpTo12)?,
   seed: Int,
 ) {
   kit = Kit(sample_kit(8, 12, 6).pieces + [a.piece("a"), b.piece("b")])
@@ -371,8 +368,8 @@ test "a raised loop that took all of the blocks comes down to the floor, and kee
 }
 
 test "with supports, a mix still costs no piece, and a ramp that needs a cellar changes nothing" (
-  spares: (Few, Few, Few),
-  blocks: Few,
+  spares: (UpTo12, UpTo12, UpTo12),
+  blocks: UpTo12,
   bend_percent: Percent,
   seed: Int,
 ) {

@@ -1,4 +1,5 @@
 import ../circuits
+import ../tests/ranges { UpTo8 }
 import ./grid { Heading }
 import ./model
 import ./piece { Connector, Piece }
@@ -192,12 +193,10 @@ fn hilly_kit(a: Odd, rise: Small) -> Kit {
   Kit(sample_kit(2, 3).pieces[..2] + [a.piece("a"), spiral])
 }
 
-type Handful = Int where 0 <= it <= 8
-
 test "with supports, a loop is as small as any that stands, with a start or without" (
   a: Odd,
   rise: Small,
-  blocks: Handful,
+  blocks: UpTo8,
   may_hang: Bool,
   lowest: Small,
   height: Small,

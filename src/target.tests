@@ -1,3 +1,4 @@
+import ../tests/ranges { UpTo9 }
 import ./samples { circle, down, figure_eight, left, sample_kit, straight, up }
 import ./site { Site, Supports }
 
@@ -14,10 +15,8 @@ test "with no size, a track grows until the box can't keep up the mix" {
   expect size_for(none, 0) == 30 + 4
 }
 
-type Few = Int where 0 <= it <= 9
-
 test "a box that's mostly bends is aimed at all that leave it within a piece of the mix" (
-  straights: Few,
+  straights: UpTo9,
   percent: Percent,
 ) {
   // At 100% the straights stay in the box, and any mix has room for the loop's four bends.

@@ -1,9 +1,10 @@
 // On supports, nothing that can be done to a track may take a time that grows faster than its
 // pieces' footprints do. With footprints this large, that would be hundreds of times as long.
 
-import circuits { Cell, Kit, Piece, Site, Step, Supports, Track }
-import unix
-import ../tests/boxes { box_of_tiles }
+import circuits { Cell, Kit, Piece, Site, Track }
+import ../tests/boxes { box_of_tiles, held_up }
+import ../tests/spelling { spelled }
+import ../tests/timing { cpu_time }
 
 const most_times_as_long = 10
 
@@ -17,9 +18,9 @@ fn main() -> u8 {
       .map(tile => Piece { ..tile, footprint: repeated(tile.footprint, copies) }))
     for job in Job.all {
       loose = time_of(job, kit, Site {})
-      held_up = time_of(job, kit, Site { supports: Supports { blocks: 2, span: 2 } })
-      Console.print("{job.name}, cells listed {copies} times: {loose}, and {held_up} on supports")
-      if held_up > loose * most_times_as_long + 100ms { has_failed = true }
+      supported = time_of(job, kit, held_up(2, span: 2))
+      Console.print("{job.name}, cells listed {copies} times: {loose}, and {supported} on supports")
+      if supported > loose * most_times_as_long + 100ms { has_failed = true }
     }
   }
 
@@ -32,27 +33,20 @@ fn repeated(cells: [Cell], copies: Size) -> List<Cell> {
 
 // Times a job on a loop whose pieces 1 and 2 are a bridge, with pieces 8 and 9 under them.
 fn time_of(job: Job, kit: Kit, site: Site) -> Duration {
-  (on, left, up) = (Step { piece: 0 }, Step { piece: 1 }, Step { piece: 2 })
-  (right, down) = (left.reversed(), up.reversed())
-  steps = [up, on, on, down, left, left, on, left, right, right, left, on, left, left]
+  steps = spelled("U S S D L L S L R R L S L L")
   var track = Track(kit, steps, site)
 
   began = cpu_time()
   match job {
     :lay => _ = Track(kit, steps, site)
     :swap_under_a_bridge => {
-      track.substitute(7, 4, [on, on])
-      track.substitute(7, 2, [left, right, right, left])
+      track.substitute(7, 4, spelled("S S"))
+      track.substitute(7, 2, spelled("L R R L"))
     }
-    :swap_a_bridge => track.substitute(0, 4, [up, on, on, down])
+    :swap_a_bridge => track.substitute(0, 4, spelled("U S S D"))
     :turn_round => _ = track.turned_round()
   }
 
   if track.placements.size != steps.size { panic("each job leaves the same loop") }
   cpu_time() - began
-}
-
-// Other tests run beside this one, so the wall clock wouldn't do.
-fn cpu_time() -> Duration {
-  Duration.from_ms(unix.Process.read_clock(:thread) / 1_000_000)
 }

@@ -61,6 +61,12 @@ pub fn grown(pieces: [Piece], options: Options, site: Site = Site {}) -> (Int, I
   (track.placements.size, track.steps().count(step => pieces[step.piece].is_bend()))
 }
 
+// Says whether such a circuit is within two pieces of this mix.
+pub fn is_near_mix(counts: (Int, Int), bend_percent: Int) -> Bool {
+  (size, bends) = counts
+  (100 * bends - bend_percent * size).abs() <= 200
+}
+
 // The README's box, with each piece a square tile that has this odd number of cells on a side.
 pub fn box_of_tiles(side: Int) -> List<Piece> {
   half = side / 2

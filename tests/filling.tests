@@ -1,28 +1,30 @@
-// Tests that growth doesn't leave bends in the box that it could have laid. The boxes of many
-// kinds are slow to grow in a test, so slow/more_seeds.stet has the rest of their seeds.
+// Tests that growth doesn't leave bends in the box that it could have laid.
 
-import circuits { Options, Site, Supports }
-import ./boxes { bend, box_of_41_kinds, box_of_81_kinds, grown, straight, straights, table_of }
+import circuits { Options }
+import ./boxes { bend, box_of_41_kinds, grown, straight, straights, table_of }
+import ./ranges { UpTo4 }
+import ./trials { Trial }
 
 test "a box of 41 kinds is nearly emptied" {
-  expect grown(box_of_41_kinds(), Options { seed: each(0..2) }).0 >= 175
+  trial = Trial.kinds_41
+  expect trial.accepts(trial.run(each(0..2)))
 }
 
 test "a box of 41 kinds is nearly emptied on supports" {
-  site = Site { supports: Supports { blocks: 1_000 } }
-  expect grown(box_of_41_kinds(), Options { seed: each(0..2) }, site).0 >= 175
+  trial = Trial.kinds_41_on_supports
+  expect trial.accepts(trial.run(each(0..2)))
 }
 
 test "a box of 41 kinds gives nearly all that 40% bends allows" {
   set_time_limit(120s)
-  (size, bends) = grown(box_of_41_kinds(), Options { seed: each(0..2), bend_percent: 40 })
-  expect size >= 125 and 38 * size <= 100 * bends <= 43 * size
+  trial = Trial.kinds_41_in_a_mix
+  expect trial.accepts(trial.run(each(0..2)))
 }
 
 test "a box of 81 kinds gives nearly all that 40% bends allows" {
   set_time_limit(120s)
-  (size, bends) = grown(box_of_81_kinds(), Options { seed: each(0..2), bend_percent: 40 })
-  expect size >= 240 and 39 * size <= 100 * bends <= 41 * size
+  trial = Trial.kinds_81_in_a_mix
+  expect trial.accepts(trial.run(each(0..2)))
 }
 
 test "a size that straights alone could fill still gets bends from a box of 41 kinds" {
@@ -46,16 +48,14 @@ test "wide bends on a narrow table give more than a plain oval" {
   expect grown([straight(24), bend(30, arm: 4)], options, table_of(48, 17)).0 >= 40
 }
 
-type Few = Int where 0 <= it <= 4
-
 // What a user may ask for, on a site with no edges.
 type Request = whole_box | size_that_needs_bends | as_many_bends_as_straights
 
 test "on an open site, more kinds of straight or ramp keep no bends in the box" (
-  arm: Few,
-  shortest: Few,
-  spacing: Few,
-  more_lengths: Few,
+  arm: UpTo4,
+  shortest: UpTo4,
+  spacing: UpTo4,
+  more_lengths: UpTo4,
   request: Request,
   seed: Int,
 ) {
@@ -77,9 +77,9 @@ test "on an open site, more kinds of straight or ramp keep no bends in the box" 
 }
 
 test "on a table, taking any mix doesn't give a far smaller circuit than asking for bends" (
-  arm: Few,
-  spare_width: Few,
-  more_straights: Few,
+  arm: UpTo4,
+  spare_width: UpTo4,
+  more_straights: UpTo4,
   seed: Int,
 ) {
   (reach, options) = (3 + arm % 3, Options { seed, patience: 10 })

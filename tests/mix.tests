@@ -1,20 +1,20 @@
 // Tests which pieces stay in the box for the sake of the mix, when no size is given.
 
 import circuits { Options, Piece }
-import ./boxes { bend, box_of_81_kinds, grown, straight, straights }
+import ./boxes { bend, grown, is_near_mix, straight, straights }
+import ./ranges { Middling, UpTo4 }
+import ./trials { Trial }
 
-// slow/more_seeds.stet has the other seeds.
 test "a box of 81 kinds keeps its mix, even if its runs are too short to add a bend" {
   set_time_limit(120s)
-  options = Options { seed: each(1, 2), bend_percent: 40, longest_run: 4 }
-  (size, bends) = grown(box_of_81_kinds(), options)
-  expect (100 * bends - 40 * size).abs() <= 200
+  trial = Trial.kinds_81_in_short_runs
+  expect trial.accepts(trial.run(each(1, 2)))
 }
 
 test "a smaller circuit that keeps the mix is preferred to one whose spare bends are stuck" {
   pieces = straights([5, 8, 11, 14, 17], [0, 1]) + [bend(60, arm: 4)]
-  (size, bends) = grown(pieces, Options { seed: 129, bend_percent: 28, longest_run: 4 })
-  expect (100 * bends - 28 * size).abs() <= 200
+  options = Options { seed: 129, bend_percent: 28, longest_run: 4 }
+  expect is_near_mix(grown(pieces, options), 28)
 }
 
 test "at an extreme mix, a large circuit isn't given up for a few spare bends" {
@@ -22,16 +22,13 @@ test "at an extreme mix, a large circuit isn't given up for a few spare bends" {
   expect grown(pieces, Options { seed: each(0..2), bend_percent: 2 }).0 == 224
 }
 
-type Few = Int where 0 <= it <= 4
-type Middling = Int where 25 <= it <= 75
-
 // Why one kind of piece runs out, though the box has plenty.
 type Shortage = runs_are_short | bends_only_climb | straights_only_climb
 
 test "on an open site, pieces that would only spoil the mix stay in the box" (
-  arm: Few,
-  spacing: Few,
-  more_lengths: Few,
+  arm: UpTo4,
+  spacing: UpTo4,
+  more_lengths: UpTo4,
   shortage: Shortage,
   bend_percent: Middling,
   seed: Int,
@@ -72,6 +69,6 @@ test "straights that can't be laid don't cost the bends that are within a piece 
 
 test "bends that are rounded up don't hide a surplus" {
   pieces = straights(List.filled_by(7, n => 5 + n), [0, 1]) + [bend(60, arm: 3)]
-  (size, bends) = grown(pieces, Options { seed: 99, bend_percent: 26, longest_run: 4, patience: 2 })
-  expect (100 * bends - 26 * size).abs() <= 200
+  options = Options { seed: 99, bend_percent: 26, longest_run: 4, patience: 2 }
+  expect is_near_mix(grown(pieces, options), 26)
 }
