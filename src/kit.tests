@@ -16,6 +16,16 @@ test "a list with a faulty piece is refused" {
   expect Kit([Piece { ..good, exit: outside }]) fails :end_outside_footprint("a")
 }
 
+test "each fault is shown with its piece's name" {
+  expect "{KitError.duplicate_name("a")}" == "two pieces are named a"
+  expect "{KitError.negative_quantity("a")}" == "the quantity of a is negative"
+  expect "{KitError.number_too_large("a")}"
+    == "a quantity, coordinate or rise of a doesn't fit in 32 bits"
+  expect "{KitError.end_outside_footprint("a")}"
+    == "the entry or the exit of a is outside its footprint"
+  expect "{KitError.unknown_name("b")}" == "no piece is named b"
+}
+
 test "pieces are found by name, and only laid the ways that they can go" {
   kit = sample_kit(1, 1)
   expect kit.step("ramp") == up

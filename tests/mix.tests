@@ -1,7 +1,7 @@
 // Tests which pieces stay in the box for the sake of the mix, when no size is given.
 
 import circuits { Options, Piece }
-import ./boxes { bend, grown, is_near_mix, straight, straights }
+import ./boxes { bend, floor, grown, is_near_mix, readme_box, straight, straights }
 import ./ranges { Middling, UpTo4 }
 import ./trials { Trial }
 
@@ -65,6 +65,12 @@ test "straights that can't be laid don't cost the bends that are within a piece 
   (bend_percent, size) = each((99, 96), (96, 24))
   pieces = [bend(200), climbing(straight(each(0, 1, 150)))]
   expect grown(pieces, Options { bend_percent }).0 == size
+}
+
+test "the README's box rounds its bends down, and one that's short of straights rounds them up" {
+  seed = each(0..20)
+  expect grown(readme_box().pieces, Options { seed, bend_percent: 45 }, floor) == (54, 24)
+  expect grown([straight(2), bend(40)], Options { seed, bend_percent: 90 }) == (28, 26)
 }
 
 test "bends that are rounded up don't hide a surplus" {

@@ -2,7 +2,7 @@
 
 import circuits { Cell, Pillar, Step }
 
-// A straight, a bend, a ramp and a piece that's added to the box, each entry first and exit first.
+// A straight, a bend, a ramp and two pieces that are added to the box, entry first and exit first.
 pub table step_of(letter: Char) -> Step {
   'S'  => Step { piece: 0 }
   's'  => Step { piece: 0, is_reversed: true }
@@ -12,6 +12,8 @@ pub table step_of(letter: Char) -> Step {
   'D'  => Step { piece: 2, is_reversed: true }
   'X'  => Step { piece: 3 }
   'x'  => Step { piece: 3, is_reversed: true }
+  'Y'  => Step { piece: 4 }
+  'y'  => Step { piece: 4, is_reversed: true }
   else => panic("no piece has that letter")
 }
 

@@ -97,6 +97,12 @@ test "a one-way piece keeps a circuit from turning round, unless it's in the box
   expect Track(kit, spelled("S L L S L L")).turned_round().steps() == spelled("s R R s R R")
 }
 
+test "the refusal names the first one-way piece in the new order" {
+  kit = readme_box_with(["x", "y"].map(name => Piece { name, quantity: 1, is_reversible: false }))
+  (letters, first) = each(("S X L L S Y L L", step_of('y')), ("X S L L S Y L L", step_of('x')))
+  expect Track(kit, spelled(letters)).turned_round() fails :bad_step(first)
+}
+
 test "a circuit turns round even if its new start is beyond 32 bits" {
   highest = Int(i32.max_value())
   track = Track(readme_box(), spelled("U L L D L L"), start: Pose { height: highest })

@@ -1,7 +1,8 @@
 // Uses the package as an importer sees it.
 
 import circuits { Cell, Connector, Kit, Options, Piece, Pose, Site, Span, Track }
-import ./boxes { floor, plain_box, readme_box }
+import ./boxes { floor, plain_box, readme_box, readme_box_with, table_of }
+import ./spelling { spelled }
 
 const flat = Site { height: Span { low: 0, high: 0 } }
 
@@ -88,6 +89,14 @@ test "substitutions by hand may lift a track off the ground" {
   var track = Track(kit, [up, bend, bend, on, on, bend, bend, up.reversed()], floor)
   track.substitute(7, 2, [on, on])
   expect track.placements.all(placement => placement.entry.height == 1)
+}
+
+test "track may run through a jump's gap at the same height, and that's no overpass" {
+  exit = Connector { cell: Cell { x: 2 } }
+  jump = Piece { name: "jump", quantity: 1, footprint: [Cell {}, exit.cell], exit }
+  track = Track(readme_box_with([jump]), spelled("X L L S L S R S R R"))
+  expect track.placements[5].cells == [Cell { x: 1 }] and track.placements[5].entry.height == 0
+  expect track.overpasses().is_empty()
 }
 
 // Three tight bends and a wide one, whose only loop takes `2 * width` straights.
@@ -191,6 +200,13 @@ test "a starting loop is put clear of the edges, where even bends alone can grow
   site = each(tabletop, Site { x: Span { low: 0 }, y: Span { low: 0 } })
   start = try circuits.smallest_loop(plain_box(0, 28), site)
   expect circuits.grow(start).placements.size == 28
+}
+
+test "a starting loop is 16 cells clear of the edges, or else in the middle of the site" {
+  (site, cell) =
+    each((table_of(100, 100), Cell { x: 17, y: 16 }), (table_of(20, 10), Cell { x: 10, y: 4 }))
+  track = try circuits.smallest_loop(readme_box(), site)
+  expect track.steps() == spelled("L L L L") and track.placements[0].entry == Pose { cell }
 }
 
 test "a smaller loop elsewhere comes before a larger one through the origin" {
