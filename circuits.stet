@@ -5,6 +5,7 @@ pub module
 import ./src/grid { origin }
 import ./src/growth
 import ./src/kit
+import ./src/options
 import ./src/overpass
 import ./src/piece
 import ./src/refusal
@@ -38,9 +39,9 @@ pub type Pillar = scaffold.Pillar
 pub type Refusal = refusal.Refusal
 pub type Track = track.Track
 
-pub type Options = growth.Options
+pub type Options = options.Options
 pub type Percent = target.Percent
-pub type RunLength = growth.RunLength
+pub type RunLength = options.RunLength
 
 // Returns a loop with as few pieces as possible, or none if the kit can't make one of up to
 // `longest` pieces on this site. If the site has supports, only loops that stand on them count, and

@@ -1,43 +1,11 @@
-// Grows a track by random substitutions. Track.substitute decides whether each is legal, so nothing
-// here can break a track's rules. Growth adds two: it loses no pieces, and it stays on the ground.
+// Decides which searches to run, and when to start over. grower.stet makes the swaps.
 
-import random
-import ./catalog { Catalog }
-import ./grid { Pose }
-import ./piece { Step }
+import ./bends_first { regrow_bends_first }
+import ./grower { can_grow, grow_once, is_grown_from }
+import ./options { Options }
 import ./rules { is_ground_level, touches }
-import ./site { Span }
-import ./target { Percent, Tally, Target }
+import ./target { Target }
 import ./track { Track }
-
-pub type RunLength = Int where it >= 1
-
-pub data Options {
-  // The same track, options and seed always give the same circuit.
-  seed: Int = 0,
-  // How many pieces in a hundred should be bends. With none, any mix will do.
-  bend_percent: Percent? = none,
-  // The most pieces to grow to. With none, it's as many as the box can supply in that mix.
-  size: Size? = none,
-  // The most pieces on either side of a substitution. With none, it's from 4 to 10, and the lower
-  // the more kinds are in use. Time and memory rise steeply with it.
-  longest_run: RunLength? = none,
-  // Growth ends once this many rounds in a row have gained less than 2% between them.
-  patience: Size = 20,
-}
-
-// A round makes this many attempts for each piece of the track, and more on a small track, whose
-// few ways to grow are hard to hit.
-const attempts_per_piece = 10
-const extra_attempts = 4_000
-
-// A gain is only progress if it's this much of the track's size. On a crowded site, there's room
-// for one more piece now and then for a very long time.
-const progress_percent = 2
-
-// A step away from the target of this many hundredths of a piece is taken one time in e. Without
-// such steps, a track that has boxed itself in would stay that way.
-const temperature = 50.0
 
 pub fn grow(take start: Track, options: Options) -> Track {
   claim result.kit.pieces == old start.kit.pieces and result.site == old start.site
@@ -55,27 +23,14 @@ pub fn grow(take start: Track, options: Options) -> Track {
     return keep_to_mix(start, goal, options)
   }
 
-  grown = fill(start, goal, options)
+  grown = grow_or_retry_bends_first(start, goal, options)
   if goal.bend_percent is none or goal.shortfall(grown.placements.size) == 0 { return grown }
 
   // A search that favors a mix seldom draws the other kind of piece, and can box itself in, so one
   // that ignores the mix may get further.
-  unmixed = fill(start, Target { ..goal, bend_percent: none }, options)
+  unmixed = grow_or_retry_bends_first(start, Target { ..goal, bend_percent: none }, options)
   if unmixed.placements.size <= grown.placements.size { return grown }
-  approach(unmixed, goal, options)
-}
-
-// What each search needs of the track that it starts from.
-spec fn can_grow(start: Track, goal: Target) -> Bool {
-  start.placements.size <= goal.size and touches(start.placements, goal.ground_level)
-}
-
-// What each search promises of the track that it returns.
-spec fn is_grown_from(grown: Track, start: Track, goal: Target) -> Bool {
-  grown.kit.pieces == start.kit.pieces
-    and grown.site == start.site
-    and grown.placements.size >= min(goal.firm_size, start.placements.size)
-    and can_grow(grown, goal)
+  grow_or_retry_with_fewer_kinds(unmixed, goal, options)
 }
 
 // Grows as large a track as the box can supply in the goal's mix.
@@ -83,12 +38,14 @@ fn keep_to_mix(start: Track, goal: Target, options: Options) -> Track {
   proved require can_grow(start, goal)
   claim is_grown_from(result, start, goal)
 
-  var grown = approach(start, goal, options)
+  var grown = grow_or_retry_with_fewer_kinds(start, goal, options)
 
   // That search takes any piece that it can lay, which fills a site best. But where it can't lay
   // enough of one kind, it makes up the number with the other, which only a given size excuses.
   strict = goal.made_strict(target.used(grown))
-  if goal.mismatch(target.used(grown)) >= 100 { grown = approach(grown, strict, options) }
+  if goal.mismatch(target.used(grown)) >= 100 {
+    grown = grow_or_retry_with_fewer_kinds(grown, strict, options)
+  }
 
   regrown = regrow_bends_first(start, target.used(grown), goal, options)
   var latest = regrown else grown
@@ -107,7 +64,7 @@ fn keep_to_mix(start: Track, goal: Target, options: Options) -> Track {
     if not strict.has_surplus(laid, start) { break }
 
     // By now it's known how many of the scarcer kind can be laid, and so what size to stop at.
-    latest = fill(start, strict.limited_to(laid, start), options)
+    latest = grow_or_retry_bends_first(start, strict.limited_to(laid, start), options)
   }
 
   if must_keep_mix and strict.has_surplus(target.used(grown), start) { return latest }
@@ -118,335 +75,33 @@ fn keep_to_mix(start: Track, goal: Target, options: Options) -> Track {
 const most_restarts = 3
 
 // Grows a track, and starts over if that leaves bends in the box.
-fn fill(start: Track, goal: Target, options: Options) -> Track {
+fn grow_or_retry_bends_first(start: Track, goal: Target, options: Options) -> Track {
   proved require can_grow(start, goal)
   claim is_grown_from(result, start, goal)
 
-  grown = approach(start, goal, options)
+  grown = grow_or_retry_with_fewer_kinds(start, goal, options)
   regrown = regrow_bends_first(start, target.used(grown), goal, options) else return grown
 
   // A tie goes to the track that had its bends laid first.
   goal.better_of(regrown, grown)
 }
 
-// Straights go in far more easily than bends, and leave long sides that no short run can bend, or
-// no room for a wide one. So if a search has `laid` too few bends, this lays them first, and then
-// the rest of the box. Returns none if there's no need, or if that lays no more of them.
-fn regrow_bends_first(start: Track, laid: Tally, goal: Target, options: Options) -> Track? {
-  proved require can_grow(start, goal)
-  claim if result is some(regrown) { is_grown_from(regrown, start, goal) }
-
-  stock = target.usable(start)
-  wanted = goal.bends_wanted(laid, stock)
-  if is_plain(start) or not lacks_bends(laid, wanted) { return none }
-  if goal.is_met_by(laid) and laid.bends > target.used(start).bends { return none }
-
-  // These searches are on top of a whole one, and a site that's too small has them all in vain.
-  hasty = Options { ..options, patience: options.patience.ceil_div(2) }
-  bends_first = goal.with_bends_first(wanted, start.placements.size)
-  var winding = copy start
-  for kinds in handfuls {
-    invariant is_grown_from(winding, start, bends_first)
-
-    set_aside = beyond_handful(start, kinds)
-    winding = search(winding, bends_first, hasty, set_aside).0
-    if set_aside.is_empty() or not lacks_bends(target.used(winding), wanted) { break }
-  }
-
-  bends = target.used(winding).bends
-  if bends <= laid.bends { return none }
-
-  // If the whole kit's runs are shorter than a handful's, a bend that came out might never go back
-  // in. Otherwise it's best to let it, as that can free a track that's wedged between two edges.
-  var rest = goal.limited_to(Tally { ..stock, bends }, winding)
-  if not beyond_handful(start, handfuls[0]).is_empty() { rest.fewest_bends = bends }
-  search(winding, rest, hasty).0
-}
-
-// Says whether the box has just a few kinds of piece, all of one cell, as the README's has. Then
-// runs are long and a bend fits wherever a straight does, so the order hardly matters.
-fn is_plain(track: Track) -> Bool {
-  kinds = target.usable_kinds(track)
-  kinds.size <= 3 and kinds.all(at => track.kit.pieces[at].footprint.size == 1)
-}
-
-// Bends mostly go in by pairs, and a few out of thousands aren't worth another search.
-fn lacks_bends(laid: Tally, wanted: Int) -> Bool {
-  missing = wanted - laid.bends
-  missing >= 2 and 100 * missing >= wanted * progress_percent
-}
-
-// Bends can need runs that are longer than a varied kit's catalog has, so they're laid with only
-// this many kinds of level straight, and as many of ramp. Each handful goes on from the one before,
-// with shorter runs but more lengths to choose from.
-const handfuls = [1, 3, 9]
-
-// Returns the positions in the kit of the straights that such a handful leaves out. It has those
-// that are on the track, and then the smallest of those that can be laid in opposite pairs.
-fn beyond_handful(track: Track, kinds: Size) -> Set<Int> {
-  pieces = track.kit.pieces[..]
-  var unused = target.usable_kinds(track).filter(at => {
-    not pieces[at].is_bend() and track.leftover[at] == pieces[at].quantity
-  })
-
-  unused.sort_by(at => {
-    piece = pieces[at]
-    (not piece.is_reversible, piece.quantity < 2, piece.footprint.size, piece.rise.abs())
-  })
-
-  var beyond = Set<Int>()
-  for _, group in unused.group_by(at => pieces[at].rise == 0) {
-    beyond.extend(group[min(kinds, group.size)..])
-  }
-
-  beyond
-}
-
 // Returns the best track that it can grow from `start`, with or without the kinds of piece that it
 // never manages to lay.
-fn approach(take start: Track, goal: Target, options: Options) -> Track {
+fn grow_or_retry_with_fewer_kinds(take start: Track, goal: Target, options: Options) -> Track {
   proved require can_grow(start, goal)
   claim is_grown_from(result, old start, goal)
 
-  (grown, never_laid) = search(start, goal, options)
+  (grown, never_laid) = grow_once(start, goal, options)
   if never_laid.is_empty() or goal.is_met_by(target.used(grown)) { return grown }
   others = target.usable(grown).total() - never_laid.keys().sum(at => grown.leftover[at])
   if grown.placements.size == others { return grown }
 
   // Those kinds made the catalog shallower, and had it promise runs that can't be built. The track
   // may have come to a dead end by now, so the search without them starts over.
-  (regrown, _) = search(start, goal, options, set_aside: never_laid)
+  (regrown, _) = grow_once(start, goal, options, set_aside: never_laid)
   if goal.rank(grown) <= goal.rank(regrown) { return grown }
 
   // The better track may have a place for some of them after all.
-  search(regrown, goal, options).0
-}
-
-// Searches from `start` until its patience runs out. Returns the best track that ended a round, and
-// the kinds of piece that it drew from but that were never on the track.
-fn search(
-  take start: Track,
-  goal: Target,
-  options: Options,
-  set_aside: Set<Int> = Set(),
-) -> (Track, Set<Int>) {
-  proved require can_grow(start, goal)
-  claim is_grown_from(result.0, old start, goal)
-
-  var best = copy start, grower = Grower(start, goal, options, set_aside), idle_rounds = 0
-  var milestone = grower.distance()
-  while idle_rounds < options.patience {
-    invariant is_grown_from(best, old start, goal)
-    invariant grower.track.kit.pieces == best.kit.pieces and grower.track.site == best.site
-    invariant grower.target == goal and can_grow(grower.track, goal)
-
-    for _ in 0..grower.tally.total() * attempts_per_piece + extra_attempts { grower.attempt() }
-    distance = grower.distance()
-
-    // Pressing on any sooner would draw a small circuit out into long sides, which seldom cross.
-    grower.is_cramped = grower.track.site.supports is not none
-
-    // A tie goes to the later track, which has had longer to wander and to cross itself.
-    if goal.rank(grower.track) <= goal.rank(best) { best = grower.track }
-    if milestone - distance >= grower.tally.total() * progress_percent {
-      (milestone, idle_rounds) = (distance, 0)
-    } else {
-      idle_rounds += 1
-    }
-  }
-
-  (best, grower.never_laid)
-}
-
-type Grower {
-  track: Track,
-  // The pieces that are on the track.
-  tally: Tally,
-  target: Target,
-  catalog: Catalog,
-  // For each piece of the kit, whether it's a bend.
-  is_bend: List<Bool>,
-  // The positions in the kit of the catalog's pieces that haven't been on the track yet.
-  never_laid: Set<Int>,
-  // Track that can't climb over itself is soon packed tight, and only has room at its edge. So then
-  // half of the attempts press on from the last gain, until the target is met.
-  is_cramped: Bool = false,
-  // The position of the last swap that brought the track nearer to the target.
-  last_gain: Int = 0,
-  rng: random.Rng,
-}
-
-fn Grower.new(
-  take track: Track,
-  goal: Target,
-  options: Options,
-  set_aside: Set<Int> = Set(),
-) -> Grower {
-  catalog = discover(track, options.longest_run, set_aside)
-  var never_laid = Set.of(catalog.moves.map(move => Int(move.step.piece)))
-  for step in track.steps() { never_laid.swap_remove(step.piece) }
-
-  Grower {
-    tally: target.used(track),
-    target: goal,
-    catalog,
-    is_bend: track.kit.pieces.map(piece => piece.is_bend()),
-    never_laid,
-    rng: random.new(options.seed),
-    track,
-  }
-}
-
-// It takes four pieces to stretch a circle into an oval, and ten to grow one with bends alone.
-const shortest_default_run = 4
-const longest_default_run = 10
-
-// By default, the catalog isn't deepened once that would mean working out more offsets than this.
-const deepening_budget = 2_000_000
-
-fn discover(track: Track, longest_run: RunLength?, set_aside: Set<Int> = Set()) -> Catalog {
-  var catalog = Catalog(track.kit, track.site, set_aside)
-  longest = min(longest_run else longest_default_run, catalog.piece_count)
-  while catalog.longest_run() < longest {
-    decreases longest - catalog.longest_run()
-
-    is_optional = longest_run is none and catalog.longest_run() >= shortest_default_run
-    if is_optional and catalog.cost_to_deepen() > deepening_budget { break }
-    catalog.deepen()
-  }
-
-  catalog
-}
-
-fn Grower.distance(self) -> Int { @target.distance(@tally) }
-
-// Picks a run of the track and a replacement for it, and makes the swap if it's wanted and legal.
-fn Grower.attempt(edit self) {
-  claim @track.kit.pieces == old @track.kit.pieces and @track.site == old @track.site
-  claim @track.placements.size <= max(@target.size, old @track.placements.size)
-  claim if touches(old @track.placements, @target.ground_level) {
-    touches(@track.placements, @target.ground_level)
-  }
-
-  presses_on = @is_cramped and not @target.is_met_by(@tally) and @rng.chance(0.5)
-  (size, longest) = (@track.placements.size, @catalog.longest_run())
-  at = if presses_on {
-    (@last_gain + @rng.between(-longest, longest)).floor_mod(size)
-  } else {
-    @rng.below(size)
-  }
-
-  count = @rng.between(1, min(longest, size))
-  new_count = @rng.between(max(count - 2, 1), min(longest, count + @target.size - size))
-  gap = @track.placements[at].entry.offset_to(@track.placements[(at + count) % size].entry)
-  if not @catalog.can_span(gap, new_count) { return }
-
-  plan = Plan {
-    at,
-    count,
-    gap,
-    new_count,
-    levels: if presses_on { @affordable_levels() } else { Span {} },
-  }
-
-  if @try_swap(plan, @track.leftover) is not :failed or @target.is_met_by(@tally) { return }
-
-  // One piece that can't be laid spoils a whole run, and a long run is almost sure to draw it.
-  spares = @likely_spares()
-  if @catalog.moves.any(move => spares[move.step.piece] < @track.leftover[move.step.piece]) {
-    _ = @try_swap(plan, spares)
-  }
-}
-
-// Returns the heights that there are blocks left to build a pillar to, starting with the floor.
-fn Grower.affordable_levels(self) -> Span {
-  Span { low: 0, high: @track.blocks_left() else return Span {} }
-}
-
-// To swap the `count` pieces from `at` on, which span `gap`, for `new_count` others whose lower
-// ends are within `levels`.
-data Plan { at: Int, count: Int, gap: Pose, new_count: Int, levels: Span }
-
-type Outcome = swapped | unwanted | failed
-
-// Draws a replacement from `stock` and the pieces that would come out, and tries to lay it.
-fn Grower.try_swap(edit self, plan: Plan, take stock: List<Int>) -> Outcome {
-  claim @track.kit.pieces == old @track.kit.pieces and @track.site == old @track.site
-  claim @track.placements.size <= old @track.placements.size + max(plan.new_count - plan.count, 0)
-  claim if touches(old @track.placements, @target.ground_level) {
-    touches(@track.placements, @target.ground_level)
-  }
-
-  (at, count) = (plan.at, plan.count)
-  var tally = @tally
-  for index in at..at + count {
-    piece = @track.placements[index % @track.placements.size].step.piece
-    stock[piece] += 1
-    tally.add(@is_bend[piece], -1)
-  }
-
-  replacement = @draw_run(plan, stock) else return :failed
-
-  // The only run that fits is often the one that's there. Without supports it's swapped even so,
-  // since that can shift the list of placements, and each seed has to keep its circuit.
-  if @track.site.supports is not none and @is_in_place(plan, replacement) { return :unwanted }
-  for step in replacement { tally.add(@is_bend[step.piece], 1) }
-  if tally.bends < @target.fewest_bends { return :unwanted }
-
-  gain = @distance() - @target.distance(tally)
-  if not @rng.chance((F64(gain) / temperature).exp()) { return :unwanted }
-  if @track.touches_only_inside(at, count, @target.ground_level) { return :unwanted }
-
-  height = @track.placements[at].entry.height
-
-  // Most are refused, since a run is drawn with no thought for what's in its way.
-  @track.substitute(at, count, replacement) catch _ { return :failed }
-  @tally = tally
-  if gain > 0 and @affordable_levels().has(height) { @last_gain = at }
-  for step in replacement { @never_laid.swap_remove(step.piece) }
-  :swapped
-}
-
-// Says whether the replacement is the very run that it would replace.
-fn Grower.is_in_place(self, plan: Plan, replacement: [Step]) -> Bool {
-  if replacement.size != plan.count { return false }
-  for offset, step in replacement {
-    if @track.placements[(plan.at + offset) % @track.placements.size].step != step { return false }
-  }
-
-  true
-}
-
-// Returns the leftovers of just the kinds that the track has plenty of, since more of those can
-// probably be laid. What counts as plenty is drawn anew each time, so a rare kind has its turn.
-fn Grower.likely_spares(edit self) -> List<Int> {
-  (pieces, leftover) = (@track.kit.pieces[..], @track.leftover[..])
-  used = List.filled_by(leftover.size, at => {
-    if leftover[at] > 0 { pieces[at].quantity - leftover[at] } else { 0 }
-  })
-
-  plenty = @rng.between(1, max(used.max() else 1, 1))
-  List.filled_by(leftover.size, at => if used[at] >= plenty { leftover[at] } else { 0 })
-}
-
-// Draws the plan's replacement from `stock`. Returns none if there's no such run, or if no piece
-// that's left would finish this one.
-fn Grower.draw_run(edit self, plan: Plan, take stock: List<Int>) -> List<Step>? {
-  var run = List<Step>(), rest = plan.gap, height = @track.placements[plan.at].entry.height
-  for remaining in reverse 1..=plan.new_count {
-    weights = @catalog.moves.map(move => {
-      can_follow = stock[move.step.piece] > 0
-        and plan.levels.has(height + min(move.offset.height, 0))
-        and @catalog.can_begin(move, rest, remaining)
-      if can_follow { @target.appetite(@is_bend[move.step.piece]) } else { 0.0 }
-    })
-
-    move = @catalog.moves[try @rng.weighted(weights)]
-    stock[move.step.piece] -= 1
-    rest = move.offset.offset_to(rest)
-    height += move.offset.height
-    run.push(move.step)
-  }
-
-  run
+  grow_once(regrown, goal, options).0
 }

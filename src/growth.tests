@@ -1,10 +1,12 @@
 import ../tests/ranges { Middling, UpTo12 }
-import ./grid { Heading }
+import ./grid { Heading, Pose }
+import ./grower { discover }
 import ./kit { Kit }
 import ./model
 import ./piece { Connector, Piece }
-import ./samples { Odd, cell, circle, down, left, sample_kit, straight, up }
+import ./samples { cell, circle, down, left, sample_kit, straight, up }
 import ./site { Site, Span, Supports }
+import ./target { Percent, Tally }
 
 // Grows a circle, with less patience than usual to keep the tests quick.
 fn grown(kit: Kit, options: Options = Options {}, site: Site = Site {}) -> Track {
@@ -86,40 +88,12 @@ test "a size that takes a search without the mix still gets the nearest mix" {
   options = Options { seed: 4, size: 36, bend_percent: 0, patience: 1 }
 
   // With this seed, neither search is enough alone. If the search changes, find another such seed.
-  expect approach(start, Target(start, 36, 0), options).placements.size < 36
-  expect target.used(approach(start, Target(start, 36, none), options)).straights < 20
+  expect grow_or_retry_with_fewer_kinds(start, Target(start, 36, 0), options).placements.size < 36
+  expect target.used(
+    grow_or_retry_with_fewer_kinds(start, Target(start, 36, none), options)
+  ).straights < 20
 
   expect target.used(grow(start, options)) == Tally { straights: 20, bends: 16 }
-}
-
-test "by default, runs have ten pieces in a plain kit, down to four in a varied one" {
-  jumps = List.filled_by(30, n => {
-    exit = Connector { cell: cell(n * n, n), heading: :north }
-    Piece { name: "jump {n}", quantity: 1, footprint: [cell(0, 0), exit.cell], exit, rise: n }
-  })
-
-  (plain, varied) = (sample_kit(9, 9), Kit(sample_kit(9, 9).pieces + jumps))
-  expect discover(Track(plain, circle), none).longest_run() == 10
-  expect discover(Track(varied, circle), none).longest_run() == 4
-  expect discover(Track(plain, circle), 12).longest_run() == 12
-}
-
-test "a handful has the smallest straights and ramps that can be laid in pairs" {
-  (long, exit) = ([cell(0, 0), cell(1, 0)], Connector { cell: cell(1, 0) })
-  others: List<Piece> = [
-    Piece { name: "single", quantity: 1 },
-    Piece { name: "steep", quantity: 2, rise: 2 },
-    Piece { name: "long", quantity: 2, footprint: long, exit },
-  ]
-
-  // The booster, at position 4, is a one-way straight.
-  start = Track(Kit(sample_kit(2, 4, 2, 2).pieces + others), circle)
-  expect beyond_handful(start, 1) == Set.of([4, 5, 6, 7])
-  expect beyond_handful(start, 2) == Set.of([4, 5])
-  expect beyond_handful(start, 4).is_empty()
-
-  half: List<Step> = [Step { piece: 4 }, left, left]
-  expect beyond_handful(Track(start.kit, half + half), 1) == Set.of([5, 6, 7])
 }
 
 test "a loop that begins up high, and only dips to the ground, grows and stays on it" {
@@ -147,23 +121,6 @@ test "when a size is asked for, a mix never costs a piece" (
   mixed = grow(start, Options { ..options, bend_percent })
   model.expect_sound(mixed)
   expect mixed.placements.size >= grow(start, options).placements.size
-}
-
-test "every substitution keeps the rules, whatever the pieces" (
-  a: Odd,
-  b: Odd,
-  is_tall: Bool,
-  seed: Int,
-) {
-  kit = Kit(sample_kit(4, 8, 4).pieces + [a.piece("a"), b.piece("b")])
-  start = Track(kit, circle, Site { clearance: if is_tall { 2 } else { 1 } })
-  var grower = Grower(start, Target(start, none, none), Options { seed, longest_run: 4 })
-  for _ in 0..300 {
-    before = grower.track.steps()
-    grower.attempt()
-    if grower.track.steps() != before { model.expect_sound(grower.track) }
-    expect grower.tally == target.used(grower.track)
-  }
 }
 
 // Why a piece can't be part of any circuit on `tabletop`.
@@ -305,49 +262,6 @@ test "pieces that can't be laid don't cost the others the long runs that they ne
   track = grow(start, Options { seed: each(0..3) })
   model.expect_sound(track)
   expect track.placements.size == 43
-}
-
-test "with supports, every substitution keeps the track standing, whatever the pieces" (
-  a: Odd,
-  b: Odd,
-  blocks: UpTo12,
-  span: UpTo12,
-  seed: Int,
-) {
-  kit = Kit(sample_kit(8, 12, 6).pieces + [a.piece("a"), b.piece("b")])
-  start = Track(kit, circle, Site { supports: Supports { blocks, span: span % 3 } })
-  var grower = Grower(start, Target(start, none, none), Options { seed, longest_run: 5 })
-  for done in 0..300 {
-    grower.is_cramped = done >= 150
-    before = grower.track.steps()
-    grower.attempt()
-    if grower.track.steps() != before { model.expect_sound(grower.track) }
-  }
-}
-
-test "a track can be turned round between any two substitutions, whatever the pieces" (
-  a: Odd,
-  b: Odd,
-  limits: (UpTo12, UpTo12)?,
-  seed: Int,
-) {
-  kit = Kit(sample_kit(8, 12, 6).pieces + [a.piece("a"), b.piece("b")])
-  supports = limits.map(((blocks, span)) => Supports { blocks, span: span % 3 })
-  start = Track(kit, circle, Site { supports })
-  var grower = Grower(start, Target(start, none, none), Options { seed, longest_run: 5 })
-  for _ in 0..15 {
-    for _ in 0..20 { grower.attempt() }
-    track = grower.track
-    model.expect_sound(track)
-    if track.steps().any(step => not kit.pieces[step.piece].is_reversible) {
-      expect track.turned_round() fails :bad_step(_)
-      continue
-    }
-
-    grower.track = track.turned_round()
-    model.expect_turned_round(track, grower.track)
-    expect grower.track.turned_round().placements == track.placements
-  }
 }
 
 test "running short of blocks keeps no ramps in the box, even if it's mostly ramps" {
