@@ -5,6 +5,7 @@ pub module
 import ./src/grid { origin }
 import ./src/growth
 import ./src/kit
+import ./src/mix
 import ./src/options
 import ./src/overpass
 import ./src/piece
@@ -13,7 +14,6 @@ import ./src/rules { connects, is_allowed, is_ground_level, is_laid_from, is_loo
 import ./src/scaffold
 import ./src/search
 import ./src/site
-import ./src/target
 import ./src/track
 
 pub type Cell = grid.Cell
@@ -40,7 +40,7 @@ pub type Refusal = refusal.Refusal
 pub type Track = track.Track
 
 pub type Options = options.Options
-pub type Percent = target.Percent
+pub type Percent = mix.Percent
 pub type RunLength = options.RunLength
 
 // Returns a loop with as few pieces as possible, or none if the kit can't make one of up to

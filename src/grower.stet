@@ -5,11 +5,13 @@
 import random
 import ./catalog { Catalog }
 import ./grid { Pose }
+import ./mix { Hundredths, one_piece }
 import ./options { Options, RunLength }
 import ./piece { Step }
 import ./rules { touches }
 import ./site { Span }
-import ./target { Tally, Target }
+import ./tally { Tally, used }
+import ./target { Target }
 import ./track { Track }
 
 // A round makes this many attempts for each piece of the track, and more on a small track, whose
@@ -17,44 +19,46 @@ import ./track { Track }
 const attempts_per_piece = 10
 const extra_attempts = 4_000
 
+// A step this far away from the target is taken one time in e. Without such steps, a track that has
+// boxed itself in would stay that way.
+const temperature: Hundredths = one_piece / 2
+
 // A gain is only progress if it's this much of the track's size. On a crowded site, there's room
 // for one more piece now and then for a very long time.
-pub const progress_percent = 2
+const progress_percent = 2
 
-// A step away from the target of this many hundredths of a piece is taken one time in e. Without
-// such steps, a track that has boxed itself in would stay that way.
-const temperature = 50.0
+pub fn is_progress(gain: Hundredths, size: Int) -> Bool { gain >= size * progress_percent }
 
 // What each search needs of the track that it starts from.
-pub spec fn can_grow(start: Track, goal: Target) -> Bool {
-  start.placements.size <= goal.size and touches(start.placements, goal.ground_level)
+pub spec fn can_grow(start: Track, target: Target) -> Bool {
+  start.placements.size <= target.size and touches(start.placements, target.ground_level)
 }
 
 // What each search promises of the track that it returns.
-pub spec fn is_grown_from(grown: Track, start: Track, goal: Target) -> Bool {
+pub spec fn is_grown_from(grown: Track, start: Track, target: Target) -> Bool {
   grown.kit.pieces == start.kit.pieces
     and grown.site == start.site
-    and grown.placements.size >= min(goal.firm_size, start.placements.size)
-    and can_grow(grown, goal)
+    and grown.placements.size >= min(target.firm_size, start.placements.size)
+    and can_grow(grown, target)
 }
 
 // Searches from `start` until its patience runs out. Returns the best track that ended a round, and
 // the kinds of piece that it drew from but that were never on the track.
 pub fn grow_once(
   take start: Track,
-  goal: Target,
+  target: Target,
   options: Options,
   set_aside: Set<Int> = Set(),
 ) -> (Track, Set<Int>) {
-  proved require can_grow(start, goal)
-  claim is_grown_from(result.0, old start, goal)
+  proved require can_grow(start, target)
+  claim is_grown_from(result.0, old start, target)
 
-  var best = copy start, grower = Grower(start, goal, options, set_aside), idle_rounds = 0
+  var best = copy start, grower = Grower(start, target, options, set_aside), idle_rounds = 0
   var milestone = grower.distance()
   while idle_rounds < options.patience {
-    invariant is_grown_from(best, old start, goal)
+    invariant is_grown_from(best, old start, target)
     invariant grower.track.kit.pieces == best.kit.pieces and grower.track.site == best.site
-    invariant grower.target == goal and can_grow(grower.track, goal)
+    invariant grower.target == target and can_grow(grower.track, target)
 
     for _ in 0..grower.tally.total() * attempts_per_piece + extra_attempts { grower.attempt() }
     distance = grower.distance()
@@ -63,8 +67,8 @@ pub fn grow_once(
     grower.is_cramped = grower.track.site.supports is not none
 
     // A tie goes to the later track, which has had longer to wander and to cross itself.
-    if goal.rank(grower.track) <= goal.rank(best) { best = grower.track }
-    if milestone - distance >= grower.tally.total() * progress_percent {
+    if target.rank(grower.track) <= target.rank(best) { best = grower.track }
+    if is_progress(milestone - distance, grower.tally.total()) {
       (milestone, idle_rounds) = (distance, 0)
     } else {
       idle_rounds += 1
@@ -94,7 +98,7 @@ type Grower {
 
 fn Grower.new(
   take track: Track,
-  goal: Target,
+  target: Target,
   options: Options,
   set_aside: Set<Int> = Set(),
 ) -> Grower {
@@ -103,8 +107,8 @@ fn Grower.new(
   for step in track.steps() { never_laid.swap_remove(step.piece) }
 
   Grower {
-    tally: target.used(track),
-    target: goal,
+    tally: used(track),
+    target,
     catalog,
     is_bend: track.kit.pieces.map(piece => piece.is_bend()),
     never_laid,
@@ -134,7 +138,7 @@ pub fn discover(track: Track, longest_run: RunLength?, set_aside: Set<Int> = Set
   catalog
 }
 
-fn Grower.distance(self) -> Int { @target.distance(@tally) }
+fn Grower.distance(self) -> Hundredths { @target.distance(@tally) }
 
 // Picks a run of the track and a replacement for it, and makes the swap if it's wanted and legal.
 fn Grower.attempt(edit self) {
@@ -210,7 +214,7 @@ fn Grower.try_swap(edit self, plan: Plan, take stock: List<Int>) -> Outcome {
   if tally.bends < @target.fewest_bends { return :unwanted }
 
   gain = @distance() - @target.distance(tally)
-  if not @rng.chance((F64(gain) / temperature).exp()) { return :unwanted }
+  if not @rng.chance((F64(gain) / F64(temperature)).exp()) { return :unwanted }
   if @track.touches_only_inside(at, count, @target.ground_level) { return :unwanted }
 
   height = @track.placements[at].entry.height
@@ -237,12 +241,12 @@ fn Grower.is_in_place(self, plan: Plan, replacement: [Step]) -> Bool {
 // probably be laid. What counts as plenty is drawn anew each time, so a rare kind has its turn.
 fn Grower.likely_spares(edit self) -> List<Int> {
   (pieces, leftover) = (@track.kit.pieces[..], @track.leftover[..])
-  used = List.filled_by(leftover.size, at => {
+  on_track = List.filled_by(leftover.size, at => {
     if leftover[at] > 0 { pieces[at].quantity - leftover[at] } else { 0 }
   })
 
-  plenty = @rng.between(1, max(used.max() else 1, 1))
-  List.filled_by(leftover.size, at => if used[at] >= plenty { leftover[at] } else { 0 })
+  plenty = @rng.between(1, max(on_track.max() else 1, 1))
+  List.filled_by(leftover.size, at => if on_track[at] >= plenty { leftover[at] } else { 0 })
 }
 
 // Draws the plan's replacement from `stock`. Returns none if there's no such run, or if no piece

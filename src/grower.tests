@@ -30,7 +30,7 @@ test "every substitution keeps the rules, whatever the pieces" (
     before = grower.track.steps()
     grower.attempt()
     if grower.track.steps() != before { model.expect_sound(grower.track) }
-    expect grower.tally == target.used(grower.track)
+    expect grower.tally == used(grower.track)
   }
 }
 

@@ -2,11 +2,12 @@ import ../tests/ranges { Middling, UpTo12 }
 import ./grid { Heading, Pose }
 import ./grower { discover }
 import ./kit { Kit }
+import ./mix { Percent }
 import ./model
 import ./piece { Connector, Piece }
 import ./samples { cell, circle, down, left, sample_kit, straight, up }
 import ./site { Site, Span, Supports }
-import ./target { Percent, Tally }
+import ./tally { Tally }
 
 // Grows a circle, with less patience than usual to keep the tests quick.
 fn grown(kit: Kit, options: Options = Options {}, site: Site = Site {}) -> Track {
@@ -40,7 +41,7 @@ test "the requested mix is met when the box allows it" {
   percent = each(20, 50, 80)
   track = grown(sample_kit(99, 99, 8, 8), Options { size: 40, bend_percent: percent })
   bends = 40 * percent / 100
-  expect target.used(track) == Tally { straights: 40 - bends, bends }
+  expect used(track) == Tally { straights: 40 - bends, bends }
 }
 
 test "pieces that would spoil the mix stay in the box, unless the size needs them" {
@@ -89,11 +90,10 @@ test "a size that takes a search without the mix still gets the nearest mix" {
 
   // With this seed, neither search is enough alone. If the search changes, find another such seed.
   expect grow_or_retry_with_fewer_kinds(start, Target(start, 36, 0), options).placements.size < 36
-  expect target.used(
-    grow_or_retry_with_fewer_kinds(start, Target(start, 36, none), options)
-  ).straights < 20
+  expect used(grow_or_retry_with_fewer_kinds(start, Target(start, 36, none), options)).straights
+    < 20
 
-  expect target.used(grow(start, options)) == Tally { straights: 20, bends: 16 }
+  expect used(grow(start, options)) == Tally { straights: 20, bends: 16 }
 }
 
 test "a loop that begins up high, and only dips to the ground, grows and stays on it" {
@@ -186,7 +186,7 @@ test "with no size, the mix is kept, whichever pieces can't be laid" (
     }
   }
 
-  laid = target.used(grown(Kit(pieces), Options { seed, bend_percent }, site))
+  laid = used(grown(Kit(pieces), Options { seed, bend_percent }, site))
 
   // These pieces only close a loop in pairs, so the bends can be a pair off their share.
   expect (100 * laid.bends - bend_percent * laid.total()).abs() <= 200

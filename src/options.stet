@@ -1,6 +1,6 @@
 // What a caller can ask of growth.
 
-import ./target { Percent }
+import ./mix { Percent }
 
 pub type RunLength = Int where it >= 1
 

@@ -6,6 +6,9 @@ fn size_for(size: Size?, bend_percent: Percent?) -> Int {
   Target(Track(sample_kit(30, 60), circle), size, bend_percent).size
 }
 
+// The box has plenty of straights, so this rounds its bends down.
+fn mix_of(bend_percent: Percent) -> Mix { Mix(bend_percent, Tally { straights: 99, bends: 99 }) }
+
 test "with no size, a track grows until the box can't keep up the mix" {
   expect size_for(none, none) == 90
   expect size_for(none, 25) == 30 + 10
@@ -44,14 +47,14 @@ test "a size is firm if it was asked for, and otherwise only the starting loop's
 }
 
 test "a track is nearer the target for being longer, or better mixed" {
-  target = Target { size: 20, firm_size: 4, bend_percent: 25, ground_level: 0 }
+  target = Target { size: 20, firm_size: 4, aim: :favored(mix_of(25)), ground_level: 0 }
   expect target.distance(Tally { straights: 15, bends: 5 }) == 0
   expect target.distance(Tally { straights: 13, bends: 7 }) == 200
   expect target.distance(Tally { straights: 12, bends: 4 }) == 400
 }
 
 test "up to the firm size, even pieces of the wrong kind bring a track nearer" {
-  target = Target { size: 20, firm_size: 10, bend_percent: 100, ground_level: 0 }
+  target = Target { size: 20, firm_size: 10, aim: :favored(mix_of(100)), ground_level: 0 }
   expect [2, 4, 6, 8].map(straights => target.distance(Tally { straights, bends: 4 }))
     == [2000, 1800, 1600, 1600]
 }
@@ -60,13 +63,13 @@ test "a track of the firm size outranks a shorter one, however well that's mixed
   kit = sample_kit(10, 12)
   (arm, half) = ([left, left, left.reversed()], List.filled(5, straight) + [left, left])
   (cross, oval) = (Track(kit, circle.flat_map(_ => arm)), Track(kit, half + half))
-  target = Target { size: 14, firm_size: 14, bend_percent: 100, ground_level: 0 }
+  target = Target { size: 14, firm_size: 14, aim: :favored(mix_of(100)), ground_level: 0 }
   expect target.distance(used(cross)) < target.distance(used(oval))
   expect target.rank(oval) < target.rank(cross)
 }
 
 test "a strict target only wants pieces beyond the mix up to the firm size" {
-  target = Target { size: 20, firm_size: 10, bend_percent: 50, ground_level: 0, is_strict: true }
+  target = Target { size: 20, firm_size: 10, aim: :strict(mix_of(50)), ground_level: 0 }
   expect [2, 4, 6, 8].map(straights => target.distance(Tally { straights, bends: 4 }))
     == [2600, 1600, 1400, 1600]
 }
@@ -100,9 +103,9 @@ test "a crossing only breaks a tie, and only with supports" {
   as_long = Track(kit, half + half, site)
   longer = Track(kit, [straight] + half + [straight] + half, site)
 
-  goal = Target(eight, none, none)
-  expect (goal.rank(eight) < goal.rank(as_long)) == (supports is not none)
-  expect goal.rank(longer) < goal.rank(eight)
+  target = Target(eight, none, none)
+  expect (target.rank(eight) < target.rank(as_long)) == (supports is not none)
+  expect target.rank(longer) < target.rank(eight)
 
   // The oval has four bends in its sixteen pieces, and the figure of eight has six.
   mixed = Target(eight, 16, 25)
