@@ -1,11 +1,20 @@
-// Decides which searches to run, and when to start over. grower.stet makes the swaps.
+// Decides which searches to run, and when to start over. Each search is a call of `grow_once`.
+//
+// Growth takes these steps in order. Each after the first is skipped if there's nothing for it to
+// mend.
+// 1. Grow the starting loop.
+// 2. If some kinds of piece were never laid, start over without them.
+// 3. With a mix and no size, put back the pieces that spoil the mix.
+// 4. If bends are left in the box, start over and lay them first.
+// 5. With a mix and no size, if pieces still spoil the mix, start over and stop sooner.
+// 6. With a mix and a size, if the size was missed, start over without the mix.
 
 import ./bends_first { regrow_bends_first }
 import ./grower { can_grow, grow_once, is_grown_from }
 import ./mix { Mix, one_piece }
 import ./options { Options }
 import ./rules { is_ground_level, touches }
-import ./tally { usable, used }
+import ./tally { Tally, usable, used }
 import ./target { Target }
 import ./track { Track }
 
@@ -21,62 +30,115 @@ pub fn grow(take start: Track, options: Options) -> Track {
   }
 
   target = Target(start, options.size, options.bend_percent)
-  if options.size is none and target.mix() is some(mix) {
-    return keep_to_mix(start, target, mix, options)
-  }
+  mix = target.mix() else return grow_or_retry_bends_first(start, target, options)
+  if options.size is none { return grow_to_mix(start, target, mix, options) }
+  grow_to_size(start, target, options)
+}
 
-  grown = grow_or_retry_bends_first(start, target, options)
-  if target.mix() is none or target.shortfall(grown.placements.size) == 0 { return grown }
+// Grows a track to the target's size, and then as near to its mix as that allows. This adds step 6.
+fn grow_to_size(start: Track, target: Target, options: Options) -> Track {
+  proved require can_grow(start, target)
+  claim is_grown_from(result, start, target)
+
+  mixed = grow_or_retry_bends_first(start, target, options)
+  if target.shortfall(mixed.placements.size) == 0 { return mixed }
 
   // A search that favors a mix seldom draws the other kind of piece, and can box itself in, so one
   // that ignores the mix may get further.
   unmixed = grow_or_retry_bends_first(start, target.without_mix(), options)
-  if unmixed.placements.size <= grown.placements.size { return grown }
+  if unmixed.placements.size <= mixed.placements.size { return mixed }
   grow_or_retry_with_fewer_kinds(unmixed, target, options)
 }
 
-// Grows as large a track as the box can supply in the target's mix.
-fn keep_to_mix(start: Track, target: Target, mix: Mix, options: Options) -> Track {
+// Grows as large a track as the box can supply in the target's mix. These are steps 1 to 5. Step 4
+// has to see what step 3 leaves, so this can't begin with `grow_or_retry_bends_first`.
+fn grow_to_mix(start: Track, target: Target, mix: Mix, options: Options) -> Track {
   proved require can_grow(start, target)
   claim is_grown_from(result, start, target)
 
-  var grown = grow_or_retry_with_fewer_kinds(start, target, options)
+  (trimmed, strict) = grow_and_trim(start, target, mix, options)
+  bends_first = regrow_bends_first(start, used(trimmed), target, options)
 
-  // That search takes any piece that it can lay, which fills a site best. But where it can't lay
-  // enough of one kind, it makes up the number with the other, which only a given size excuses.
-  strict = target.made_strict(grown)
-  if mix.mismatch(used(grown)) >= one_piece {
-    grown = grow_or_retry_with_fewer_kinds(grown, strict, options)
+  // On a crowded site or in an extreme mix, a surplus is often what lets the other pieces in.
+  if start.site.has_edges() or mix.is_extreme() {
+    try_once_for_mix(start, trimmed, bends_first, strict, options)
+  } else {
+    insist_on_mix(start, trimmed, bends_first, strict, options)
   }
+}
 
-  regrown = regrow_bends_first(start, used(grown), target, options)
-  var latest = regrown else grown
-  grown = strict.better_of(grown, latest)
+// Grows a track, and then puts back the pieces that spoil its mix. Returns it with the strict
+// target by which it, and any later track, is judged.
+fn grow_and_trim(start: Track, target: Target, mix: Mix, options: Options) -> (Track, Target) {
+  proved require can_grow(start, target)
+  claim is_grown_from(result.0, start, target) and is_grown_from(result.0, start, result.1)
 
-  // Short runs can't always take out what they put in, so growth may have to start over. On a
-  // crowded site or in an extreme mix, a surplus is often what lets the other pieces in. So there
-  // it only tries once, if the surplus came from laying bends first or outweighs all that grew.
-  must_keep_mix = not start.site.has_edges() and not mix.is_extreme()
-  may_gain = regrown is not none or strict.rank(start) < strict.rank(grown)
-  restarts = if must_keep_mix { most_restarts } else if may_gain { 1 } else { 0 }
-  for _ in 0..restarts {
-    invariant is_grown_from(latest, start, target)
-
-    laid = used(latest)
-    if not mix.has_surplus(laid, used(start)) { break }
-
-    // By now it's known how many of the scarcer kind can be laid, and so what size to stop at.
-    latest = grow_or_retry_bends_first(start, strict.limited_to(laid, start), options)
-  }
-
-  if must_keep_mix and mix.has_surplus(used(grown), used(start)) { return latest }
-  strict.better_of(grown, latest)
+  // This takes any piece that it can lay, which fills a site best. But where it can't lay enough of
+  // one kind, it makes up the number with the other, which only a given size excuses.
+  filled = grow_or_retry_with_fewer_kinds(start, target, options)
+  strict = target.made_strict(filled)
+  if mix.mismatch(used(filled)) < one_piece { return (filled, strict) }
+  (grow_or_retry_with_fewer_kinds(filled, strict, options), strict)
 }
 
 // One is nearly always enough, but a new search can lay fewer of the scarcer kind than the last.
 const most_restarts = 3
 
-// Grows a track, and starts over if that leaves bends in the box.
+// Starts over until a track has no surplus. If the best so far has one, the new track is returned
+// even if it's far smaller.
+fn insist_on_mix(
+  start: Track,
+  trimmed: Track,
+  bends_first: Track?,
+  strict: Target,
+  options: Options,
+) -> Track {
+  proved require can_grow(start, strict) and is_grown_from(trimmed, start, strict)
+  proved require is_grown_from(bends_first else trimmed, start, strict)
+  claim is_grown_from(result, start, strict)
+
+  var newest = bends_first else trimmed
+  best = strict.better_of(trimmed, newest)
+  for _ in 0..most_restarts {
+    invariant is_grown_from(newest, start, strict)
+
+    newest = regrow_without_surplus(start, used(newest), strict, options) else break
+  }
+
+  if strict.has_surplus(used(best), start) { newest } else { strict.better_of(best, newest) }
+}
+
+// Returns the best track, with a surplus or without. It starts over at most once, and only if the
+// surplus came from laying bends first, or outweighs all that grew.
+fn try_once_for_mix(
+  start: Track,
+  trimmed: Track,
+  bends_first: Track?,
+  strict: Target,
+  options: Options,
+) -> Track {
+  proved require can_grow(start, strict) and is_grown_from(trimmed, start, strict)
+  proved require is_grown_from(bends_first else trimmed, start, strict)
+  claim is_grown_from(result, start, strict)
+
+  if bends_first is none and strict.rank(trimmed) <= strict.rank(start) { return trimmed }
+  newest = bends_first else trimmed
+  best = strict.better_of(trimmed, newest)
+  smaller = regrow_without_surplus(start, used(newest), strict, options) else return best
+  strict.better_of(best, smaller)
+}
+
+// Short runs can't always take out what they put in. So if a search has `laid` a surplus, this
+// starts over, and stops at the size that the scarcer kind allows. Returns none if there's no need.
+fn regrow_without_surplus(start: Track, laid: Tally, strict: Target, options: Options) -> Track? {
+  proved require can_grow(start, strict)
+  claim if result is some(regrown) { is_grown_from(regrown, start, strict) }
+
+  if not strict.has_surplus(laid, start) { return none }
+  grow_or_retry_bends_first(start, strict.limited_to(laid, start), options)
+}
+
+// Grows a track, and starts over if that leaves bends in the box. These are steps 1, 2 and 4.
 fn grow_or_retry_bends_first(start: Track, target: Target, options: Options) -> Track {
   proved require can_grow(start, target)
   claim is_grown_from(result, start, target)
@@ -88,8 +150,8 @@ fn grow_or_retry_bends_first(start: Track, target: Target, options: Options) -> 
   target.better_of(regrown, grown)
 }
 
-// Returns the best track that it can grow from `start`, with or without the kinds of piece that it
-// never manages to lay.
+// Grows a track, and starts over without any kinds of piece that it never managed to lay. These are
+// steps 1 and 2.
 fn grow_or_retry_with_fewer_kinds(take start: Track, target: Target, options: Options) -> Track {
   proved require can_grow(start, target)
   claim is_grown_from(result, old start, target)

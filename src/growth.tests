@@ -7,7 +7,6 @@ import ./model
 import ./piece { Connector, Piece }
 import ./samples { cell, circle, down, left, sample_kit, straight, up }
 import ./site { Site, Span, Supports }
-import ./tally { Tally }
 
 // Grows a circle, with less patience than usual to keep the tests quick.
 fn grown(kit: Kit, options: Options = Options {}, site: Site = Site {}) -> Track {

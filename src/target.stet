@@ -97,6 +97,11 @@ pub fn Target.better_of(self, take first: Track, take second: Track) -> Track {
   if @rank(first) <= @rank(second) { first } else { second }
 }
 
+// Says whether a track that grew from `start` has too many pieces beyond the mix.
+pub fn Target.has_surplus(self, tally: Tally, start: Track) -> Bool {
+  @mix() is some(mix) and mix.has_surplus(tally, used(start))
+}
+
 // Returns how far a track is from the target. Where the kind of piece matters, the shortfall is
 // charged as much as a piece of the wrong kind, or the search would drift below the firm size and
 // stay there.
