@@ -94,7 +94,7 @@ pub fn interchangeable(
   search.interchangeable(kit, run, longest, clearance)
 }
 
-// Substitutes runs into `start`, in a random search for the size and the mix that `options` asks
+// Swaps runs of `start` for others, in a random search for the size and the mix that `options` asks
 // for, which may miss either. A size that's given comes before the mix. The result has at least as
 // many pieces as `start`, touches the lowest height that `start` does, and stands on its supports.
 pub fn grow(take start: Track, options: Options = Options {}) -> Track {

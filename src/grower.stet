@@ -227,7 +227,7 @@ fn Grower.try_swap(edit self, plan: Plan, take stock: List<Int>) -> Outcome {
   :swapped
 }
 
-// Says whether the replacement is the very run that it would replace.
+// Says whether the replacement is the very run that would come out.
 fn Grower.is_in_place(self, plan: Plan, replacement: [Step]) -> Bool {
   if replacement.size != plan.count { return false }
   for offset, step in replacement {

@@ -378,18 +378,18 @@ pub proof fn scaffold_holds_up(scaffold: Scaffold?, run: [Placement], bounds: Si
   if scaffold is some(held) { standing.order_is_ignored(held.pieces(), run) }
 }
 
-// A track's placements before and after a substitution.
+// A track's placements before and after a swap.
 pub spec data Change { before: List<Placement>, after: List<Placement>, site: Site }
 
 // With supports, it's a swap of the one run for the other, apart from the order of the pieces.
-pub spec fn Change.exchanges(self, outgoing: [Placement], incoming: [Placement]) -> Bool {
+pub spec fn Change.is_swap_of(self, outgoing: [Placement], incoming: [Placement]) -> Bool {
   opaque
   @site.supports is none
     or (can_swap(@before, outgoing, incoming)
       and is_permutation(swapped(@before, outgoing, incoming), @after))
 }
 
-pub proof fn splice_is_an_exchange(
+pub proof fn change_is_a_swap(
   run: [Placement],
   first: Int,
   gap_start: Int,
@@ -410,16 +410,16 @@ pub proof fn splice_is_an_exchange(
   require not incoming.is_empty(), is_joined(incoming), incoming[0].entry == outgoing[0].entry
   require incoming[incoming.size - 1].exit == outgoing[outgoing.size - 1].exit
 
-  claim Change { before: run, after: whole, site: bounds }.exchanges(outgoing, incoming)
+  claim Change { before: run, after: whole, site: bounds }.is_swap_of(outgoing, incoming)
 
   if bounds.supports is none { return }
   standing.clear_track_is_tidy(run, pieces, bounds.clearance)
   standing.clear_track_is_tidy(whole, pieces, bounds.clearance)
-  splice_counts(run, first, gap_start, gap_end, incoming)
+  swap_counts(run, first, gap_start, gap_end, incoming)
   standing.order_is_ignored(swapped(run, outgoing, incoming), whole)
 }
 
-proof fn splice_counts(
+proof fn swap_counts(
   run: [Placement],
   first: Int,
   gap_start: Int,
@@ -447,13 +447,13 @@ proof fn splice_counts(
 }
 
 // So the track's scaffold can make it, and is then the scaffold of the new track.
-pub proof fn exchange_is_a_swap(
+pub proof fn scaffold_can_swap(
   held: Scaffold,
   change: Change,
   outgoing: [Placement],
   incoming: [Placement],
 ) {
-  require is_scaffold_of(held, change.before, change.site), change.exchanges(outgoing, incoming)
+  require is_scaffold_of(held, change.before, change.site), change.is_swap_of(outgoing, incoming)
 
   spec after = swapped(held.pieces(), outgoing, incoming)
   claim can_swap(held.pieces(), outgoing, incoming) and is_permutation(after, change.after)

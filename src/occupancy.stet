@@ -106,7 +106,7 @@ pub fn Occupancy.add_if_clear(edit self, run: [Placement], clearance: Clearance)
 }
 
 // Does the same, for a run that takes the place of one that's here.
-pub fn Occupancy.replace_if_clear(
+pub fn Occupancy.swap_if_clear(
   edit self,
   outgoing: [Placement],
   incoming: [Placement],
@@ -144,8 +144,8 @@ pub fn Occupancy.replace_if_clear(
   cell
 }
 
-// Takes back a replacement that was made.
-pub fn Occupancy.restore(edit self, outgoing: [Placement], incoming: [Placement]) {
+// Takes back a swap that was made.
+pub fn Occupancy.undo_swap(edit self, outgoing: [Placement], incoming: [Placement]) {
   claim every slot: Slot {
     is_kept = (old self).holds(slot) and not any_fills(incoming, slot)
     @holds(slot) == (is_kept or any_fills(outgoing, slot))

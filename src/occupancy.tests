@@ -7,7 +7,7 @@ test "the index forgets the cells that track has left, and those of a refused ru
   var index = Occupancy()
   expect index.add_if_clear(circle_at(0), 1) is none
   for x in 0..100 {
-    expect index.replace_if_clear(circle_at(x), circle_at(x + 1), 1) is none
+    expect index.swap_if_clear(circle_at(x), circle_at(x + 1), 1) is none
   }
 
   expect index.columns.size == 4

@@ -11,7 +11,7 @@ pub data Options {
   bend_percent: Percent? = none,
   // The most pieces to grow to. With none, it's as many as the box can supply in that mix.
   size: Size? = none,
-  // The most pieces on either side of a substitution. With none, it's from 4 to 10, and the lower
+  // The most pieces on either side of a swap. With none, it's from 4 to 10, and the lower
   // the more kinds are in use. Time and memory rise steeply with it.
   longest_run: RunLength? = none,
   // Growth ends once this many rounds in a row have gained less than 2% between them.

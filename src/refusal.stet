@@ -1,4 +1,4 @@
-// Why a loop can't be laid, or a substitution can't be made.
+// Why a loop can't be laid, or a swap can't be made.
 
 import ./grid { Cell, Pose }
 import ./piece { Step }
@@ -7,7 +7,7 @@ pub type Refusal =
   | no_pieces
   // The kit doesn't list this piece, or it can't be laid exit first.
   | bad_step(Step)
-  // The track has no such run to replace.
+  // The track has no such run to swap.
   | no_such_run
   // The run ends here, and not where it had to.
   | does_not_close(Pose)

@@ -65,7 +65,7 @@ pub spec fn count_used(run: [Placement], piece: Int) -> Int {
 
 // When all but `run[first..gap_start]` and `run[gap_end..]` is swapped for `incoming`, the count of
 // each piece changes by what comes in, less what goes out.
-pub proof fn splice_keeps_count(
+pub proof fn swap_keeps_count(
   run: [Placement],
   first: Int,
   gap_start: Int,
@@ -109,7 +109,7 @@ pub spec fn clears_all(placement: Placement, run: [Placement], clearance: Int) -
 }
 
 // The same swap brings in no overlap, if what comes in clears itself and what stays.
-pub proof fn splice_keeps_clear(
+pub proof fn swap_keeps_clear(
   run: [Placement],
   first: Int,
   gap_start: Int,
@@ -186,14 +186,19 @@ pub spec fn connects(steps: [Step], from: Pose, to: Pose, pieces: [Piece], bound
 }
 
 // The loop with `incoming` in place of the `count` pieces from `at` on, which may go past its end.
-pub spec fn spliced(run: [Placement], at: Int, count: Int, incoming: [Placement]) -> [Placement] {
+pub spec fn loop_after_swap(
+  run: [Placement],
+  at: Int,
+  count: Int,
+  incoming: [Placement],
+) -> [Placement] {
   require 0 <= at < run.size, 1 <= count <= run.size
 
   run[max(at + count - run.size, 0)..at] + incoming + run[min(at + count, run.size)..]
 }
 
-// A substitution only checks what comes in, and that passes if the whole loop would be legal.
-pub proof fn legal_splice_passes_each_check(
+// A swap only checks what comes in, and that passes if the whole loop would be legal.
+pub proof fn legal_swap_passes_each_check(
   run: [Placement],
   at: Int,
   count: Int,
@@ -206,7 +211,7 @@ pub proof fn legal_splice_passes_each_check(
   spec (kept, outgoing) = (run[first..at] + run[gap_end..], run[at..gap_end] + run[..first])
   claim every incoming: List<Placement> {
     if incoming.first()?.entry == run[at].entry
-        and is_legal(spliced(run, at, count, incoming), pieces, bounds) {
+        and is_legal(loop_after_swap(run, at, count, incoming), pieces, bounds) {
       incoming[incoming.size - 1].exit == outgoing[count - 1].exit
         and every added in incoming { is_allowed(added.step, pieces) and is_on_site(added, bounds) }
         and every kind in 0..pieces.size {
@@ -218,7 +223,7 @@ pub proof fn legal_splice_passes_each_check(
     }
   } by {
     part_of_legal_loop(run[first..at], incoming, run[gap_end..], pieces, bounds)
-    splice_keeps_count(run, first, at, gap_end, incoming)
+    swap_keeps_count(run, first, at, gap_end, incoming)
   }
 }
 

@@ -47,13 +47,13 @@ pub fn Scaffold.new(supports: Supports, placements: [Placement]) -> Scaffold fai
   }
 
   var scaffold = Scaffold { supports, blocks_left: supports.blocks, stacks: Stacks() }
-  scaffold.replace([], placements)
+  scaffold.swap([], placements)
   scaffold
 }
 
 // Holds up `incoming` in place of `outgoing`, which has to leave another such loop. If that
 // wouldn't stand, it changes nothing.
-pub fn Scaffold.replace(edit self, outgoing: [Placement], incoming: [Placement]) fails Refusal {
+pub fn Scaffold.swap(edit self, outgoing: [Placement], incoming: [Placement]) fails Refusal {
   proved require can_swap(@pieces(), outgoing, incoming)
 
   spec before = (old self).pieces()

@@ -8,7 +8,7 @@ import ./piece { Placement, Step }
 import ./refusal { Refusal }
 import ./rules {
   clears_all, count_used, has_no_overlap, is_allowed, is_closed, is_ground_level, is_joined,
-  is_laid_from, is_legal, is_on_site, share_a_cell, spliced, touches,
+  is_laid_from, is_legal, is_on_site, loop_after_swap, share_a_cell, touches,
 }
 import ./scaffold { Change, Pillar, Scaffold, is_scaffold_of }
 import ./shape { is_as_drawn }
@@ -67,7 +67,7 @@ pub fn Track.new(take kit: Kit, steps: [Step], site: Site = Site {}, start: Pose
 
   if not is_in_range(start) { fail :out_of_bounds }
   placements = lay_between(kit, site, steps, start, start)
-  leftover = exchange(kit, kit.pieces.map(piece => piece.quantity), [], placements)
+  leftover = leftover_after(kit, kit.pieces.map(piece => piece.quantity), [], placements)
   var occupancy = Occupancy()
   if occupancy.add_if_clear(placements, site.clearance) is some(cell) { fail :overlap(cell) }
   held = hold_up(kit, site, placements)
@@ -84,9 +84,9 @@ pub fn Track.run(self, at: Int, count: Int) -> List<Placement> {
   @placements[at..at + count - wrapped] + @placements[..wrapped]
 }
 
-// Replaces `run(at, count)` with other pieces that have the same endpoints. The pieces that come
-// out go back in the box first, so the replacement may use them again. If the run goes past the end
-// of `placements`, all of its replacement goes at the end.
+// Swaps `run(at, count)` for other pieces that have the same endpoints. The pieces that come out go
+// back in the box first, so the replacement may use them again. If the run goes past the end of
+// `placements`, all of its replacement goes at the end.
 pub fn Track.substitute(edit self, at: Int, count: Int, replacement: [Step]) fails Refusal {
   claim @kit.pieces == old @kit.pieces and @site == old @site
   claim if fails {
@@ -111,7 +111,7 @@ pub fn Track.substitute(edit self, at: Int, count: Int, replacement: [Step]) fai
     if has_run and is_laid_from(laid, replacement, (old @placements)[at].entry, @kit.pieces) {
       succeeds
         == (not laid.is_empty()
-          and is_legal(spliced(old @placements, at, count, laid), @kit.pieces, @site))
+          and is_legal(loop_after_swap(old @placements, at, count, laid), @kit.pieces, @site))
     }
   }
 
@@ -130,21 +130,21 @@ pub fn Track.substitute(edit self, at: Int, count: Int, replacement: [Step]) fai
   end = at + count - wrapped
   outgoing = @run(at, count)
   prove @occupancy.has_only(@placements[wrapped..at] + @placements[end..] + outgoing)
-  proof rules.legal_splice_passes_each_check(@placements, at, count, @kit.pieces, @site)
+  proof rules.legal_swap_passes_each_check(@placements, at, count, @kit.pieces, @site)
 
   incoming = lay_between(@kit, @site, replacement, outgoing[0].entry, outgoing[count - 1].exit)
-  leftover = exchange(@kit, @leftover, outgoing, incoming)
-  if @occupancy.replace_if_clear(outgoing, incoming, @site.clearance) is some(cell) {
+  leftover = leftover_after(@kit, @leftover, outgoing, incoming)
+  if @occupancy.swap_if_clear(outgoing, incoming, @site.clearance) is some(cell) {
     fail :overlap(cell)
   }
 
-  proof rules.splice_keeps_count(@placements, wrapped, at, end, incoming)
+  proof rules.swap_keeps_count(@placements, wrapped, at, end, incoming)
   prove every kept in @placements[wrapped..at] { clears_all(kept, outgoing, @site.clearance) }
   prove every kept in @placements[end..] { clears_all(kept, outgoing, @site.clearance) }
-  proof rules.splice_keeps_clear(@placements, wrapped, at, end, incoming, @site.clearance)
-  proof scaffold.splice_is_an_exchange(@placements, wrapped, at, end, incoming, @kit.pieces, @site)
+  proof rules.swap_keeps_clear(@placements, wrapped, at, end, incoming, @site.clearance)
+  proof scaffold.change_is_a_swap(@placements, wrapped, at, end, incoming, @kit.pieces, @site)
   spec whole = @placements[wrapped..at] + incoming + @placements[end..]
-  prove whole == spliced(@placements, at, count, incoming)
+  prove whole == loop_after_swap(@placements, at, count, incoming)
   swap_supports(
     edit @scaffold,
     outgoing,
@@ -155,7 +155,7 @@ pub fn Track.substitute(edit self, at: Int, count: Int, replacement: [Step]) fai
       @occupancy.covers(kept) and clears_all(kept, incoming, 1)
     }
 
-    @occupancy.restore(outgoing, incoming)
+    @occupancy.undo_swap(outgoing, incoming)
     prove every kept in @placements[wrapped..at] { @occupancy.covers(kept) }
     prove every kept in @placements[end..] { @occupancy.covers(kept) }
     prove every kept in @placements[at..end] { @occupancy.covers(kept) }
@@ -209,7 +209,7 @@ internal fn Track.ground_level(self) -> Int {
 }
 
 // Says whether the track touches this height, but only at joints inside `run(at, count)`, which a
-// substitution could move. Most runs don't touch it, which saves a search of the whole track.
+// swap could move. Most runs don't touch it, which saves a search of the whole track.
 internal fn Track.touches_only_inside(self, at: Int, count: Int, height: Int) -> Bool {
   wrapped = max(at + count - @placements.size, 0)
   end = at + count - wrapped
@@ -384,7 +384,7 @@ fn swap_supports(
   change: ProofOnly<Change>,
 ) fails Refusal {
   proved require is_scaffold_of(held, change.before, change.site)
-    and change.exchanges(outgoing, incoming)
+    and change.is_swap_of(outgoing, incoming)
   claim succeeds == stands(change.after, change.site)
   claim if succeeds {
     is_scaffold_of(held, change.after, change.site)
@@ -395,13 +395,13 @@ fn swap_supports(
   claim never panics except [grid.Cell.neighbor]
 
   if edit held is some(present) {
-    proof scaffold.exchange_is_a_swap(present, change, outgoing, incoming)
-    present.replace(outgoing, incoming)
+    proof scaffold.scaffold_can_swap(present, change, outgoing, incoming)
+    present.swap(outgoing, incoming)
   }
 }
 
 // Returns what's in the box once one run has been put back, and another taken out.
-fn exchange(kit: Kit, stock: [Int], returned: [Placement], taken: [Placement]) -> List<Int>
+fn leftover_after(kit: Kit, stock: [Int], returned: [Placement], taken: [Placement]) -> List<Int>
     fails Refusal {
   proved require stock.size == kit.pieces.size and every count in stock { 0 <= count < (1 << 31) }
   proved require every placement in returned + taken { placement.step.piece < stock.size }
