@@ -378,8 +378,13 @@ pub proof fn scaffold_holds_up(scaffold: Scaffold?, run: [Placement], bounds: Si
   if scaffold is some(held) { standing.order_is_ignored(held.pieces(), run) }
 }
 
-// A track's placements before and after a swap.
-pub spec data Change { before: List<Placement>, after: List<Placement>, site: Site }
+// A track's placements before and after a swap, and those that are in both.
+pub spec data Change {
+  before: List<Placement>,
+  kept: List<Placement>,
+  after: List<Placement>,
+  site: Site,
+}
 
 // With supports, it's a swap of the one run for the other, apart from the order of the pieces.
 pub spec fn Change.is_swap_of(self, outgoing: [Placement], incoming: [Placement]) -> Bool {
@@ -410,7 +415,10 @@ pub proof fn change_is_a_swap(
   require not incoming.is_empty(), is_joined(incoming), incoming[0].entry == outgoing[0].entry
   require incoming[incoming.size - 1].exit == outgoing[outgoing.size - 1].exit
 
-  claim Change { before: run, after: whole, site: bounds }.is_swap_of(outgoing, incoming)
+  spec rest = run[first..gap_start] + run[gap_end..]
+  claim Change { before: run, kept: rest, after: whole, site: bounds }.is_swap_of(
+    outgoing, incoming,
+  )
 
   if bounds.supports is none { return }
   standing.clear_track_is_tidy(run, pieces, bounds.clearance)

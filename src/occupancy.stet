@@ -37,6 +37,18 @@ pub spec fn Occupancy.has_only(self, run: [Placement]) -> Bool {
   every slot: Slot { not @holds(slot) or any_fills(run, slot) }
 }
 
+// It has just these pieces.
+pub spec fn Occupancy.is_index_of(self, run: [Placement]) -> Bool {
+  opaque
+  @has_only(run) and every placement in run { @covers(placement) }
+}
+
+// Their order makes no difference.
+pub proof fn same_pieces_same_index(index: Occupancy, a: [Placement], b: [Placement]) {
+  require every placement: Placement { a.has(placement) == b.has(placement) }
+  claim index.is_index_of(a) == index.is_index_of(b)
+}
+
 spec fn is_in_the_way(slot: Slot, placement: Placement, clearance: Int) -> Bool {
   span = heights(placement)
   placement.cells.has(slot.cell)
@@ -138,6 +150,16 @@ pub fn Occupancy.swap_if_clear(
     }
   }
 
+  claim every kept: List<Placement> {
+    if (old self).is_index_of(kept + outgoing)
+        and every other in kept { clears_all(other, outgoing, clearance) } {
+      @is_index_of(kept + if result is none { incoming } else { outgoing })
+        and (result is none)
+          == (has_no_overlap(incoming, clearance)
+            and every other in kept { clears_all(other, incoming, clearance) })
+    }
+  }
+
   @remove(outgoing)
   cell = try @add_if_clear(incoming, clearance)
   for placement in outgoing { @add(placement) }
@@ -154,6 +176,13 @@ pub fn Occupancy.undo_swap(edit self, outgoing: [Placement], incoming: [Placemen
   claim every restored in outgoing { @covers(restored) }
   claim every other: Placement {
     if (old self).covers(other) and clears_all(other, incoming, 1) { @covers(other) }
+  }
+
+  claim every kept: List<Placement> {
+    if (old self).is_index_of(kept + incoming)
+        and every other in kept { clears_all(other, incoming, 1) } {
+      @is_index_of(kept + outgoing)
+    }
   }
 
   @remove(incoming)

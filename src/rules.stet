@@ -63,25 +63,6 @@ pub spec fn count_used(run: [Placement], piece: Int) -> Int {
   run.count(placement => placement.step.piece == piece)
 }
 
-// When all but `run[first..gap_start]` and `run[gap_end..]` is swapped for `incoming`, the count of
-// each piece changes by what comes in, less what goes out.
-pub proof fn swap_keeps_count(
-  run: [Placement],
-  first: Int,
-  gap_start: Int,
-  gap_end: Int,
-  incoming: [Placement],
-) {
-  require 0 <= first <= gap_start <= gap_end <= run.size
-  claim every piece: Int {
-    outgoing = run[gap_start..gap_end] + run[..first]
-    count_used(run[first..gap_start] + incoming + run[gap_end..], piece)
-      == count_used(run, piece) + count_used(incoming, piece) - count_used(outgoing, piece)
-  }
-
-  prove run == run[..first] + run[first..gap_start] + run[gap_start..gap_end] + run[gap_end..]
-}
-
 // Both ends of `upper` are at least the clearance above both ends of `lower`.
 pub spec fn passes_over(upper: Placement, lower: Placement, clearance: Int) -> Bool {
   min(upper.entry.height, upper.exit.height)
@@ -106,22 +87,6 @@ pub spec fn has_no_overlap(run: [Placement], clearance: Int) -> Bool {
 
 pub spec fn clears_all(placement: Placement, run: [Placement], clearance: Int) -> Bool {
   every other in run { are_clear(placement, other, clearance) }
-}
-
-// The same swap brings in no overlap, if what comes in clears itself and what stays.
-pub proof fn swap_keeps_clear(
-  run: [Placement],
-  first: Int,
-  gap_start: Int,
-  gap_end: Int,
-  incoming: [Placement],
-  clearance: Int,
-) {
-  require 0 <= first <= gap_start <= gap_end <= run.size
-  require has_no_overlap(run, clearance), has_no_overlap(incoming, clearance)
-  require every kept in run[first..gap_start] { clears_all(kept, incoming, clearance) }
-  require every kept in run[gap_end..] { clears_all(kept, incoming, clearance) }
-  claim has_no_overlap(run[first..gap_start] + incoming + run[gap_end..], clearance)
 }
 
 // These are the steps' pieces, as they're drawn, end to end from `start`.
@@ -195,52 +160,4 @@ pub spec fn loop_after_swap(
   require 0 <= at < run.size, 1 <= count <= run.size
 
   run[max(at + count - run.size, 0)..at] + incoming + run[min(at + count, run.size)..]
-}
-
-// A swap only checks what comes in, and that passes if the whole loop would be legal.
-pub proof fn legal_swap_passes_each_check(
-  run: [Placement],
-  at: Int,
-  count: Int,
-  pieces: [Piece],
-  bounds: Site,
-) {
-  require 0 <= at < run.size, 1 <= count <= run.size, is_closed(run)
-
-  spec (first, gap_end) = (max(at + count - run.size, 0), min(at + count, run.size))
-  spec (kept, outgoing) = (run[first..at] + run[gap_end..], run[at..gap_end] + run[..first])
-  claim every incoming: List<Placement> {
-    if incoming.first()?.entry == run[at].entry
-        and is_legal(loop_after_swap(run, at, count, incoming), pieces, bounds) {
-      incoming[incoming.size - 1].exit == outgoing[count - 1].exit
-        and every added in incoming { is_allowed(added.step, pieces) and is_on_site(added, bounds) }
-        and every kind in 0..pieces.size {
-          count_used(run, kind) + count_used(incoming, kind) - count_used(outgoing, kind)
-            <= pieces[kind].quantity
-        }
-        and has_no_overlap(incoming, bounds.clearance)
-        and every other in kept { clears_all(other, incoming, bounds.clearance) }
-    }
-  } by {
-    part_of_legal_loop(run[first..at], incoming, run[gap_end..], pieces, bounds)
-    swap_keeps_count(run, first, at, gap_end, incoming)
-  }
-}
-
-// What a run needs if the loop that it's part of is to be legal.
-proof fn part_of_legal_loop(
-  before: [Placement],
-  run: [Placement],
-  after: [Placement],
-  pieces: [Piece],
-  bounds: Site,
-) {
-  require is_legal(before + run + after, pieces, bounds), not run.is_empty()
-  claim run[run.size - 1].exit == (after + before + run)[0].entry
-  claim every placement in run {
-    is_allowed(placement.step, pieces) and is_on_site(placement, bounds)
-  }
-
-  claim has_no_overlap(run, bounds.clearance)
-  claim every other in before + after { clears_all(other, run, bounds.clearance) }
 }

@@ -2,7 +2,7 @@
 
 import ./grid { Pose, origin }
 import ./kit { Kit }
-import ./occupancy { Occupancy }
+import ./occupancy { Occupancy, same_pieces_same_index }
 import ./overpass { Overpass, is_in_order, reports }
 import ./piece { Placement, Step }
 import ./refusal { Refusal }
@@ -12,8 +12,9 @@ import ./rules {
 }
 import ./scaffold { Change, Pillar, Scaffold, is_scaffold_of }
 import ./shape { is_as_drawn }
-import ./site { Site, heights, is_in_range }
+import ./site { Clearance, Site, heights, is_in_range }
 import ./standing { blocks_in, blocks_used, hangs, lower_end, stands }
+import ./swapping { change_of, is_ready_to_index }
 import ./turning { is_turned_round }
 
 pub type Track {
@@ -80,8 +81,16 @@ pub fn Track.run(self, at: Int, count: Int) -> List<Placement> {
   claim result.size == count
     and every i, placement in result { placement == @placements[(at + i) % @placements.size] }
 
+  (end, wrapped) = @extent_of(at, count)
+  @placements[at..end] + @placements[..wrapped]
+}
+
+// Returns where `run(at, count)` ends in the list, and how many more of its pieces wrap round to
+// the beginning. So the run is `[at..end]` and `[..wrapped]`, and the rest is `[wrapped..at]` and
+// `[end..]`.
+fn Track.extent_of(self, at: Int, count: Int) -> (Int, Int) {
   wrapped = max(at + count - @placements.size, 0)
-  @placements[at..at + count - wrapped] + @placements[..wrapped]
+  (at + count - wrapped, wrapped)
 }
 
 // Swaps `run(at, count)` for other pieces that have the same endpoints. The pieces that come out go
@@ -126,47 +135,31 @@ pub fn Track.substitute(edit self, at: Int, count: Int, replacement: [Step]) fai
   size = @placements.size
   if not (0 <= at < size and 1 <= count <= size) { fail :no_such_run }
 
-  wrapped = max(at + count - size, 0)
-  end = at + count - wrapped
+  (end, wrapped) = @extent_of(at, count)
   outgoing = @run(at, count)
-  prove @occupancy.has_only(@placements[wrapped..at] + @placements[end..] + outgoing)
-  proof rules.legal_swap_passes_each_check(@placements, at, count, @kit.pieces, @site)
-
+  prove outgoing
+    == @placements[at..min(at + count, size)] + @placements[..max(at + count - size, 0)]
+  proof swapping.legal_swap_passes_each_check(@placements, at, count, @kit.pieces, @site)
   incoming = lay_between(@kit, @site, replacement, outgoing[0].entry, outgoing[count - 1].exit)
   leftover = leftover_after(@kit, @leftover, outgoing, incoming)
-  if @occupancy.swap_if_clear(outgoing, incoming, @site.clearance) is some(cell) {
-    fail :overlap(cell)
-  }
 
-  proof rules.swap_keeps_count(@placements, wrapped, at, end, incoming)
-  prove every kept in @placements[wrapped..at] { clears_all(kept, outgoing, @site.clearance) }
-  prove every kept in @placements[end..] { clears_all(kept, outgoing, @site.clearance) }
-  proof rules.swap_keeps_clear(@placements, wrapped, at, end, incoming, @site.clearance)
-  proof scaffold.change_is_a_swap(@placements, wrapped, at, end, incoming, @kit.pieces, @site)
-  spec whole = @placements[wrapped..at] + incoming + @placements[end..]
-  prove whole == loop_after_swap(@placements, at, count, incoming)
-  swap_supports(
+  spec change = change_of(@placements, at, count, incoming, @site)
+  proof swapping.swap_is_sound(@placements, at, count, incoming, @kit.pieces, @site)
+  swap_in_indexes(
+    edit @occupancy,
     edit @scaffold,
     outgoing,
     incoming,
-    proof_only(Change { before: @placements, after: whole, site: @site }),
-  ) catch refusal {
-    prove every kept in @placements[wrapped..at] + @placements[end..] {
-      @occupancy.covers(kept) and clears_all(kept, incoming, 1)
-    }
+    @site.clearance,
+    proof_only(change),
+  )
 
-    @occupancy.undo_swap(outgoing, incoming)
-    prove every kept in @placements[wrapped..at] { @occupancy.covers(kept) }
-    prove every kept in @placements[end..] { @occupancy.covers(kept) }
-    prove every kept in @placements[at..end] { @occupancy.covers(kept) }
-    prove every kept in @placements[..wrapped] { @occupancy.covers(kept) }
-    fail refusal
-  }
-
+  // Nothing can refuse it now.
   @placements.replace_range(at, end, incoming)
   @placements.remove_range(0, wrapped)
   @leftover = leftover
-  prove @placements == whole
+  prove @placements == change.after
+  prove is_scaffold_of(@scaffold, @placements, @site)
 }
 
 // Returns the same circuit, driven the other way. Each piece stays where it is, and is laid the
@@ -211,8 +204,7 @@ internal fn Track.ground_level(self) -> Int {
 // Says whether the track touches this height, but only at joints inside `run(at, count)`, which a
 // swap could move. Most runs don't touch it, which saves a search of the whole track.
 internal fn Track.touches_only_inside(self, at: Int, count: Int, height: Int) -> Bool {
-  wrapped = max(at + count - @placements.size, 0)
-  end = at + count - wrapped
+  (end, wrapped) = @extent_of(at, count)
   (any_begins_at(@placements[at + 1..end], height) or any_begins_at(@placements[..wrapped], height))
     and not any_begins_at(@placements[end..], height)
     and not any_begins_at(@placements[wrapped..at + 1], height)
@@ -374,6 +366,44 @@ fn hold_up(kit: Kit, site: Site, run: [Placement]) -> Scaffold? fails Refusal {
   supports = try site.supports
   proof standing.clear_track_is_tidy(run, kit.pieces, site.clearance)
   Scaffold(supports, run)
+}
+
+// Makes a swap in both of a track's indexes, or else in neither. Each refuses what it knows about.
+fn swap_in_indexes(
+  edit occupancy: Occupancy,
+  edit held: Scaffold?,
+  outgoing: [Placement],
+  incoming: [Placement],
+  clearance: Clearance,
+  change: ProofOnly<Change>,
+) fails Refusal {
+  proved require occupancy.is_index_of(change.before)
+    and is_scaffold_of(held, change.before, change.site)
+  proved require is_ready_to_index(change, outgoing, incoming)
+    and clearance == change.site.clearance
+  claim succeeds == (has_no_overlap(change.after, clearance) and stands(change.after, change.site))
+  claim if succeeds {
+    occupancy.is_index_of(change.after) and is_scaffold_of(held, change.after, change.site)
+  } else {
+    occupancy.is_index_of(change.before) and is_scaffold_of(held, change.before, change.site)
+  }
+
+  spec (before, after) = (change.kept + outgoing, change.kept + incoming)
+  proof same_pieces_same_index(occupancy, change.before, before)
+  if occupancy.swap_if_clear(outgoing, incoming, clearance) is some(cell) {
+    prove not (has_no_overlap(incoming, clearance)
+      and every other in change.kept { clears_all(other, incoming, clearance) })
+    proof same_pieces_same_index(occupancy, change.before, before)
+    fail :overlap(cell)
+  }
+
+  proof same_pieces_same_index(occupancy, change.after, after)
+  swap_supports(edit held, outgoing, incoming, change) catch refusal {
+    prove every kept in change.kept { clears_all(kept, incoming, 1) }
+    occupancy.undo_swap(outgoing, incoming)
+    proof same_pieces_same_index(occupancy, change.before, before)
+    fail refusal
+  }
 }
 
 // Makes a swap on the scaffold, if there is one.
