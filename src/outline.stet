@@ -60,7 +60,7 @@ pub fn Outline.around(self, run: [Placement]) -> Outline {
   outline
 }
 
-fn Outline.including(self, placement: Placement) -> Outline {
+pub fn Outline.including(self, placement: Placement) -> Outline {
   claim every site: Site {
     every start: Pose {
       result.fits(site, start) == (@fits(site, start) and piece_lands_on(site, start, placement))
@@ -87,6 +87,21 @@ fn Outline.including(self, placement: Placement) -> Outline {
 
 fn widened(span: Span, number: Int) -> Span {
   Span { low: min(span.low, number), high: max(span.high, number) }
+}
+
+// Says whether this start puts the whole run on the site.
+pub fn Outline.can_start_at(self, site: Site, start: Pose) -> Bool {
+  claim result == @fits(site, start)
+
+  turns = origin.heading.turns_to(start.heading)
+  corner = Cell { x: @x.low, y: @y.low }.carried(origin.cell, start.cell, turns)
+  opposite = Cell { x: @x.high, y: @y.high }.carried(origin.cell, start.cell, turns)
+  site.levels().low <= start.height + @height.low
+    and start.height + @height.high <= site.height.high
+    and site.x.has(corner.x)
+    and site.x.has(opposite.x)
+    and site.y.has(corner.y)
+    and site.y.has(opposite.y)
 }
 
 // A loop is put this many cells from the site's edges where there's room. In a corner, it would

@@ -1,5 +1,8 @@
 // Exhaustive searches of the catalog, for runs that can really be built. circuits.stet says what
 // each of them returns.
+//
+// Every search lays its runs from the origin, and keeps those that can be moved onto the site. So
+// one search stands for every start, and a start that's given only narrows where they may go.
 
 part completeness
 
@@ -78,122 +81,145 @@ pub fn smallest_loop(kit: Kit, site: Site, start: Pose?, longest: Size) -> Track
     }
 
     if count > catalog.longest_run() { catalog.deepen() }
-    found = if start is some(given) {
-      loop_from(catalog, kit, site, given, count)
-    } else {
-      loop_anywhere(catalog, kit, site, count)
-    }
-
+    found = loop_of(catalog, kit, site, start, count)
     if found is not none { return found }
   }
 
   none
 }
 
-// Returns a loop of exactly `count` pieces, which begins at the origin if any can.
-fn loop_anywhere(catalog: Catalog, kit: Kit, site: Site, count: Int) -> Track? {
+// Returns a loop of exactly `count` pieces. With no `start`, it begins at the origin if any can.
+fn loop_of(catalog: Catalog, kit: Kit, site: Site, start: Pose?, count: Int) -> Track? {
   proved require count >= 1 and every move in catalog.moves { move.is_true_of(kit.pieces) }
   proved require count <= catalog.longest_run() and catalog.has_every_move(kit.pieces, site)
-  claim every wanted: List<Placement> {
-    if is_loop(wanted, kit.pieces, site) and wanted.size == count { result is not none }
-  }
-
-  // One search in the open stands for every start, so finding no loop only takes that one.
-  in_the_open = loop_goal(kit, Site { clearance: site.clearance }, origin, count)
-  goal = Goal { ..in_the_open, must_fit: site }
-  prove every wanted: List<Placement> {
-    if is_loop(wanted, kit.pieces, site) and wanted.size == count { goal.admits(wanted, catalog) }
-  } by {
-    loop_is_admitted(catalog, goal, site, wanted)
-  }
-
-  runs = find_runs(catalog, goal)
-  laid = kit.lay(try runs.first(), origin)
-  prove goal.can_move(laid, catalog) and goal.is_held_up(laid)
-  start = try Outline().around(laid).start_on(site)
-
-  // Every search tries runs in the same order, so the one from `start` finds that loop again.
-  proof landing_is_admitted(catalog, loop_goal(kit, site, start, count), laid)
-  loop_from(catalog, kit, site, origin, count) else loop_from(catalog, kit, site, start, count)
-}
-
-// Returns a loop of exactly `count` pieces that begins at `start`.
-fn loop_from(catalog: Catalog, kit: Kit, site: Site, start: Pose, count: Int) -> Track? {
-  proved require count >= 1 and every move in catalog.moves { move.is_true_of(kit.pieces) }
-  proved require count <= catalog.longest_run() and catalog.has_every_move(kit.pieces, site)
-  proved require is_in_range(start)
+  proved require is_in_range(start else origin)
   claim if result is some(found) {
     found.kit.pieces == kit.pieces
       and found.site == site
       and found.placements.size == count
-      and found.placements[0].entry == start
+      and (start is none or found.placements[0].entry == start)
   }
 
   claim every wanted: List<Placement> {
-    if loop_goal(kit, site, start, count).admits(wanted, catalog) { result is not none }
-  }
-
-  claim every wanted: List<Placement> {
-    if is_loop(wanted, kit.pieces, site) and wanted.size == count and wanted[0].entry == start {
+    if is_loop(wanted, kit.pieces, site)
+        and wanted.size == count
+        and (start is none or wanted[0].entry == start) {
       result is not none
     }
-  } by {
-    loop_is_admitted(catalog, loop_goal(kit, site, start, count), site, wanted)
   }
 
-  // So the panic below can't happen.
-  claim Track.new never failed
-
-  runs = find_runs(catalog, loop_goal(kit, site, start, count))
-  prove every laid: List<Placement> {
-    if not laid.is_empty()
-        and laid[0].entry == start
-        and loop_goal(kit, site, start, count).is_held_up(laid) {
-      stands(laid, site)
+  goal = Goal { kit, site, start, end: origin, count, is_one_enough: true }
+  prove every wanted: List<Placement> {
+    if is_loop(wanted, kit.pieces, site) and wanted.size == count and goal.allows(wanted[0].entry) {
+      goal.admits(wanted, catalog)
     }
   } by {
-    if site.supports is some(supports) { likeness.stands_where_it_is(laid, supports) }
+    loop_is_admitted(catalog, goal, wanted)
   }
 
-  Track(kit, try runs.first(), site, start) catch _ { panic("the search only finds legal loops") }
+  // This comes first, so that finding no loop only takes one search.
+  runs = find_runs(catalog, goal)
+  first = try runs.first()
+  at_origin = Goal { ..goal, start: origin }
+  if start is none and find_runs(catalog, at_origin).first() is some(usual) {
+    return lay_loop(at_origin, usual)
+  }
+
+  lay_loop(goal, first)
 }
 
-fn loop_goal(kit: Kit, site: Site, start: Pose, count: Int) -> Goal {
-  Goal { kit, site, start, end: start, count, is_one_enough: true }
+// Lays a loop that was found for this goal, where it lands on the site.
+fn lay_loop(goal: Goal, steps: [Step]) -> Track {
+  proved require goal.is_well_posed() and goal.end == origin and goal.is_met_by(steps)
+  claim result.kit.pieces == goal.kit.pieces and result.site == goal.site
+  claim result.placements.size == goal.count and goal.allows(result.placements[0].entry)
+
+  // So the panics below can't happen.
+  claim Track.new never failed
+  claim Goal.start_for never returned none
+
+  laid = goal.kit.lay(steps, origin)
+  outline = Outline().around(laid)
+  prove goal.can_land(laid) and goal.is_held_up(laid) and is_outline_of(outline, laid)
+  start = goal.start_for(outline) else panic("the search only finds loops that land")
+  prove goal.is_lowest_landing(laid, start)
+  prove every moved: List<Placement> {
+    if is_laid_from(moved, steps, start, goal.kit.pieces) {
+      is_legal(moved, goal.kit.pieces, goal.site)
+    }
+  } by {
+    landed_loop_is_legal(goal, steps, laid, moved, start)
+  }
+
+  Track(goal.kit, steps, goal.site, start) catch _ { panic("the search only finds legal loops") }
 }
 
-// Asks for runs of exactly `count` pieces.
+// Asks for runs of exactly `count` pieces that lead from the origin to `end`, and that fit on the
+// site once they're moved.
 data Goal {
   kit: read Kit,
   site: Site,
-  start: Pose,
+  // Where on the site a run has to begin. With none, anywhere will do.
+  start: Pose?,
   end: Pose,
   count: Int,
   is_one_enough: Bool = false,
-  // Another site, which has to have room somewhere for a run that's laid from the origin.
-  must_fit: Site? = none,
 }
 
-// This loop stands at the goal's start, or somewhere on the site that it has to fit.
-spec fn Goal.is_held_up(self, laid: [Placement]) -> Bool {
+spec fn Goal.is_well_posed(self) -> Bool { @count >= 1 and is_in_range(@start else origin) }
+
+spec fn Goal.allows(self, start: Pose) -> Bool { @start is none or @start == start }
+
+// Returns where a run with this outline would begin on the site, or none if it wouldn't fit.
+fn Goal.start_for(self, outline: Outline) -> Pose? {
+  proved require @is_well_posed()
+  claim if result is some(start) {
+    @allows(start) and is_in_range(start) and outline.fits(@site, start)
+  }
+
+  claim every other: Pose {
+    if @allows(other) and is_in_range(other) and outline.fits(@site, other) {
+      result is some(start) and (@site.supports is none or start.height <= other.height)
+    }
+  }
+
+  given = @start else return outline.start_on(@site)
+  if outline.can_start_at(@site, given) { given } else { none }
+}
+
+spec fn Goal.lands_at(self, laid: [Placement], start: Pose) -> Bool {
+  @allows(start) and lands_from(laid, @site, start)
+}
+
+spec fn Goal.can_land(self, laid: [Placement]) -> Bool {
   opaque
-  supports = (@must_fit else @site).supports else return true
-  other = @must_fit else return stands_from(laid, @start.height, supports)
-  any start: Pose {
-    lands_from(laid, other, start) and stands_from(laid, start.height, supports)
+  any start: Pose { @lands_at(laid, start) }
+}
+
+// On supports, the run lands nowhere lower than from this start.
+spec fn Goal.is_lowest_landing(self, laid: [Placement], start: Pose) -> Bool {
+  @lands_at(laid, start) and every other: Pose {
+    @site.supports is none or not @lands_at(laid, other) or start.height <= other.height
   }
 }
 
-// An outline is only of a run that's laid from the origin.
-spec fn Goal.is_well_posed(self) -> Bool { @count >= 1 and (@must_fit is none or @start == origin) }
+// This loop stands somewhere that it lands.
+spec fn Goal.is_held_up(self, laid: [Placement]) -> Bool {
+  opaque
+  supports = @site.supports else return true
+  any start: Pose {
+    @lands_at(laid, start) and stands_from(laid, start.height, supports)
+  }
+}
 
-spec fn Goal.is_met_by(self, run: [Step], catalog: Catalog) -> Bool {
+// The site with the same clearance, and no bounds or supports. That's where runs are laid.
+spec fn Goal.open_site(self) -> Site { Site { clearance: @site.clearance } }
+
+spec fn Goal.is_met_by(self, run: [Step]) -> Bool {
   run.size == @count
-    and connects(run, @start, @end, @kit.pieces, @site)
+    and connects(run, origin, @end, @kit.pieces, @open_site())
     and any laid: List<Placement> {
-      is_laid_from(laid, run, @start, @kit.pieces)
-        and @can_move(laid, catalog)
-        and @is_held_up(laid)
+      is_laid_from(laid, run, origin, @kit.pieces) and @can_land(laid) and @is_held_up(laid)
     }
 }
 
@@ -213,15 +239,6 @@ spec fn is_outline_of(outline: Outline, laid: [Placement]) -> Bool {
   }
 }
 
-// The catalog's moves can lay this run again, somewhere on the site that it has to fit.
-spec fn Goal.can_move(self, laid: [Placement], catalog: Catalog) -> Bool {
-  opaque
-  every placement in laid { has_move_for(catalog.moves, placement, @kit.pieces) }
-    and if @must_fit is some(other) and not laid.is_empty() {
-      any start: Pose { lands_from(laid, other, start) }
-    }
-}
-
 // A depth-first search, and the part of a run that it has laid so far.
 type Search {
   steps: List<Step> = [],
@@ -230,25 +247,26 @@ type Search {
   found: List<List<Step>> = [],
 }
 
-spec fn Search.is_sound(self, goal: Goal, catalog: Catalog) -> Bool {
-  is_laid_from(@laid, @steps, goal.start, goal.kit.pieces)
-    and can_build(@laid, goal.kit.pieces, goal.site)
+spec fn Search.is_sound(self, goal: Goal) -> Bool {
+  is_laid_from(@laid, @steps, origin, goal.kit.pieces)
+    and can_build(@laid, goal.kit.pieces, goal.open_site())
     and every placement in @laid { @occupancy.covers(placement) }
     and @occupancy.has_only(@laid)
-    and goal.can_move(@laid, catalog)
-    and every run in @found { goal.is_met_by(run, catalog) }
+    and goal.can_land(@laid)
+    and every run in @found { goal.is_met_by(run) }
 }
 
 fn find_runs(catalog: Catalog, goal: Goal) -> List<List<Step>> {
   proved require goal.is_well_posed()
     and every move in catalog.moves { move.is_true_of(goal.kit.pieces) }
-  claim every run in result { goal.is_met_by(run, catalog) }
+  claim every run in result { goal.is_met_by(run) }
   claim every wanted: List<Placement> {
     if goal.admits(wanted, catalog) { not result.is_empty() }
   }
 
+  if goal.start_for(Outline()) is none { return [] }
   var search = Search {}
-  search.extend(catalog, goal, goal.start, Outline(), goal.count)
+  search.extend(catalog, goal, origin, Outline(), goal.count)
   search.found
 }
 
@@ -262,11 +280,10 @@ fn Search.extend(
 ) {
   proved require goal.is_well_posed()
     and every move in catalog.moves { move.is_true_of(goal.kit.pieces) }
-  proved require @is_sound(goal, catalog) and @steps.size + remaining == goal.count
-  proved require from == (@laid.last()?.exit else goal.start)
-    and (remaining > 0 or from == goal.end)
+  proved require @is_sound(goal) and @steps.size + remaining == goal.count
+  proved require from == (@laid.last()?.exit else origin) and (remaining > 0 or from == goal.end)
   proved require is_outline_of(outline, @laid)
-  claim @is_sound(goal, catalog) and @steps == old @steps and @laid == old @laid
+  claim @is_sound(goal) and @steps == old @steps and @laid == old @laid
   claim @found.size >= old @found.size
   claim every wanted: List<Placement> {
     if goal.is_on_the_way(old @laid, wanted, catalog) { not @found.is_empty() }
@@ -287,7 +304,7 @@ fn Search.extend(
 
   gap = from.offset_to(goal.end)
   for at, move in catalog.moves {
-    invariant @is_sound(goal, catalog) and @steps == old @steps and @laid == old @laid
+    invariant @is_sound(goal) and @steps == old @steps and @laid == old @laid
     invariant every wanted: List<Placement> {
       every tried in catalog.moves[..at] {
         if goal.calls_for(tried, old @laid, wanted, catalog) { not @found.is_empty() }
@@ -317,16 +334,16 @@ fn Search.extend(
       move_is_kept(catalog, goal, move, old @laid, wanted, placed[0])
     }
 
-    if not goal.site.contains(placed[0]) { continue }
-    wider = outline.around(placed)
-    if goal.must_fit is some(other) and wider.start_on(other) is none { continue }
+    // The run so far fits, so it only needs another look if this piece reaches beyond its outline.
+    wider = outline.including(placed[0])
+    if wider != outline and goal.start_for(wider) is none { continue }
     if @occupancy.add_if_clear(placed, goal.site.clearance) is not none { continue }
 
     @steps.push(move.step)
     @laid = proof_only(@laid + placed)
     prove @occupancy.has_only(@laid)
     prove is_outline_of(wider, @laid)
-    prove goal.can_move(@laid, catalog)
+    prove goal.can_land(@laid)
 
     // allow(deep-input): it goes as deep as the run is long, and runs are meant to be short.
     @extend(catalog, goal, placed[0].exit, wider, remaining - 1)
@@ -341,14 +358,14 @@ fn Search.extend(
 // since its last pieces may run under its first. With no given start, it goes as low as it can,
 // where it needs the fewest blocks.
 fn Search.would_stand(self, goal: Goal, outline: Outline) -> Bool {
-  proved require is_laid_from(@laid, @steps, goal.start, goal.kit.pieces) and not @steps.is_empty()
-  proved require can_build(@laid, goal.kit.pieces, goal.site) and is_outline_of(outline, @laid)
+  proved require is_laid_from(@laid, @steps, origin, goal.kit.pieces) and not @steps.is_empty()
+  proved require can_build(@laid, goal.kit.pieces, goal.open_site())
+    and is_outline_of(outline, @laid)
   proved require goal.is_well_posed()
   claim result == goal.is_held_up(@laid)
 
-  site = goal.must_fit else goal.site
-  supports = site.supports else return true
-  start = if goal.must_fit is none { goal.start } else { outline.start_on(site) else return false }
+  supports = goal.site.supports else return true
+  start = goal.start_for(outline) else return false
   placements = goal.kit.lay(@steps, start)
   proof moved_loop_is_alike(goal, @steps, @laid, placements, start)
   proof likeness.stands_where_it_is(placements, supports)
