@@ -5,8 +5,8 @@ import ./src/overpass { Overpass }
 import ./src/piece { Placement }
 import ./src/rules { is_closed, is_joined }
 import ./src/scaffold { Pillar }
-import ./src/shape { covers_its_entry }
-import ./src/standing { Row, hangs, is_tidy, keeps_span }
+import ./src/shape { covers_its_ends }
+import ./src/standing { Row, hangs, is_clear_and_above_floor, keeps_span }
 import ./src/track { Track }
 import ./src/turning { is_turned_round, new_position }
 
@@ -18,8 +18,8 @@ pub proof fn never_runs_into_itself(circuit: Track, first: Size, second: Size) {
   claim a.cell != b.cell or (a.height - b.height).abs() >= circuit.site.clearance
 
   // Each joint is on the piece that begins there, and those two pieces clear each other.
-  covers_its_entry(circuit.placements[first], circuit.kit.pieces)
-  covers_its_entry(circuit.placements[second], circuit.kit.pieces)
+  covers_its_ends(circuit.placements[first], circuit.kit.pieces)
+  covers_its_ends(circuit.placements[second], circuit.kit.pieces)
 }
 
 // A train that leaves a piece finds track under it, and is still on the site.
@@ -31,7 +31,7 @@ pub proof fn never_runs_off(circuit: Track, at: Size) {
   claim bounds.x.has(exit.cell.x) and bounds.y.has(exit.cell.y) and bounds.height.has(exit.height)
 
   after = if at + 1 == circuit.placements.size { 0 } else { at + 1 }
-  covers_its_entry(circuit.placements[after], circuit.kit.pieces)
+  covers_its_ends(circuit.placements[after], circuit.kit.pieces)
 }
 
 // Whatever track is on a pillar's cell, the pillar stops at or below it.
@@ -98,7 +98,7 @@ proof fn drives_along(run: [Placement], at: Int, count: Int) {
 // Nor is the span any stricter than that. A loop keeps it unless, from some position, a train would
 // drive over more hanging pieces than the span, and nothing else.
 pub proof fn only_a_long_row_breaks_the_span(run: [Placement], span: Int) {
-  require is_closed(run), is_tidy(run), span >= 0
+  require is_closed(run), is_clear_and_above_floor(run), span >= 0
   require every at in 0..run.size {
     any placement in driven(run, at, span + 1) { not hangs(run, placement) }
   }
@@ -113,7 +113,7 @@ pub proof fn only_a_long_row_breaks_the_span(run: [Placement], span: Int) {
 }
 
 proof fn row_is_driven(run: [Placement], at: Int, row: [Placement]) {
-  require is_closed(run), is_tidy(run), 0 <= at < run.size
+  require is_closed(run), is_clear_and_above_floor(run), 0 <= at < run.size
   require is_joined(row), every placement in row { run.has(placement) }
   require row.is_empty() or row[0].entry == run[at].entry
   claim row == driven(run, at, row.size)

@@ -160,7 +160,7 @@ proof fn moved_loop_is_alike(
   require can_build(laid, goal.kit.pieces, goal.open_site()), lands_from(laid, goal.site, start)
 
   claim has_no_overlap(moved, goal.site.clearance)
-  claim goal.site.supports is none or standing.is_tidy(moved)
+  claim goal.site.supports is none or standing.is_clear_and_above_floor(moved)
   claim every height: Int {
     every supports: Supports {
       stands_from(laid, height, supports) == stands_from(moved, height, supports)
@@ -181,7 +181,7 @@ proof fn moved_loop_is_alike(
   }
 
   if goal.site.supports is not none {
-    standing.clear_track_is_tidy(moved, goal.kit.pieces, goal.site.clearance)
+    standing.track_is_clear_and_above_floor(moved, goal.kit.pieces, goal.site.clearance)
   }
 }
 
@@ -235,5 +235,5 @@ proof fn loop_is_admitted(catalog: Catalog, goal: Goal, wanted: [Placement]) {
   prove every original in wanted { can_lay(original, goal.kit.pieces, goal.site) }
   prove every original in wanted { copies_land_on(goal.site, original, motion_of(wanted)) }
 
-  shape.covers_its_entry(wanted[0], goal.kit.pieces)
+  shape.covers_its_ends(wanted[0], goal.kit.pieces)
 }

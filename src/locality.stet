@@ -11,10 +11,11 @@ pub spec fn swapped(
   staying(before, outgoing) + incoming
 }
 
-// One run takes the place of another, or of nothing, and leaves a track that's tidy.
+// One run takes the place of another, or of nothing, and leaves a track that's clear and above the
+// floor.
 pub spec fn can_swap(before: [Placement], outgoing: [Placement], incoming: [Placement]) -> Bool {
   opaque
-  is_tidy(swapped(before, outgoing, incoming))
+  is_clear_and_above_floor(swapped(before, outgoing, incoming))
     and every placement in outgoing { before.has(placement) and outgoing.count_of(placement) == 1 }
     and is_joined(outgoing)
     and is_joined(incoming)
@@ -25,7 +26,7 @@ pub spec fn can_swap(before: [Placement], outgoing: [Placement], incoming: [Plac
 }
 
 proof fn undoing_restores(before: [Placement], outgoing: [Placement], incoming: [Placement]) {
-  require is_tidy(before), can_swap(before, outgoing, incoming)
+  require is_clear_and_above_floor(before), can_swap(before, outgoing, incoming)
   claim is_permutation(staying(swapped(before, outgoing, incoming), incoming) + outgoing, before)
   claim is_permutation(staying(before, outgoing) + outgoing, before)
 
@@ -103,7 +104,7 @@ proof fn blocks_add_up(
   outgoing: [Placement],
   incoming: [Placement],
 ) {
-  require is_tidy(before), can_swap(before, outgoing, incoming)
+  require is_clear_and_above_floor(before), can_swap(before, outgoing, incoming)
   require has_all_changes(overhead, before, outgoing, incoming)
 
   spec after = swapped(before, outgoing, incoming)
@@ -209,7 +210,10 @@ proof fn row_is_too_long(
 
 // Two hanging pieces that are joined are in the same row.
 proof fn shares_its_row(run: [Placement], previous: Placement, placement: Placement, span: Int) {
-  require is_tidy(run), run.has(previous), hangs(run, previous), previous.exit == placement.entry
+  require is_clear_and_above_floor(run),
+    run.has(previous),
+    hangs(run, previous),
+    previous.exit == placement.entry
   require is_within_span(run, previous, span)
   claim is_within_span(run, placement, span)
 
@@ -421,8 +425,8 @@ pub proof fn change_is_a_swap(
   )
 
   if bounds.supports is none { return }
-  standing.clear_track_is_tidy(run, pieces, bounds.clearance)
-  standing.clear_track_is_tidy(whole, pieces, bounds.clearance)
+  standing.track_is_clear_and_above_floor(run, pieces, bounds.clearance)
+  standing.track_is_clear_and_above_floor(whole, pieces, bounds.clearance)
   swap_counts(run, first, gap_start, gap_end, incoming)
   standing.order_is_ignored(swapped(run, outgoing, incoming), whole)
 }
@@ -434,7 +438,7 @@ proof fn swap_counts(
   gap_end: Int,
   incoming: [Placement],
 ) {
-  require 0 <= first <= gap_start < gap_end <= run.size, is_tidy(run)
+  require 0 <= first <= gap_start < gap_end <= run.size, is_clear_and_above_floor(run)
 
   spec outgoing = run[gap_start..gap_end] + run[..first]
   claim is_permutation(

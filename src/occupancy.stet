@@ -1,5 +1,11 @@
 // An index of the heights that track fills over each cell, so that testing a piece for overlap
 // doesn't take longer as the track grows.
+//
+// What's on a cell is kept in three shapes, each with no more than its job needs.
+// - This one has only heights. Every track has it, and it changes with each piece that's tried.
+//   Keeping whole pieces here made growth and the search for loops 5 to 10% slower.
+// - `Stacks` has whole pieces, to follow rows and find what's overhead. Only supports need that.
+// - overpass.stet has positions in the track's list. A swap shifts those, so they aren't kept.
 
 import ./grid { Cell }
 import ./piece { Placement }
@@ -56,7 +62,7 @@ spec fn is_in_the_way(slot: Slot, placement: Placement, clearance: Int) -> Bool 
     and slot.span.low < span.high + clearance
 }
 
-spec fn Occupancy.has_room_for(self, placement: Placement, clearance: Int) -> Bool {
+spec fn Occupancy.is_clear_for(self, placement: Placement, clearance: Int) -> Bool {
   every slot: Slot {
     not (@holds(slot) and is_in_the_way(slot, placement, clearance))
   }
@@ -80,7 +86,7 @@ pub fn Occupancy.add_if_clear(edit self, run: [Placement], clearance: Clearance)
   }
 
   claim if has_no_overlap(run, clearance)
-      and every added in run { (old self).has_room_for(added, clearance) } {
+      and every added in run { (old self).is_clear_for(added, clearance) } {
     result is none
   }
 
@@ -200,7 +206,7 @@ fn Occupancy.find_overlap(self, placement: Placement, clearance: Clearance) -> C
     every slot: Slot { not (@holds(slot) and fills(placement, slot)) }
   }
 
-  claim if @has_room_for(placement, clearance) { result is none }
+  claim if @is_clear_for(placement, clearance) { result is none }
 
   span = heights(placement)
   for cell in placement.cells {

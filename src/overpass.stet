@@ -53,16 +53,16 @@ pub fn find_all(placements: [Placement]) -> List<Overpass> {
 
   claim is_in_order(result)
 
-  stacks = pieces_by_cell(placements)
+  by_cell = positions_by_cell(placements)
   var found = Found()
-  for cell, stack in stacks {
+  for cell, positions in by_cell {
     invariant is_filed_by_pair(found, placements)
     invariant every crossing: Crossing {
-      is_done = stacks.has(crossing.cell) and not _rest.has(crossing.cell)
+      is_done = by_cell.has(crossing.cell) and not _rest.has(crossing.cell)
       times_found(found, crossing) == if is_done and crossing.is_real(placements) { 1 } else { 0 }
     }
 
-    add_stack(edit found, placements, cell, stack)
+    add_cell(edit found, placements, cell, positions)
   }
 
   // Each real crossing is now listed once, and no other at all. The claims follow from that.
@@ -90,38 +90,39 @@ pub fn find_all(placements: [Placement]) -> List<Overpass> {
   found.values().sorted_by(overpass => (overpass.upper, overpass.lower))
 }
 
-// Returns the positions of the pieces that are on each cell.
-fn pieces_by_cell(placements: [Placement]) -> Map<Cell, List<Int>> {
+// Returns the positions of the pieces that are on each cell. A track's own indexes have no
+// positions, since any swap may shift them all.
+fn positions_by_cell(placements: [Placement]) -> Map<Cell, List<Int>> {
   claim every cell: Cell {
     every at: Int {
-      times_stacked(result, cell, at) == if is_on(placements, at, cell) { 1 } else { 0 }
+      times_listed(result, cell, at) == if is_on(placements, at, cell) { 1 } else { 0 }
     }
   }
 
-  var stacks = Map<Cell, List<Int>>()
+  var by_cell = Map<Cell, List<Int>>()
   for at, placement in placements {
     for done, cell in placement.cells {
       invariant every spot: Cell {
         every other: Int {
           is_due = (other < at and is_on(placements, other, spot))
             or (other == at and placement.cells[..done].has(spot))
-          times_stacked(stacks, spot, other) == if is_due { 1 } else { 0 }
+          times_listed(by_cell, spot, other) == if is_due { 1 } else { 0 }
         }
       }
 
-      stacks.get_or_insert(cell, []).push_unique(at)
+      by_cell.get_or_insert(cell, []).push_unique(at)
     }
   }
 
-  stacks
+  by_cell
 }
 
 spec fn is_on(placements: [Placement], at: Int, cell: Cell) -> Bool {
   0 <= at < placements.size and placements[at].cells.has(cell)
 }
 
-spec fn times_stacked(stacks: Map<Cell, List<Int>>, cell: Cell, at: Int) -> Int {
-  if stacks.get(cell) is some(stack) { stack.count_of(at) } else { 0 }
+spec fn times_listed(by_cell: Map<Cell, List<Int>>, cell: Cell, at: Int) -> Int {
+  if by_cell.get(cell) is some(positions) { positions.count_of(at) } else { 0 }
 }
 
 // The overpasses so far, by their upper and lower pieces.
@@ -155,9 +156,9 @@ spec fn is_filed_by_pair(found: Found, placements: [Placement]) -> Bool {
 }
 
 // Adds `cell` to the overpass of each pair of the pieces that are on it.
-fn add_stack(edit found: Found, placements: [Placement], cell: Cell, stack: [Int]) {
+fn add_cell(edit found: Found, placements: [Placement], cell: Cell, positions: [Int]) {
   proved require every at: Int {
-    stack.count_of(at) == if is_on(placements, at, cell) { 1 } else { 0 }
+    positions.count_of(at) == if is_on(placements, at, cell) { 1 } else { 0 }
   }
 
   proved require is_filed_by_pair(found, placements)
@@ -167,21 +168,21 @@ fn add_stack(edit found: Found, placements: [Placement], cell: Cell, stack: [Int
     times_found(found, crossing) == times_found(old found, crossing) + if is_new { 1 } else { 0 }
   }
 
-  for i, upper in stack {
+  for i, upper in positions {
     invariant every crossing: Crossing {
       is_new = crossing.cell == cell and crossing.is_real(placements)
       times_found(found, crossing)
         == times_found(old found, crossing)
-          + if is_new { stack[..i].count_of(crossing.upper) } else { 0 }
+          + if is_new { positions[..i].count_of(crossing.upper) } else { 0 }
     }
 
     spec before = found
-    for j, lower in stack {
+    for j, lower in positions {
       invariant every crossing: Crossing {
         is_new = crossing.cell == cell and crossing.upper == upper and crossing.is_real(placements)
         times_found(found, crossing)
           == times_found(before, crossing)
-            + if is_new { stack[..j].count_of(crossing.lower) } else { 0 }
+            + if is_new { positions[..j].count_of(crossing.lower) } else { 0 }
       }
 
       prove is_on(placements, upper, cell) and is_on(placements, lower, cell)

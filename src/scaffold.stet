@@ -11,8 +11,8 @@ import ./shape { is_as_drawn }
 import ./site { Count, Site, Supports, heights }
 import ./stacks { Stacks, are_some_staying, is_just_over, staying }
 import ./standing {
-  Row, blocks_for, blocks_in, blocks_used, hangs, has_track_beneath, is_first_free, is_tidy,
-  keeps_span, lower_end, stands, stands_on,
+  Row, blocks_for, blocks_in, blocks_used, hangs, has_track_beneath, is_first_free,
+  is_clear_and_above_floor, keeps_span, lower_end, stands, stands_on,
 }
 
 // It stands on the floor at `cell`, and holds up the piece at `position` in the track's placements.
@@ -31,7 +31,7 @@ pub type Scaffold {
   pub readonly blocks_left: Count,
   stacks: Stacks,
 }
-  claim is_tidy(@stacks.pieces)
+  claim is_clear_and_above_floor(@stacks.pieces)
   claim keeps_span(@stacks.pieces, @supports.span)
   claim blocks_used(@stacks.pieces) + @blocks_left == @supports.blocks
 
@@ -40,7 +40,7 @@ pub spec fn Scaffold.pieces(self) -> [Placement] { @stacks.pieces }
 
 // Holds up a loop that's on or above the floor, and doesn't overlap itself.
 pub fn Scaffold.new(supports: Supports, placements: [Placement]) -> Scaffold fails Refusal {
-  proved require is_tidy(placements) and is_joined(placements)
+  proved require is_clear_and_above_floor(placements) and is_joined(placements)
   claim succeeds == stands_on(placements, supports)
   claim if succeeds {
     result.supports == supports and result.pieces() == placements
@@ -119,7 +119,8 @@ fn blocks_under(stacks: Stacks, run: [Placement]) -> i128 {
 
 // Returns a cell of one of these pieces that hangs in a row of more than the span.
 fn find_long_row(stacks: Stacks, run: [Placement], span: Count) -> Cell? {
-  proved require is_tidy(stacks.pieces) and every placement in run { stacks.pieces.has(placement) }
+  proved require is_clear_and_above_floor(stacks.pieces)
+    and every placement in run { stacks.pieces.has(placement) }
   claim if result is none {
     every placement in run { is_within_span(stacks.pieces, placement, span) }
   } else {

@@ -108,12 +108,6 @@ pub proof fn reach_is_the_same_anywhere(sample: Placement, pieces: [Piece]) {
   }
 }
 
-// A piece lies on the cell at which it's entered.
-pub proof fn covers_its_entry(placement: Placement, pieces: [Piece]) {
-  require is_as_drawn(placement, pieces), every kind in pieces { is_well_formed(kind) }
-  claim placement.cells.has(placement.entry.cell)
-}
-
 // This is the cell from which a train comes to the joint.
 pub spec fn is_behind(cell: Cell, joint: Pose) -> Bool {
   position(cell, joint.cell, joint.heading) == View { ahead: -1, left: 0 }

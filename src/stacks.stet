@@ -1,5 +1,6 @@
 // An index of the pieces that are on each cell. It finds what's beneath a piece, above it and
-// joined to it, in a time that doesn't grow with the track.
+// joined to it, in a time that doesn't grow with the track. Only a track on supports has one, and
+// occupancy.stet says why it's apart from the index of heights.
 //
 // Pieces are told apart by their entries, which no two share. Comparing whole placements would go
 // through a footprint once for each of its cells.
@@ -8,7 +9,7 @@ import ./grid { Cell, Pose }
 import ./piece { Placement }
 import ./rules { passes_over }
 import ./site { Count, heights }
-import ./standing { Row, hangs, has_track_beneath, is_first_free, is_tidy }
+import ./standing { Row, hangs, has_track_beneath, is_first_free, is_clear_and_above_floor }
 
 // A piece's cells share one copy of it.
 type ByCell = Map<Cell, List<Frozen<Placement>>>
@@ -60,7 +61,8 @@ fn file(edit by_cell: ByCell, placement: Placement) {
 }
 
 pub fn Stacks.remove(edit self, run: [Placement]) {
-  proved require is_tidy(@pieces) and every placement in run { @pieces.has(placement) }
+  proved require is_clear_and_above_floor(@pieces)
+    and every placement in run { @pieces.has(placement) }
   claim @pieces == staying(old @pieces, run)
 
   for at, placement in run {
@@ -175,7 +177,7 @@ pub fn Stacks.find_overhead(
   leaving: [Placement],
   edit found: List<Placement>,
 ) {
-  proved require is_tidy(@pieces) and are_some_staying(found, @pieces, leaving)
+  proved require is_clear_and_above_floor(@pieces) and are_some_staying(found, @pieces, leaving)
   proved require every gone in leaving { @pieces.has(gone) }
   claim are_some_staying(found, @pieces, leaving) and every upper in old found { found.has(upper) }
   claim every upper in @pieces {
@@ -205,7 +207,7 @@ pub fn Stacks.find_overhead(
 }
 
 fn Stacks.lowest_on(self, cell: Cell, leaving: [Placement]) -> read Placement? {
-  proved require is_tidy(@pieces) and every gone in leaving { @pieces.has(gone) }
+  proved require is_clear_and_above_floor(@pieces) and every gone in leaving { @pieces.has(gone) }
   claim if result is some(found) { @pieces.has(found) and not leaving.has(found) }
   claim every placement in @pieces {
     if is_lowest(@pieces, leaving, placement, cell) { result is some(found) and found == placement }
@@ -231,7 +233,7 @@ fn Stacks.lowest_on(self, cell: Cell, leaving: [Placement]) -> read Placement? {
 }
 
 fn Stacks.is_among(self, placement: Placement, run: [Placement]) -> Bool {
-  proved require is_tidy(@pieces) and @pieces.has(placement)
+  proved require is_clear_and_above_floor(@pieces) and @pieces.has(placement)
   proved require every other in run { @pieces.has(other) }
   claim result == run.has(placement)
 
@@ -240,7 +242,7 @@ fn Stacks.is_among(self, placement: Placement, run: [Placement]) -> Bool {
 
 // Counts the pieces that hang in a row just before this joint, but no more than `most`.
 pub fn Stacks.hanging_before(self, joint: Pose, most: Count) -> Count {
-  proved require is_tidy(@pieces)
+  proved require is_clear_and_above_floor(@pieces)
   claim result <= most
   claim any row: Row {
     row.hangs_in(@pieces) and row.ends_at(joint) and row.pieces.size == result
@@ -270,7 +272,7 @@ pub fn Stacks.hanging_before(self, joint: Pose, most: Count) -> Count {
 
 // Does the same for those just after it.
 pub fn Stacks.hanging_after(self, joint: Pose, most: Count) -> Count {
-  proved require is_tidy(@pieces)
+  proved require is_clear_and_above_floor(@pieces)
   claim result <= most
   claim any row: Row {
     row.hangs_in(@pieces) and row.starts_at(joint) and row.pieces.size == result
@@ -299,7 +301,7 @@ pub fn Stacks.hanging_after(self, joint: Pose, most: Count) -> Count {
 }
 
 fn Stacks.starting_at(self, joint: Pose) -> read Placement? {
-  proved require is_tidy(@pieces)
+  proved require is_clear_and_above_floor(@pieces)
   claim if result is some(found) { @pieces.has(found) and found.entry == joint }
   claim every placement in @pieces {
     if placement.entry == joint { result is some(found) and found == placement }
@@ -310,7 +312,7 @@ fn Stacks.starting_at(self, joint: Pose) -> read Placement? {
 }
 
 fn Stacks.ending_at(self, joint: Pose) -> read Placement? {
-  proved require is_tidy(@pieces)
+  proved require is_clear_and_above_floor(@pieces)
   claim if result is some(found) { @pieces.has(found) and found.exit == joint }
   claim every placement in @pieces {
     if placement.exit == joint { result is some(found) and found == placement }

@@ -70,8 +70,10 @@ pub spec fn stands(run: [Placement], bounds: Site) -> Bool {
   if bounds.supports is some(supports) { stands_on(run, supports) } else { true }
 }
 
-// What's known of a track before its supports are looked at, in whatever order its pieces come.
-pub spec fn is_tidy(run: [Placement]) -> Bool {
+// Each piece is listed once, covers its own ends, has no end below the floor, and clears the
+// others. That's what's known of a track before its supports are looked at, in whatever order it's
+// listed.
+pub spec fn is_clear_and_above_floor(run: [Placement]) -> Bool {
   opaque
   every placement in run {
     run.count_of(placement) == 1 and has_its_ends(placement) and lower_end(placement) >= 0
@@ -81,11 +83,11 @@ pub spec fn is_tidy(run: [Placement]) -> Bool {
     }
 }
 
-pub proof fn clear_track_is_tidy(run: [Placement], pieces: [Piece], clearance: Int) {
+pub proof fn track_is_clear_and_above_floor(run: [Placement], pieces: [Piece], clearance: Int) {
   require every kind in pieces { is_well_formed(kind) }
   require every placement in run { is_as_drawn(placement, pieces) and lower_end(placement) >= 0 }
   require clearance >= 1, has_no_overlap(run, clearance)
-  claim is_tidy(run)
+  claim is_clear_and_above_floor(run)
 
   prove every placement in run { has_its_ends(placement) } by {
     shape.covers_its_ends(placement, pieces)
@@ -94,7 +96,7 @@ pub proof fn clear_track_is_tidy(run: [Placement], pieces: [Piece], clearance: I
 
 // So track never forks.
 pub proof fn joints_are_unique(run: [Placement]) {
-  require is_tidy(run)
+  require is_clear_and_above_floor(run)
   claim every a in run {
     every b in run { a == b or (a.entry != b.entry and a.exit != b.exit) }
   }
@@ -112,7 +114,7 @@ pub proof fn order_is_ignored(a: [Placement], b: [Placement]) {
   claim every placement: Placement { hangs(a, placement) == hangs(b, placement) }
   claim every span: Int { keeps_span(a, span) == keeps_span(b, span) }
   claim blocks_used(a) == blocks_used(b)
-  claim is_tidy(a) == is_tidy(b)
+  claim is_clear_and_above_floor(a) == is_clear_and_above_floor(b)
 
   prove every placement: Placement {
     a.has(placement) == b.has(placement) and a.count_of(placement) == b.count_of(placement)

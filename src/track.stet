@@ -364,7 +364,7 @@ fn hold_up(kit: Kit, site: Site, run: [Placement]) -> Scaffold? fails Refusal {
   claim if succeeds { is_scaffold_of(result, run, site) }
 
   supports = try site.supports
-  proof standing.clear_track_is_tidy(run, kit.pieces, site.clearance)
+  proof standing.track_is_clear_and_above_floor(run, kit.pieces, site.clearance)
   Scaffold(supports, run)
 }
 
