@@ -252,13 +252,20 @@ fn Grower.likely_spares(edit self) -> List<Int> {
 // Draws the plan's replacement from `stock`. Returns none if there's no such run, or if no piece
 // that's left would finish this one.
 fn Grower.draw_run(edit self, plan: Plan, take stock: List<Int>) -> List<Step>? {
+  (for_bends, for_straights) = @target.appetites()
   var run = List<Step>(), rest = plan.gap, height = @track.placements[plan.at].entry.height
   for remaining in reverse 1..=plan.new_count {
     weights = @catalog.moves.map(move => {
       can_follow = stock[move.step.piece] > 0
         and plan.levels.has(height + min(move.offset.height, 0))
         and @catalog.can_begin(move, rest, remaining)
-      if can_follow { @target.appetite(@is_bend[move.step.piece]) } else { 0.0 }
+      if not can_follow {
+        0.0
+      } else if @is_bend[move.step.piece] {
+        for_bends
+      } else {
+        for_straights
+      }
     })
 
     move = @catalog.moves[try @rng.weighted(weights)]

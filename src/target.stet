@@ -129,14 +129,14 @@ pub fn Target.distance(self, tally: Tally) -> Hundredths {
 // Says whether a track is less than one piece from the target.
 pub fn Target.is_met_by(self, tally: Tally) -> Bool { @distance(tally) < one_piece }
 
-// Returns how readily to pick a bend, or a straight. It's never zero, since a run of the wanted
-// kind may need some of the other.
-pub fn Target.appetite(self, is_bend: Bool) -> F64 {
+// Returns how readily to pick a bend, and a straight. Neither is ever zero, since a run of the
+// wanted kind may need some of the other.
+pub fn Target.appetites(self) -> (F64, F64) {
   (for_bends, for_straights) = match @aim {
     :any_mix => (50, 50)
     :favored(mix) | :strict(mix) => (mix.bend_percent, mix.straight_percent())
     :bends_first(_) => (75, 25)
   }
 
-  F64(5 + if is_bend { for_bends } else { for_straights })
+  (F64(5 + for_bends), F64(5 + for_straights))
 }
