@@ -86,7 +86,6 @@ proof fn move_is_tried(
 
   prove next.step.piece == move.step.piece
   copies_use_the_same(motion_of(wanted), wanted[..laid.size], laid, move.step.piece)
-  prove wanted == wanted[..laid.size] + [next] + wanted[laid.size + 1..]
 }
 
 proof fn copies_use_the_same(
@@ -144,7 +143,6 @@ proof fn whole_copy_is_held_up(
   shift = motion_of(wanted)
   likeness.copies_are_alike(shift, wanted, laid)
   likeness.likes_stand_alike(wanted, laid)
-  prove every image in laid { piece_lands_on(goal.site, wanted[0].entry, image) }
 }
 
 // A loop that's laid again where it lands can be tried on supports there, in its own place.

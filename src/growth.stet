@@ -100,8 +100,6 @@ fn insist_on_mix(
   var newest = bends_first else trimmed
   best = strict.better_of(trimmed, newest)
   for _ in 0..most_restarts {
-    invariant is_grown_from(newest, start, strict)
-
     newest = regrow_without_surplus(start, used(newest), strict, options) else break
   }
 

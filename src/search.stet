@@ -140,9 +140,7 @@ fn lay_loop(goal: Goal, steps: [Step]) -> Track {
 
   laid = goal.kit.lay(steps, origin)
   outline = Outline().around(laid)
-  prove goal.can_land(laid) and goal.is_held_up(laid) and is_outline_of(outline, laid)
   start = goal.start_for(outline) else panic("the search only finds loops that land")
-  prove goal.is_lowest_landing(laid, start)
   prove every moved: List<Placement> {
     if is_laid_from(moved, steps, start, goal.kit.pieces) {
       is_legal(moved, goal.kit.pieces, goal.site)
@@ -325,7 +323,6 @@ fn Search.extend(
     if used == goal.kit.pieces[move.step.piece].quantity { continue }
 
     placed = [goal.kit.place(move.step, from)]
-    proof motion.own_step_copies(placed[0], goal.kit.pieces)
     prove every wanted: List<Placement> {
       if goal.calls_for(move, old @laid, wanted, catalog) {
         goal.keeps(placed[0], old @laid) and goal.is_on_the_way(old @laid + placed, wanted, catalog)

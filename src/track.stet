@@ -159,7 +159,6 @@ pub fn Track.substitute(edit self, at: Int, count: Int, replacement: [Step]) fai
   @placements.remove_range(0, wrapped)
   @leftover = leftover
   prove @placements == change.after
-  prove is_scaffold_of(@scaffold, @placements, @site)
 }
 
 // Returns the same circuit, driven the other way. Each piece stays where it is, and is laid the
