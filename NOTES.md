@@ -35,7 +35,7 @@ Pieces and tracks:
 - An overpass's cells come in no set order, and turning a circuit round may change it.
 - A circuit that can't be turned round names the first one-way piece in the new order, as the step
   that would lay it exit first.
-- Only a start that I give has to fit in 32 bits. A circuit still turns round if its new one doesn't.
+- A circuit still turns round if its new start doesn't fit in 32 bits.
 - A starting loop that has no given start and can't begin at the origin faces the first of east,
   north, west and south that fits. It's as near the origin as it can be while 16 cells clear of the
   site's edges, or in the middle of a site that's too narrow for that, so that it has room to grow.

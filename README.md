@@ -1,7 +1,8 @@
 # circuits
-A Stet package that grows a small loop of track into an elaborate circuit, for racing games and toy
-railway planners. You list the pieces in your box. It discovers short runs that have the same
-endpoints, and keeps swapping one for another, so the track is closed at every step.
+This Stet package grows a small loop of track into an elaborate circuit, for racing games and toy
+railway planners. You list the pieces in your box. It finds short runs of them that have the same
+endpoints, and keeps swapping one for another, so the track is closed at every step. You get the
+pieces in driving order, the places where the track passes over itself, and what's left in the box.
 
 ```text
 ╭─────────╮                           ╭───╮
@@ -16,13 +17,14 @@ endpoints, and keeps swapping one for another, so the track is closed at every s
           │     │     ┃                       │
           ╰─────╯     ┗━━━━━━━━━━━────────────╯
 ```
-That's the demo's layout, with raised track in heavy lines. To draw others:
+That's the demo's layout, with raised track in heavy lines. These commands draw another:
 
     stet build demo/main.stet -o tmp/demo
     tmp/demo --seed 7 --bend-percent 30
 
-## Using it
-Add this folder to your project with `stet add PATH local/circuits`.
+## Growing a circuit
+Add this folder to your project with `stet add PATH local/circuits`. This program lists a box of
+pieces, finds the smallest loop that they make, and grows it.
 
 ```stet
 import local/circuits { Connector, Kit, Options, Piece, Site, Span }
@@ -47,21 +49,27 @@ fn main() {
 }
 ```
 
+That box gives the same circuit for each seed from one version of the package to the next.
+
+### Pieces
 A `Piece` has a `footprint` of cells, an `entry` and an `exit`, a `rise` and a `quantity`. Each end
 is a cell of the footprint and the heading of travel there, with x to the east and y to the north.
 What you leave out describes a level straight of one cell, heading east. demo/main.stet has larger
 pieces. A piece may be laid exit first, which makes a left bend go right and a ramp go down, unless
-you say `is_reversible: false`.
+you say `is_reversible: false`. A piece that turns or steps aside is a bend, and any other is a
+straight, even if it climbs.
 
+### The site and the starting loop
 A `Site` gives the `clearance`, which is how far the lower end of a piece has to be above the upper
-end of any piece under it. It can also bound `x`, `y` and `height`. By default nothing is bounded, so
-track may dip below where it starts, and nothing has to hold it up.
+end of any piece under it. It can also bound `x`, `y` and `height`. By default nothing is bounded,
+so track may dip below where it starts, and nothing has to hold it up.
 
 With no `start`, `smallest_loop` looks everywhere on the site, facing every way. If a smallest loop
 can begin at cell (0, 0) at height 0, heading east, you get that one. Otherwise it chooses a place,
 the same one every time, with the loop's lowest point as near to height 0 as the site allows. If you
 give a `start`, the loop begins and ends there, so the cell behind it has to be on the site too.
 
+### Calls and options
 | Call | What it does |
 |-|-|
 | `Kit(pieces)` | Checks the inventory. `kit.step("bend")` names a piece for a run, and `.reversed()` turns it around. |
@@ -75,46 +83,46 @@ give a `start`, the loop begins and ends there, so the cell behind it has to be 
 | Option | Default | What it sets |
 |-|-|-|
 | `seed` | 0 | Which circuit you get. |
-| `bend_percent` | Any mix | How many pieces in a hundred should be bends. |
+| `bend_percent` | Any mix | How many pieces in a hundred should be bends, whatever their lengths. |
 | `size` | All that the box can supply in that mix | The most pieces to grow to. If you give one, it comes before the mix. |
 | `longest_run` | 10, or down to 4 while a varied kit is all in use | The most pieces in a swap. Time and memory rise steeply with it. |
 | `patience` | 20 | How many rounds without progress end a search. |
 
+### What you get
 A grown circuit never has fewer pieces than the starting loop, and keeps its ground level, which is
 the lowest height at which any of that loop's pieces begins or ends. Track may climb above that
 level, and dip below it where the site allows.
 
-Pieces that can't be laid, such as a ramp with no partner, stay in the box, and the others grow
-about as far as they would without them.
-
-Growth is a random search, so it can leave pieces that a cleverer layout would use. It took about
-0.1 s for 60 pieces, 0.7 s for 1,200 and 6 s for 12,000. If it falls short of your size in your mix,
-it searches again without the mix, and takes two or three times as long. If you give no size and it
-misses your mix, it goes on to put back the pieces that spoil it, and takes about twice as long.
-Pieces that can't be laid can make it take several times as long.
-
-Straights go in more easily than bends, and can leave no room for wide ones, or none of the long
-runs that add them. So if a search leaves bends in the box, growth starts over: it lays the bends
-first, with only a few kinds of straight, and then the rest. With no size, it also starts over if it
-can't put back the pieces that spoil your mix. Either takes two or three times as long as one
-search, as a site that's too small for its box often does.
+Growth is a random search, so it can fall short of your size, or leave pieces that a cleverer layout
+would use. If you give a mix and no size, pieces that would spoil the mix stay in the box. So do
+pieces that can't be laid, such as a ramp with no partner, and the others grow about as far as they
+would without them. A piece that's too large for the site makes no difference to the circuit at all.
 
 ## Supports
 Give the site `supports`, and every track on it can be built with the blocks that you own.
 
 ```stet
-playroom = Site { supports: Supports { blocks: 8, span: 1 } }
-start = circuits.smallest_loop(kit, playroom) else panic("four bends lie on the floor")
-track = circuits.grow(start, Options { seed: 1, bend_percent: 40 })
+import local/circuits { Connector, Kit, Options, Piece, Site, Supports }
 
-for pillar in track.pillars() {
-  Console.print("{pillar.blocks} high on {pillar.cell}, under piece {pillar.position}")
+fn main() {
+  kit = Kit([
+    Piece { name: "straight", quantity: 24 },
+    Piece { name: "bend", quantity: 30, exit: Connector { heading: :north } },
+    Piece { name: "ramp", quantity: 6, rise: 1 },
+  ])
+
+  playroom = Site { supports: Supports { blocks: 8, span: 1 } }
+  start = circuits.smallest_loop(kit, playroom) else panic("four bends lie on the floor")
+  track = circuits.grow(start, Options { seed: 1, bend_percent: 40 })
+
+  for pillar in track.pillars() {
+    Console.print("{pillar.blocks} high on {pillar.cell}, under piece {pillar.position}")
+  }
+
+  for position in track.hanging() { Console.print("piece {position} hangs") }
+  if track.blocks_left() is some(left) { Console.print("{left} blocks left") }
 }
-
-for position in track.hanging() { Console.print("piece {position} hangs") }
-if track.blocks_left() is some(left) { Console.print("{left} blocks left") }
 ```
-That's with the kit above, and `Supports` added to the import.
 
 - The floor is at height 0, and track below it is refused as `out_of_bounds`.
 - A piece whose lower end is above the floor is raised. It has one pillar, on the first cell of its
@@ -131,13 +139,10 @@ That's with the kit above, and `Supports` added to the import.
 
 `grow` lays on the floor what it has no blocks to raise. Of the circuits that are equally near your
 size and mix, it prefers one that crosses itself. With 8 blocks, the box above was emptied on each
-of 500 seeds, and crossed itself on 496. Growth usually takes up to twice as long as without
-supports, whatever the size of the pieces.
+of 500 seeds, and crossed itself on 496.
 
 ## Racing the other way round
-```stet
-second_race = track.turned_round()
-```
+`track.turned_round()` returns the same circuit, driven in the opposite direction.
 - Every piece stays on its cells, at its heights, and is laid the other way around, even if it's a
   plain straight. So a left bend goes right, and a ramp up goes down.
 - The piece at position 0 is still first, and is entered at the end where it used to be left. Of n
@@ -148,27 +153,35 @@ second_race = track.turned_round()
 - A circuit that has a piece with `is_reversible: false` on it is refused as `bad_step`, even if
   that's a plain straight. Such pieces that are still in the box make no difference.
 
-It takes no longer than laying the loop by hand, which was under 5 ms for 12,000 pieces.
-
 ## Limits
+### How far a circuit grows
 - The mix is only favored. It can be well off on a crowded site, or when it's under 20% or over 80%.
 - The last few bends may stay in the box if only a few of very many kinds of straight can help to
   lay them. A box that has just one of each kind of straight may hardly grow.
 - Growth swaps one short run at a time, so a loop with long sides and no spare bends may not grow.
-- Thousands of straights with few bends may be left mostly unused. 3,000 straights and 4 bends gave
-  as few as 350 pieces.
+- Thousands of straights with few bends may be left mostly unused. A box of 3,000 straights and 4
+  bends gave as few as 350 pieces.
 - On supports, a starting loop that's high up and takes nearly all of the blocks may not grow. One
   at height 4 didn't with 16 or 17 blocks, and did with 20.
-- On supports, a box that's mostly ramps takes about three times as long to grow. On a crowded site,
-  supports have made growth take up to eight times as long.
+
+### How often it crosses itself
 - On supports, circuits cross themselves less often if the box has few bends, or is mostly ramps.
 - On supports, circuits seldom cross where it takes several ramps to climb the clearance. With a
   clearance of 2 and 8 blocks, the box above crossed itself on 9 of 100 seeds.
-- A box of very many kinds is slow to grow, and `interchangeable` is for short runs.
 
-`smallest_loop` and `interchangeable` try every run, so their time rises steeply with `longest` and
-with the kinds of piece. Finding that there's no loop took 12 s for 40 kinds of straight and three
-bends. With supports, finding that no loop stands means trying every loop that fits.
+### How long it takes
+- Growing took about 0.1 s for 60 pieces, 0.7 s for 1,200 and 6 s for 12,000.
+- It takes two or three times as long if the first search misses your size or your mix, or leaves
+  bends in the box, as it often does on a site that's too small. Pieces that can't be laid can make
+  it take several times as long, and a box of very many kinds is slow too.
+- Supports usually make it take up to twice as long, whatever the size of the pieces. That's about
+  three times for a box that's mostly ramps, and has been up to eight times on a crowded site.
+- `smallest_loop` and `interchangeable` try every run, so they're for short ones. Their time rises
+  steeply with `longest` and with the kinds of piece. Finding that there's no loop took 12 s for 40
+  kinds of straight and three bends. With supports, finding that no loop stands means trying every
+  loop that fits.
+- Turning a circuit round takes no longer than laying it by hand, which was under 5 ms for 12,000
+  pieces.
 
 ## What's proved
 These hold for every `Track`, so they hold after every substitution, whether it's yours or `grow`'s.
@@ -242,36 +255,37 @@ These hold for whatever `grow` returns, with any options.
 64 bits. That isn't proved of the other calls, whose rules hold whenever they return. Nothing is
 proved about how long a call takes, or that it ends.
 
-The claims' terms are defined in src/rules.stet, src/shape.stet and src/standing.stet, and at the
-top of src/overpass.stet, src/scaffold.stet and src/turning.stet. They call none of the code that
-they judge.
-
 ## What's only tested
 For `interchangeable` and `grow`, the proofs say that what they return is right, and not that they
-find anything.
-- That `interchangeable` misses no run, leaves out your own and puts the shortest first is tested on
-  generated pieces, against trying every short sequence on a separate plain model.
-- So is where `smallest_loop` puts a loop that has no start: at the origin if it can, and otherwise
-  as near to height 0 as it can.
-- Examples and generated cases test that pieces which can't be laid keep no others in the box.
-- Examples test that growth reaches the size and the mix, that circuits cross themselves, and that a
-  seed repeats its circuit. Generated cases test that, given a size, a mix never costs a piece, and
-  that a piece that's too large for the site changes no circuit.
-- With no size, generated cases test that a mix of 25 to 75% bends is kept to within two pieces, in
-  a small box of one-cell pieces of which some can't be laid.
-- On an open site, generated cases test that 36 bends are laid, to within four, beside 48 to 64 kinds
-  of straight and ramp, and that a mix of 25 to 75% is kept to within two pieces when either kind
-  runs out early. Others test that on a table, any mix gives at least three quarters of the pieces
-  that asking for 55% bends does.
-- Generated cases test that a box of mostly bends is aimed at all that are within a piece of the
-  mix, and examples that they're laid.
-- Examples test that the box at the top of this page keeps each seed's circuit.
-- The scripts in test/ time large pieces with and without supports. slow/more_seeds.stet grows the
-  boxes of many kinds with 20 seeds, and is run by hand.
-- With supports, examples test that growth empties the box even with no blocks, and that most
-  circuits still cross themselves. Another tests that without supports, two seeds give the circuits
-  that they did before supports were added.
-- Examples test that a track that's turned round grows into the same circuit, for a seed, as the
-  same loop laid by hand.
+find anything. These are tested on examples or on generated boxes.
+- **Which runs and loops you get.** `interchangeable` misses no run, leaves out your own and puts
+  the shortest first. With no start, `smallest_loop` puts its loop at the origin if it can, and
+  otherwise as near to height 0 as it can. Both are compared with trying every short sequence.
+- **How far a circuit grows.** It reaches your size, and a mix never costs it a piece of that size.
+  Pieces that can't be laid keep no others in the box, and nor does a lack of blocks. Nearly all of
+  the bends are laid beside many kinds of straight, and wide bends find room on a narrow table.
+- **How near it is to your mix.** With no size, a mix of 25 to 75% bends is kept to within two
+  pieces on an open site, even if one kind runs out early or can't be laid. A box of mostly bends
+  lays all that are within a piece of the mix.
+- **That circuits cross themselves.** Most from the box above do, with supports or without.
+- **That circuits repeat.** A seed gives the same circuit each time, and the box above keeps those
+  that it has always given. A piece that's too large for the site changes no circuit, and a track
+  that's turned round grows just as the same loop does if it's laid by hand.
+- **Which reason a `Refusal` or a `KitError` gives,** and how it reads.
+- **That supports don't make large pieces much slower** to lay, swap, turn round or grow.
 
-Which reason a `Refusal` or a `KitError` gives is only tested too.
+## Where things are
+- circuits.stet is what you import, and the code is in src/. Start with track.stet for a loop and
+  its swaps, search.stet for starting loops and interchangeable runs, and growth.stet for `grow`.
+- Each claim is beside the code that it's about, and proved.stet has those about the harm that the
+  rules prevent. Their terms are defined in src/rules.stet, src/shape.stet and src/standing.stet,
+  and at the top of src/overpass.stet, src/scaffold.stet and src/turning.stet. They call none of the
+  code that they judge. Files that say "None of this runs" have only terms and proofs, and proofs/
+  holds what the prover saved from its longer searches.
+- A module's own tests are beside it, and src/model.tests is the slow, plain model that they're
+  compared with. tests/ has those that use the package as you would, and the helpers that they
+  share. `stet test` runs both kinds.
+- test/ has the scripts that time a built program, since that's the folder that
+  `stet test --scripts` runs.
+- slow/ has a script that tries more seeds than the tests have time for, and is run by hand.
+- NOTES.md has the rules that must always hold, and the finer ones that this page leaves out.
